@@ -1,0 +1,19 @@
+# Notes
+
+## Open questions about the spec
+- **I correct an item while someone else deletes it. Which promise wins?** The spec says that a
+  repair can neither wipe out my measurement nor bring back their deleted item. Both are kept: the
+  item stays deleted and isn't counted, and my measurement is listed as set aside on every laptop.
+- **Two estimators each add "north-wall". Is that counted twice?** A name doesn't say whether they
+  measured the same thing, so these are two items and both count. The report points them out.
+- **Can a crash lose a laptop's disk?** It's taken to lose only memory. A laptop whose disk is lost,
+  or is restored from a backup, would reuse its numbers, and there's no rule for that.
+
+## Rules that must always hold
+1. My laptop never applies a range across changes that it hasn't seen. It asks for repair.
+2. No repair, or any other message, wipes out my measurement. It only goes when someone who has
+   seen it corrects or removes the item.
+3. An item that I deleted never comes back.
+4. Once the network settles, everyone has the same quantities.
+5. Nothing is counted twice, however often a message arrives.
+6. A crash loses nothing that I entered, or that my laptop acknowledged.
