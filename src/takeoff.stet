@@ -1,0 +1,59 @@
+// One copy of the takeoff. A range of changes is a takeoff too, with only the items that changed,
+// so ranges and full copies are merged by the same rule.
+import ./entry { Entry, NodeId, Quantity }
+
+pub type Kind = length | area | count
+
+// An item's identity, which is fixed when it's added. Its author numbers it, so no two additions
+// are the same item, whatever they're called.
+pub data Item { author: NodeId, number: Int, name: Text, kind: Kind }
+
+// A removed item keeps its entry for good, so that no old copy can bring it back.
+pub type Takeoff { pub readonly entries: Map<Item, Entry> }
+
+pub fn Takeoff.new() -> Takeoff {
+  claim result.entries.is_empty()
+
+  Takeoff { entries: Map() }
+}
+
+// Whether this copy knows all that `entry` says about the item.
+pub spec fn Takeoff.knows(self, item: Item, entry: Entry) -> Bool {
+  @entries.get(item) is some(mine) and mine.includes(entry)
+}
+
+pub spec fn Takeoff.includes(self, other: Takeoff) -> Bool {
+  every item, entry in other.entries { @knows(item, entry) }
+}
+
+pub spec fn Takeoff.has_removed(self, item: Item) -> Bool {
+  @entries.get(item) is some(entry) and entry.is_removed
+}
+
+// The quantity that counts for the item, or none if it's unknown or removed.
+pub fn Takeoff.counted(self, item: Item) -> Quantity? { (try @entries.get(item)).counted() }
+
+// The sum of the items of one kind, in thousandths. It may be too large for a Quantity.
+pub fn Takeoff.total(self, kind: Kind) -> i128 {
+  var total: i128 = 0
+  for item, entry in @entries {
+    if item.kind == kind and entry.counted() is some(quantity) { total += quantity.units }
+  }
+
+  total
+}
+
+// Takes in what `entry` says about the item, and returns whether any of it was new. Every change
+// to a takeoff comes through here.
+pub fn Takeoff.merge(edit self, item: Item, entry: Entry) -> Bool {
+  claim @includes(old self) and @knows(item, entry)
+  claim result == not (old self).knows(item, entry)
+  claim result or identical(self, old self)
+  claim every other: Item {
+    other == item or identical(@entries.get(other), (old @entries).get(other))
+  }
+
+  if edit @entries.get(item) is some(mine) { return mine.merge(entry) }
+  @entries[item] = entry
+  true
+}
