@@ -6,16 +6,32 @@
 import ./entry { Entry, NodeId, Quantity }
 import ./takeoff { Item, Kind, Takeoff }
 
+// The sender's changes from `after + 1` to `through`. Each item that they touched is in `changes`
+// once, as the sender has it now.
+pub data Range { after: Int, through: Int, changes: Takeoff }
+
+// The sender's whole takeoff, as it was after its change `through`.
+pub data FullCopy { through: Int, takeoff: Takeoff }
+
+pub type Message =
+  | range(Range)
+  | acknowledgment(Int)  // I have all of your changes up to this one
+  | repair_request       // your range starts after changes that I don't have
+  | full_copy(FullCopy)
+
 // What a node keeps on disk. Its caller saves this whole, before it sends what a call returned.
 pub type Saved {
   pub readonly takeoff: Takeoff,
   pub readonly items_added: Int,
   pub readonly latest_change: Int,
+  // for each peer, the change up to which the takeoff has them all
+  pub readonly received: List<Int>,
 }
 
 // What a node keeps only in memory.
 type Memory {
-  log: Deque<Item>,  // the item that each recent change touched, ending with the latest
+  log: Deque<Item>,         // the item that each recent change touched, ending with the latest
+  acknowledged: List<Int>,  // for each peer, how far it has acknowledged
 }
 
 pub type Node { pub readonly id: NodeId, pub readonly saved: Saved, memory: Memory }
@@ -27,9 +43,13 @@ pub table Refusal  | message: Str {
   fractional_count | "a count has to be a whole number"
 }
 
-pub fn Node.new(id: NodeId) -> Node {
-  saved = Saved { takeoff: Takeoff(), items_added: 0, latest_change: 0 }
-  Node { id, saved, memory: Memory { log: Deque() } }
+// The nodes of a takeoff have the ids from 0 to `node_count - 1`.
+pub fn Node.new(id: NodeId, node_count: Size) -> Node {
+  require id < node_count
+
+  received = List.filled(node_count, 0)
+  saved = Saved { takeoff: Takeoff(), items_added: 0, latest_change: 0, received }
+  Node { id, saved, memory: Memory { log: Deque(), acknowledged: List.filled(node_count, 0) } }
 }
 
 pub fn Node.add(edit self, name: Str, kind: Kind, quantity: Quantity) -> Item {
@@ -58,6 +78,51 @@ pub fn Node.remove(edit self, item: Item) {
 
 fn check_quantity(kind: Kind, quantity: Quantity) {
   if kind == :count and quantity.units % 1000 != 0 { fail Refusal.fractional_count }
+}
+
+// Whether the peer has yet to acknowledge some of this node's changes.
+pub fn Node.is_waiting_for(self, peer: NodeId) -> Bool {
+  peer != @id and @memory.acknowledged[peer] < @saved.latest_change
+}
+
+// The range that covers what the peer hasn't acknowledged, if there's any. The caller sends it on a
+// timer, which is all the retrying that any of the messages need.
+pub fn Node.range_for(self, peer: NodeId) -> Range? {
+  if not @is_waiting_for(peer) { return none }
+  after = @memory.acknowledged[peer]
+  var changes = Takeoff()
+  for at in after..@memory.log.size {
+    item = @memory.log[at]
+    _ = changes.merge(item, @saved.takeoff.entries[item])
+  }
+
+  Range { after, through: @saved.latest_change, changes }
+}
+
+// Handles a message, and returns the reply to its sender.
+pub fn Node.receive(edit self, sender: NodeId, message: Message) -> Message? {
+  match message {
+    :range(range) if range.after > @saved.received[sender] => :repair_request
+    :range(range) => @accept(sender, range.through, range.changes)
+    :full_copy(full) => @accept(sender, full.through, full.takeoff)
+    :repair_request =>
+      :full_copy(FullCopy { through: @saved.latest_change, takeoff: @saved.takeoff })
+    :acknowledgment(through) => {
+      // Acknowledgments can overtake each other.
+      @memory.acknowledged[sender] = max(@memory.acknowledged[sender], through)
+      none
+    }
+  }
+}
+
+// A repeat is acknowledged too, since the first acknowledgment may have been lost.
+fn Node.accept(edit self, sender: NodeId, through: Int, changes: Takeoff) -> Message {
+  if through > @saved.received[sender] {
+    for item, entry in changes.entries { @record(item, entry) }
+    @saved.received[sender] = through
+  }
+
+  :acknowledgment(@saved.received[sender])
 }
 
 // Merges an entry, and gives it the next number if it changed anything. What the node already knew

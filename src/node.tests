@@ -1,7 +1,24 @@
 const ann = 0
+const bob = 1
+const cy = 2
+
+fn new_node(id: NodeId) -> Node { Node(id, 3) }
+
+fn range_to(sender: Node, peer: NodeId) -> Range {
+  sender.range_for(peer) else panic("the test has made a change to send")
+}
+
+// Sends a range, and delivers the replies until there are no more.
+fn sync(edit sender: Node, edit receiver: Node) {
+  var message: Message? = :range(range_to(sender, receiver.id))
+  while message is some(sent) {
+    reply = receiver.receive(sender.id, sent) else panic("a range or a copy gets a reply")
+    message = sender.receive(receiver.id, reply)
+  }
+}
 
 test "each edit gets the next number" {
-  var node = Node(ann)
+  var node = new_node(ann)
   wall = node.add("wall", :length, 10)
   doors = node.add("doors", :count, 4)
   node.correct(wall, 12.5)
@@ -12,7 +29,7 @@ test "each edit gets the next number" {
 }
 
 test "an item that's added again after its removal is a new item" {
-  var node = Node(ann)
+  var node = new_node(ann)
   first = node.add("wall", :length, 10)
   node.remove(first)
   second = node.add("wall", :length, 11)
@@ -20,7 +37,7 @@ test "an item that's added again after its removal is a new item" {
 }
 
 test "a refused edit changes nothing" {
-  var node = Node(ann)
+  var node = new_node(ann)
   doors = node.add("doors", :count, 4)
   wall = node.add("wall", :length, 10)
   node.remove(wall)
@@ -32,4 +49,77 @@ test "a refused edit changes nothing" {
   expect node.correct(Item { ..wall, number: 9 }, 11) fails :unknown_item
   expect node.remove(Item { ..wall, number: 9 }) fails :unknown_item
   expect node == before
+}
+
+test "a range covers what isn't acknowledged, and has each item once" {
+  var a = new_node(ann), b = new_node(bob)
+  _ = a.add("slab", :area, 80)
+  sync(edit a, edit b)
+  expect a.range_for(bob) is none
+
+  wall = a.add("wall", :length, 10)
+  a.correct(wall, 11)
+  a.correct(wall, 12)
+  range = range_to(a, bob)
+  expect (range.after, range.through) == (1, 4)
+  expect range.changes.entries.keys() == [wall] and range.changes.counted(wall) == 12
+  expect range_to(a, cy).after == 0
+}
+
+test "repeated, overlapping and late ranges count once" {
+  var a = new_node(ann), b = new_node(bob)
+  wall = a.add("wall", :length, 10)
+  first = range_to(a, bob)
+  a.correct(wall, 12)
+  second = range_to(a, bob)
+  expect b.receive(ann, :range(first)) == :acknowledgment(1)
+  expect b.receive(ann, :range(second)) == :acknowledgment(2)
+  expect b.receive(ann, :range(each(first, second))) == :acknowledgment(2)
+  expect b.saved.takeoff.total(:length) == 12_000 and b.saved.latest_change == 2
+}
+
+test "a late acknowledgment doesn't undo a newer one" {
+  var a = new_node(ann)
+  a.correct(a.add("wall", :length, 10), 12)
+  expect a.receive(bob, :acknowledgment(2)) is none
+  expect a.receive(bob, :acknowledgment(1)) is none
+  expect a.range_for(bob) is none
+}
+
+test "a range that skips even one change isn't applied" {
+  var a = new_node(ann), b = new_node(bob), c = new_node(cy)
+  _ = a.add("slab", :area, 80)
+  sync(edit a, edit c)
+  _ = a.add("wall", :length, 10)
+  expect b.receive(ann, :range(range_to(a, cy))) == :repair_request
+  expect b == new_node(bob)
+}
+
+test "a repair keeps my unsent measurements, and my deletions" {
+  var a = new_node(ann), b = new_node(bob)
+  wall = a.add("wall", :length, 10)
+  slab = a.add("slab", :area, 80)
+  sync(edit a, edit b)
+  b.correct(wall, 9)
+  b.remove(slab)
+  doors = b.add("doors", :count, 4)
+  beam = a.add("beam", :length, 6)
+
+  full_copy = a.receive(bob, :repair_request) else panic("a request gets a reply")
+  expect b.receive(ann, full_copy) == :acknowledgment(3)
+  expect [wall, slab, doors, beam].map(item => b.saved.takeoff.counted(item)) == [9, none, 4, 6]
+
+  sync(edit b, edit a)
+  expect a.saved.takeoff == b.saved.takeoff
+}
+
+test "a change is passed on by a peer, and stops once everyone has it" {
+  var a = new_node(ann), b = new_node(bob), c = new_node(cy)
+  wall = a.add("wall", :length, 10)
+  sync(edit a, edit b)
+  sync(edit b, edit c)
+  expect c.saved.takeoff.counted(wall) == 10
+
+  sync(edit c, edit a)
+  expect a.saved.latest_change == 1 and a.range_for(bob) is none
 }
