@@ -34,7 +34,16 @@ type Memory {
   acknowledged: List<Int>,  // for each peer, how far it has acknowledged
 }
 
-pub type Node { pub readonly id: NodeId, pub readonly saved: Saved, memory: Memory }
+fn Memory.new(node_count: Size) -> Memory {
+  Memory { log: Deque(), acknowledged: List.filled(node_count, 0) }
+}
+
+pub type Node {
+  pub readonly id: NodeId,
+  pub readonly saved: Saved,
+  memory: Memory,
+  log_limit: Size,
+}
 
 // The reasons that an estimator's edit is refused.
 pub table Refusal  | message: Str {
@@ -43,14 +52,19 @@ pub table Refusal  | message: Str {
   fractional_count | "a count has to be a whole number"
 }
 
-// The nodes of a takeoff have the ids from 0 to `node_count - 1`.
-pub fn Node.new(id: NodeId, node_count: Size) -> Node {
+// The nodes of a takeoff have the ids from 0 to `node_count - 1`. A node keeps at most `log_limit`
+// changes for its peers, and one that falls further behind gets a full copy.
+pub fn Node.new(id: NodeId, node_count: Size, log_limit: Size) -> Node {
   require id < node_count
 
   received = List.filled(node_count, 0)
   saved = Saved { takeoff: Takeoff(), items_added: 0, latest_change: 0, received }
-  Node { id, saved, memory: Memory { log: Deque(), acknowledged: List.filled(node_count, 0) } }
+  Node { id, saved, memory: Memory(node_count), log_limit }
 }
+
+// Starts again from what was saved. The node then sends each peer an empty range at its latest
+// change, which the peer either acknowledges or finds to be a gap.
+pub fn Node.restart(edit self) { @memory = Memory(@saved.received.size) }
 
 pub fn Node.add(edit self, name: Str, kind: Kind, quantity: Quantity) -> Item {
   check_quantity(kind, quantity)
@@ -89,9 +103,12 @@ pub fn Node.is_waiting_for(self, peer: NodeId) -> Bool {
 // timer, which is all the retrying that any of the messages need.
 pub fn Node.range_for(self, peer: NodeId) -> Range? {
   if not @is_waiting_for(peer) { return none }
-  after = @memory.acknowledged[peer]
+
+  // If the log doesn't go back far enough, the range starts where the log does. Only the peer knows
+  // whether that's a gap, since it may have more than it's known to have acknowledged.
+  after = max(@memory.acknowledged[peer], @last_discarded())
   var changes = Takeoff()
-  for at in after..@memory.log.size {
+  for at in after - @last_discarded()..@memory.log.size {
     item = @memory.log[at]
     _ = changes.merge(item, @saved.takeoff.entries[item])
   }
@@ -110,6 +127,7 @@ pub fn Node.receive(edit self, sender: NodeId, message: Message) -> Message? {
     :acknowledgment(through) => {
       // Acknowledgments can overtake each other.
       @memory.acknowledged[sender] = max(@memory.acknowledged[sender], through)
+      @discard_old_changes()
       none
     }
   }
@@ -131,4 +149,18 @@ fn Node.record(edit self, item: Item, entry: Entry) {
   if not @saved.takeoff.merge(item, entry) { return }
   @saved.latest_change += 1
   @memory.log.push_back(item)
+  @discard_old_changes()
+}
+
+// The number of the change just before the log's first.
+fn Node.last_discarded(self) -> Int { @saved.latest_change - @memory.log.size }
+
+// Discards the changes that every peer has acknowledged, and any more that are over the limit.
+fn Node.discard_old_changes(edit self) {
+  var wanted = 0
+  for peer, acknowledged in @memory.acknowledged {
+    if peer != @id { wanted = max(wanted, @saved.latest_change - acknowledged) }
+  }
+
+  while @memory.log.size > min(wanted, @log_limit) { @memory.log.pop_front() }
 }

@@ -2,7 +2,7 @@ const ann = 0
 const bob = 1
 const cy = 2
 
-fn new_node(id: NodeId) -> Node { Node(id, 3) }
+fn new_node(id: NodeId) -> Node { Node(id, 3, log_limit: 4) }
 
 fn range_to(sender: Node, peer: NodeId) -> Range {
   sender.range_for(peer) else panic("the test has made a change to send")
@@ -122,4 +122,46 @@ test "a change is passed on by a peer, and stops once everyone has it" {
 
   sync(edit c, edit a)
   expect a.saved.latest_change == 1 and a.range_for(bob) is none
+}
+
+test "a change is discarded once every peer has acknowledged it" {
+  var a = new_node(ann), b = new_node(bob), c = new_node(cy)
+  _ = a.add("wall", :length, 10)
+  sync(edit a, edit b)
+  expect a.memory.log.size == 1
+  sync(edit a, edit c)
+  expect a.memory.log.size == 0
+}
+
+test "a peer that falls behind the log's limit is repaired" {
+  var a = new_node(ann), b = new_node(bob)
+  for _ in 0..4 { _ = a.add("post", :count, 1) }
+  expect range_to(a, bob).after == 0
+
+  _ = a.add("post", :count, 1)
+  expect b.receive(ann, :range(range_to(a, bob))) == :repair_request
+  sync(edit a, edit b)
+  expect b.saved.takeoff.total(:count) == 5000 and a.range_for(bob) is none
+}
+
+test "after a restart, only a peer that missed something needs a full copy" {
+  var a = new_node(ann), b = new_node(bob), c = new_node(cy)
+  wall = a.add("wall", :length, 10)
+  sync(edit a, edit b)
+  a.restart()
+  b.restart()
+  expect b.receive(ann, :range(range_to(a, bob))) == :acknowledgment(1)
+  expect c.receive(ann, :range(range_to(a, cy))) == :repair_request
+  sync(edit a, edit c)
+  expect c.saved.takeoff.counted(wall) == 10
+}
+
+test "a restart doesn't reuse a number" {
+  var a = new_node(ann), b = new_node(bob)
+  _ = a.add("wall", :length, 10)
+  sync(edit a, edit b)
+  a.restart()
+  expect a.add("wall", :length, 5).number == 2
+  expect b.receive(ann, :range(range_to(a, bob))) == :acknowledgment(2)
+  expect b.saved.takeoff.total(:length) == 15_000
 }
