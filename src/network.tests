@@ -1,0 +1,88 @@
+const ann = 0
+const bob = 1
+const cy = 2
+
+fn with_a_wall(faults: Faults, seed: Int = 1) -> Network {
+  var network = Network(3, 100, faults, seed)
+  _ = network.enter(ann, :add("wall", :length, 10))
+  network
+}
+
+fn Network.run(edit self, ticks: Int) {
+  for _ in 0..ticks {
+    @tick(_ => {})
+  }
+}
+
+fn Network.lengths(self) -> List<i128> {
+  @cluster.nodes.map(node => node.saved.takeoff.total(:length))
+}
+
+test "whatever the faults, the network settles with the wall counted once" (
+  faults: Faults,
+  seed: Int,
+) {
+  var network = with_a_wall(faults, seed)
+  network.run(30)
+  network.settle(_ => {})
+  expect network.lengths() == [10_000, 10_000, 10_000]
+  expect network.cluster.is_settled() and network.cluster.in_flight.is_empty()
+  expect network.faults == faults
+}
+
+test "retries get through a bad network without its settling" {
+  var network = with_a_wall(Faults { loss: 60, repeat: 50, max_delay: 12 }, each(0..10))
+  network.run(1000)
+  expect network.cluster.is_settled() and network.lengths() == [10_000, 10_000, 10_000]
+}
+
+test "nothing arrives when everything is lost" {
+  var network = with_a_wall(Faults { ..no_faults, loss: 100 })
+  network.run(20)
+  expect network.lengths() == [10_000, 0, 0]
+  expect network.counts == Counts { ranges: 8, lost: 8 }
+}
+
+test "every message arrives twice when everything is repeated" {
+  var network = with_a_wall(Faults { loss: 0, repeat: 100, max_delay: 4 }), fates = List<Fate>()
+  for _ in 0..100 { network.tick(event => fates.push(event.fate)) }
+  expect network.counts.repeated == network.counts.ranges + network.counts.acknowledgments
+  expect fates.count(fate => fate == :delivered) == network.counts.repeated
+}
+
+test "delays let messages overtake each other" {
+  var network = Network(2, 100, Faults { ..no_faults, max_delay: 30 }, 1), order = List<Int>()
+  for _ in 0..100 {
+    _ = network.enter(ann, :add("post", :count, 1))
+    network.tick(event => if event.packet.sender == ann and event.packet.message is :range(range) {
+      order.push(range.through)
+    })
+  }
+
+  expect not order.is_sorted()
+}
+
+test "an offline or crashed laptop hears nothing, and catches up when it's back" {
+  var network = with_a_wall(no_faults)
+  network.set_online(bob, false)
+  network.crash(cy)
+  network.settle(_ => {})
+  network.run(20)
+  expect network.lengths() == [10_000, 0, 0]
+
+  network.set_online(bob, true)
+  network.restart(cy)
+  network.settle(_ => {})
+  expect network.lengths() == [10_000, 10_000, 10_000] and network.counts.full_copies == 0
+}
+
+test "a crash before sending loses the log, so the peers are repaired" {
+  var network = with_a_wall(no_faults)
+  network.crash(ann)
+  network.run(20)
+  expect network.lengths() == [10_000, 0, 0]
+
+  network.restart(ann)
+  network.settle(_ => {})
+  expect network.lengths() == [10_000, 10_000, 10_000] and network.counts.full_copies == 2
+}
