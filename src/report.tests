@@ -1,0 +1,69 @@
+import ./network { no_faults }
+
+const names: List<Text> = ["ann", "bob", "cy"]
+
+test thousandths {
+  0       => "0"
+  5       => "0.005"
+  12_500  => "12.5"
+  100_000 => "100"
+}
+
+test "laptops that agree share a listing" {
+  var network = Network(3, 100, no_faults, 1)
+  network.set_online(1, false)
+  _ = network.enter(0, :add("wall", :length, 12.5))
+  _ = network.enter(2, :add("doors", :count, 4))
+  network.settle(_ => {})
+  network.crash(2)
+  expect takeoffs(names, network) == """
+    ann, cy (crashed):
+      @ann.1  length  wall   12.5
+      @cy.1   count   doors     4
+      totals: length 12.5, area 0, count 4
+    bob (offline):
+      totals: length 0, area 0, count 0
+    """
+}
+
+test "what needs an estimator's attention is pointed out" {
+  var network = Network(2, 100, no_faults, 1)
+  [wall, beam, slab, shed] = ["wall", "beam", "slab", "shed"].map(
+    name => network.enter(0, :add(name, :area, 1))
+  ) else panic("four were added")
+  network.settle(_ => {})
+  for id in 0..2 {
+    _ = network.enter(id, :correct(wall, if id == 0 { 3 } else { 2 }))
+    _ = network.enter(id, :correct(beam, 5))
+    _ = network.enter(id, if id == 0 { :remove(slab) } else { :correct(slab, 7) })
+    _ = network.enter(id, :remove(shed))
+    _ = network.enter(id, :add("doors", :count, 4))
+  }
+
+  network.settle(_ => {})
+  expect takeoffs(names, network) == """
+    ann, bob:
+      @ann.1  area   wall         3  conflict: ann 3, bob 2
+      @ann.2  area   beam         5
+      @ann.3  area   slab   removed  set aside: bob 7
+      @ann.5  count  doors        4  same name as another item
+      @bob.1  count  doors        4  same name as another item
+      totals: length 0, area 8, count 8
+    """
+}
+
+test "the trace of a repair" {
+  var network = Network(2, 100, no_faults, 1), lines = List<Text>()
+  _ = network.enter(0, :add("wall", :length, 10))
+  network.crash(0)
+  network.restart(0)
+  network.settle(happened => lines.push(event(names, happened)))
+  expect lines.join("\n") == """
+    tick 6: ann -> bob: empty range at 1 (delivered)
+    tick 7: bob -> ann: found a gap, asks for repair (delivered)
+    tick 8: ann -> bob: full copy at 1, 1 item (delivered)
+    tick 9: bob -> ann: acknowledges 1 (delivered)
+    tick 12: bob -> ann: range 1..1, 1 item (delivered)
+    tick 13: ann -> bob: acknowledges 1 (delivered)
+    """
+}
