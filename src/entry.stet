@@ -5,7 +5,8 @@
 // times.
 
 pub type NodeId = Size
-pub type Quantity = Decimal(3) where it >= 0
+pub type Thousandths = Decimal(3)
+pub type Quantity = Thousandths where it >= 0
 
 // One estimator's latest measurement of an item.
 pub data Reading {
