@@ -1,0 +1,71 @@
+// Plays a script on a simulated network.
+import ./entry { NodeId }
+import ./network { Event, Network }
+import ./node { Refusal }
+import ./report
+import ./script { Action, Mistake, Problem, Script }
+import ./takeoff { Item }
+
+type Player {
+  network: Network,
+  names: [Text],
+  items: Map<Text, List<Item>> = Map(),  // every item that was added, under its name and its id
+}
+
+// Stops at the first step that can't be taken, and fails with its Mistake.
+pub fn play(script: Script, take network: Network, print: fn(Str), watch: fn(Event)) {
+  require network.laptops.size == script.names.size
+
+  var player = Player { network, names: script.names }
+  for step in script.steps {
+    match step.command {
+      :act(id, action) => player.act(id, action) catch e {
+        message = match e {
+          Problem(problem) => problem.message
+          Refusal(refusal) => refusal.message
+        }
+
+        fail Mistake { line_number: step.line_number, message }
+      }
+      :run(ticks) => for _ in 0..ticks { player.network.tick(watch) }
+      :settle => player.network.settle(watch)
+      :show => print(report.takeoffs(script.names, player.network))
+    }
+  }
+}
+
+fn Player.act(edit self, id: NodeId, action: Action) {
+  is_running = @network.laptops[id].is_running
+  match action {
+    :offline => @network.set_online(id, false)
+    :online => @network.set_online(id, true)
+    :restart if is_running => fail Problem { message: "{@names[id]} hasn't crashed" }
+    :restart => @network.restart(id)
+    _ if not is_running => fail Problem { message: "{@names[id]} has crashed, and needs a restart" }
+    :crash => @network.crash(id)
+    :add(name, kind, quantity) => {
+      item = @network.enter(id, :add(name, kind, quantity))
+      for word in [name, report.item_id(@names, item)] { @items.get_or_insert(word, []).push(item) }
+    }
+    :correct(word, quantity) => _ = @network.enter(id, :correct(@find(id, word), quantity))
+    :remove(word) => _ = @network.enter(id, :remove(@find(id, word)))
+  }
+}
+
+// The item that a name or an id means on one laptop. An item that's counted there comes before
+// removed ones with the same name.
+fn Player.find(self, id: NodeId, word: Str) -> Item {
+  takeoff = @network.cluster.nodes[id].saved.takeoff
+  added = @items.get(word) else fail Refusal.unknown_item
+  known = added.filter(item => takeoff.entries.has(item))
+  counted = known.filter(item => takeoff.counted(item) is not none)
+  candidates = if counted.is_empty() { known } else { counted }
+  match candidates {
+    [] => fail Refusal.unknown_item
+    [item] => item
+    else => {
+      ids = candidates.map(item => report.item_id(@names, item)).join(", ")
+      fail Problem { message: "several items are called {word}, so use one of their ids: {ids}" }
+    }
+  }
+}
