@@ -2,10 +2,11 @@
 import cli
 import io
 import system
-import ./network { Delay, Faults, Network, Percent }
+import ./network { Delay, Event, Faults, Network, Percent }
 import ./playback
 import ./report
 import ./script { Mistake }
+import ./stress { Workload }
 
 // Simulates estimators' laptops that keep one takeoff in step over a bad network.
 data Options {
@@ -20,6 +21,16 @@ data Options {
 
 type Command =
   | play(script: cli.FileOrDash)  // play a script, from a file or from - for standard input
+  | stress(Stress)                // make random edits, and check what every laptop ends with
+
+type LaptopCount = u32 where it >= 1, "has to be at least 1"
+
+data Stress {
+  laptops: LaptopCount = 4,  // how many laptops there are
+  edits: Size = 1000,        // how many edits they make in all
+  crashes: Percent = 1,      // the percent chance in each tick that a laptop crashes
+  outages: Percent = 1,      // the percent chance in each tick that a laptop goes offline
+}
 
 Options is cli.Cli { command as "COMMAND" }
 
@@ -31,13 +42,17 @@ fn Options.network(self, laptop_count: Size) -> Network {
   Network(laptop_count, @keep, faults, @seed)
 }
 
+fn Options.watch(self, names: [Text], event: Event) {
+  if @trace { Console.print(report.event(names, event)) }
+}
+
 fn play(options: Options, text: Str) {
   parsed = script.parse(text)
   playback.play(
     parsed,
     options.network(parsed.names.size),
     listing => Console.print(listing),
-    event => if options.trace { Console.print(report.event(parsed.names, event)) },
+    event => options.watch(parsed.names, event),
   )
 }
 
@@ -54,6 +69,24 @@ fn play_file(options: Options, file: cli.FileOrDash) -> u8 {
   0
 }
 
+fn run_stress(options: Options, settings: Stress) -> u8 {
+  names = List.filled_by(settings.laptops, id => "laptop{id + 1}")
+  workload = Workload {
+    edits: settings.edits,
+    crashes: settings.crashes,
+    outages: settings.outages,
+  }
+
+  var network = options.network(names.size)
+  audit = stress.run(edit network, workload, options.seed, event => options.watch(names, event))
+  Console.print(report.traffic(network))
+  audit.check(network) catch violation { return report_error(exit_failed, violation.message) }
+
+  Console.print(report.totals(network.cluster.nodes[0].saved.takeoff))
+  Console.print("every laptop has just what was entered")
+  0
+}
+
 fn report_error(exit_code: u8, message: Str) -> u8 {
   io.report(exit_code, "takeoff: {system.unquoted_line(message)}")
 }
@@ -62,5 +95,6 @@ fn main() -> u8 {
   options = cli.read<Options>("takeoff") catch e { return cli.report(e) }
   match options.command {
     :play(file) => play_file(options, file)
+    :stress(settings) => run_stress(options, settings)
   }
 }

@@ -87,3 +87,21 @@ test "a wrong option or an unreadable script exits with 2" with scenarios {
       == 2
   })
 }
+
+test "a stress run reports its traffic and its audit" with scenarios {
+  with_tool(() => {
+    expect run_command("stress --edits 50").stdout.ends_with("has just what was entered\n")
+    expect run_command("stress --edits 0") == CommandResult {
+      stdout: """
+        ticks: 0
+        sent: ranges 0, acknowledgments 0, repair requests 0, full copies 0
+        faults: lost 0, repeated 0, crashes 0
+        totals: length 0, area 0, count 0
+        every laptop has just what was entered
+
+        """,
+    }
+
+    expect run_command("stress --laptops 0").exit_code == 2
+  })
+}

@@ -99,3 +99,14 @@ pub fn event(names: [Text], happened: Event) -> Text {
 }
 
 fn item_count(takeoff: Takeoff) -> Text { takeoff.entries.size.with_noun("item", "items") }
+
+// What happened on the network in a whole run.
+pub fn traffic(network: Network) -> Text {
+  counts = network.counts
+  [
+    "ticks: {network.now}",
+    "sent: ranges {counts.ranges}, acknowledgments {counts.acknowledgments}, "
+      + "repair requests {counts.repair_requests}, full copies {counts.full_copies}",
+    "faults: lost {counts.lost}, repeated {counts.repeated}, crashes {counts.crashes}",
+  ].join("\n")
+}
