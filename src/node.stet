@@ -3,7 +3,7 @@
 //
 // A node numbers every change to its copy, whether its own estimator made it or a peer passed it
 // on. So a measurement reaches everyone even if its author goes offline after telling one peer.
-import ./entry { Entry, NodeId, Quantity }
+import ./entry { Entry, NodeId, Quantity, Reading }
 import ./takeoff { Item, Kind, Takeoff }
 
 // The sender's changes from `after + 1` to `through`. Each item that they touched is in `changes`
@@ -18,6 +18,15 @@ pub type Message =
   | acknowledgment(Int)  // I have all of your changes up to this one
   | repair_request       // your range starts after changes that I don't have
   | full_copy(FullCopy)
+
+// The items that the message carries.
+pub spec fn Message.contents(self) -> Takeoff? {
+  match self {
+    :range(range) => range.changes
+    :full_copy(full) => full.takeoff
+    :acknowledgment(_) | :repair_request => none
+  }
+}
 
 // What a node keeps on disk. Its caller saves this whole, before it sends what a call returned.
 pub type Saved {
@@ -64,9 +73,18 @@ pub fn Node.new(id: NodeId, node_count: Size, log_limit: Size) -> Node {
 
 // Starts again from what was saved. The node then sends each peer an empty range at its latest
 // change, which the peer either acknowledges or finds to be a gap.
-pub fn Node.restart(edit self) { @memory = Memory(@saved.received.size) }
+pub fn Node.restart(edit self) {
+  claim identical(@saved, old @saved)
+
+  @memory = Memory(@saved.received.size)
+}
 
 pub fn Node.add(edit self, name: Str, kind: Kind, quantity: Quantity) -> Item {
+  claim @saved.takeoff.includes(old @saved.takeoff)
+  claim if succeeds and not (old @saved.takeoff.entries).has(result) {
+    @saved.takeoff.counted(result) == quantity
+  }
+
   check_quantity(kind, quantity)
   @saved.items_added += 1
   item = Item { author: @id, number: @saved.items_added, name, kind }
@@ -75,6 +93,9 @@ pub fn Node.add(edit self, name: Str, kind: Kind, quantity: Quantity) -> Item {
 }
 
 pub fn Node.correct(edit self, item: Item, quantity: Quantity) {
+  claim @saved.takeoff.includes(old @saved.takeoff)
+  claim if succeeds { @saved.takeoff.counted(item) == quantity }
+
   var entry = copy (@saved.takeoff.entries.get(item) else fail Refusal.unknown_item)
   if entry.is_removed { fail Refusal.removed_item }
   check_quantity(item.kind, quantity)
@@ -84,6 +105,9 @@ pub fn Node.correct(edit self, item: Item, quantity: Quantity) {
 
 // Removing an item again dismisses any measurements that its first removal had set aside.
 pub fn Node.remove(edit self, item: Item) {
+  claim @saved.takeoff.includes(old @saved.takeoff)
+  claim if succeeds { @saved.takeoff.has_removed(item) }
+
   var entry = copy (@saved.takeoff.entries.get(item) else fail Refusal.unknown_item)
   if entry.is_removed and entry.standing().is_empty() { fail Refusal.removed_item }
   entry.remove()
@@ -118,6 +142,33 @@ pub fn Node.range_for(self, peer: NodeId) -> Range? {
 
 // Handles a message, and returns the reply to its sender.
 pub fn Node.receive(edit self, sender: NodeId, message: Message) -> Message? {
+  // A range is refused exactly when there's a gap before it, and a request gets the whole takeoff.
+  spec is_gap = message is :range(range) and range.after > (old @saved.received)[sender]
+  claim (result is some(:repair_request)) == is_gap
+  claim if is_gap { identical(self, old self) }
+  claim if message is :repair_request {
+    result is some(:full_copy(full)) and identical(full.takeoff, @saved.takeoff)
+  }
+
+  // Nothing is forgotten, and no removed item comes back.
+  claim @saved.takeoff.includes(old @saved.takeoff)
+  claim every item: Item {
+    if (old @saved.takeoff).has_removed(item) { @saved.takeoff.counted(item) is none }
+  }
+
+  // A measurement stays, unless the message says that this very one was corrected or removed.
+  claim every item: Item, author: NodeId, reading: Reading {
+    if (old @saved.takeoff).stands(item, author, reading) {
+      @saved.takeoff.stands(item, author, reading)
+        or (message.contents() is some(sent) and sent.is_past(item, author, reading))
+    }
+  }
+
+  // What the node already knows changes nothing when it arrives again.
+  claim if message.contents() is some(sent) and (old @saved.takeoff).includes(sent) {
+    identical(@saved.takeoff, old @saved.takeoff)
+  }
+
   match message {
     :range(range) if range.after > @saved.received[sender] => :repair_request
     :range(range) => @accept(sender, range.through, range.changes)

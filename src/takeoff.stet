@@ -1,6 +1,6 @@
 // One copy of the takeoff. A range of changes is a takeoff too, with only the items that changed,
 // so ranges and full copies are merged by the same rule.
-import ./entry { Entry, NodeId, Quantity }
+import ./entry { Entry, NodeId, Quantity, Reading }
 
 pub type Kind = length | area | count
 
@@ -30,6 +30,20 @@ pub spec fn Takeoff.has_removed(self, item: Item) -> Bool {
   @entries.get(item) is some(entry) and entry.is_removed
 }
 
+// Whether this is the author's measurement of the item, and nobody has replaced it.
+pub spec fn Takeoff.stands(self, item: Item, author: NodeId, reading: Reading) -> Bool {
+  @entries.get(item) is some(entry)
+    and entry.readings.get(author) == reading
+    and not reading.is_replaced
+}
+
+// Whether this copy has heard that the measurement was corrected or removed.
+pub spec fn Takeoff.is_past(self, item: Item, author: NodeId, reading: Reading) -> Bool {
+  @entries.get(item) is some(entry)
+    and entry.readings.get(author) is some(later)
+    and later.is_after(reading)
+}
+
 // The quantity that counts for the item, or none if it's unknown or removed.
 pub fn Takeoff.counted(self, item: Item) -> Quantity? { (try @entries.get(item)).counted() }
 
@@ -51,6 +65,16 @@ pub fn Takeoff.merge(edit self, item: Item, entry: Entry) -> Bool {
   claim result or identical(self, old self)
   claim every other: Item {
     other == item or identical(@entries.get(other), (old @entries).get(other))
+  }
+
+  claim @has_removed(item) == ((old self).has_removed(item) or entry.is_removed)
+  claim every author, reading in @entries[item].readings {
+    entry.readings.get(author) == reading
+      or ((old @entries).get(item) is some(before) and before.readings.get(author) == reading)
+  }
+
+  claim if not (old @entries).has(item) or entry.includes((old @entries)[item]) {
+    @counted(item) == entry.counted()
   }
 
   if edit @entries.get(item) is some(mine) { return mine.merge(entry) }
