@@ -1,9 +1,11 @@
 // The nodes and the messages between them, with no rule about timing. The caller decides which
 // message arrives next, how often, and when a node restarts. So what holds here holds on any
 // network that loses, delays, reorders and repeats messages.
+part proofs/cluster
+
 import ./entry { NodeId, Quantity }
-import ./node { Message, Node }
-import ./takeoff { Item, Kind }
+import ./node { Message, Node, Saved }
+import ./takeoff { Item, Kind, Takeoff }
 
 pub type Edit = add(Text, Kind, Quantity) | correct(Item, Quantity) | remove(Item)
 
@@ -15,6 +17,42 @@ pub type Cluster {
   pub readonly in_flight: Map<PacketId, Packet>,
   packets_sent: Int,
 }
+  claim every id, node in @nodes { node.id == id and node.saved.received.size == @nodes.size }
+  claim all_gapless(@nodes)
+  claim every _, packet in @in_flight {
+    packet.sender < @nodes.size
+      and packet.receiver < @nodes.size
+      and is_truthful(packet.message, @nodes[packet.sender], packet.receiver)
+  }
+
+spec fn all_gapless(nodes: [Node]) -> Bool {
+  every sender in 0..nodes.size, receiver in 0..nodes.size {
+    sender == receiver or is_gapless(nodes[sender], nodes[receiver])
+  }
+}
+
+// The receiver really has every change up to the one that it has recorded, and the sender doesn't
+// think that it has more.
+spec fn is_gapless(sender: Node, receiver: Node) -> Bool {
+  received = receiver.saved.received.get(sender.id) else return false
+  acknowledged = sender.acknowledged().get(receiver.id) else return false
+  0 <= acknowledged <= received <= sender.saved.latest_change
+    and sender.saved.is_covered_by(receiver.saved.takeoff, 0, received)
+}
+
+// What a message says of its sender stays true, however late it arrives.
+spec fn is_truthful(message: Message, sender: Node, receiver: NodeId) -> Bool {
+  saved = sender.saved
+  match message {
+    :range(range) => range.through <= saved.latest_change
+      and saved.is_covered_by(range.changes, range.after, range.through)
+    :full_copy(full) =>
+      full.through <= saved.latest_change and saved.is_covered_by(full.takeoff, 0, full.through)
+    :acknowledgment(through) =>
+      saved.received.get(receiver) is some(received) and through <= received
+    :repair_request => true
+  }
+}
 
 pub fn Cluster.new(node_count: Size, log_limit: Size) -> Cluster {
   nodes = List.filled_by(node_count, id => Node(id, node_count, log_limit))
@@ -23,14 +61,23 @@ pub fn Cluster.new(node_count: Size, log_limit: Size) -> Cluster {
 
 // Makes an estimator's edit on one node, and returns the item that it touched.
 pub fn Cluster.enter(edit self, id: NodeId, change: Edit) -> Item {
+  item = make_edit(edit @nodes[id], change)
+  proof all_stay_gapless(old @nodes, @nodes, id, id, :repair_request)
+  item
+}
+
+fn make_edit(edit node: Node, change: Edit) -> Item {
+  claim node.is_edit_of(old node)
+  claim if fails { identical(node, old node) }
+
   match change {
-    :add(name, kind, quantity) => @nodes[id].add(name, kind, quantity)
+    :add(name, kind, quantity) => node.add(name, kind, quantity)
     :correct(item, quantity) => {
-      @nodes[id].correct(item, quantity)
+      node.correct(item, quantity)
       item
     }
     :remove(item) => {
-      @nodes[id].remove(item)
+      node.remove(item)
       item
     }
   }
@@ -48,18 +95,26 @@ pub fn Cluster.send(edit self, sender: NodeId, receiver: NodeId) -> PacketId? {
 // dropped, so it can arrive again.
 pub fn Cluster.deliver(edit self, id: PacketId) -> PacketId? {
   packet = @in_flight[id]
-  reply = try @nodes[packet.receiver].receive(packet.sender, packet.message)
-  @post(Packet { sender: packet.receiver, receiver: packet.sender, message: reply })
+  reply = @nodes[packet.receiver].receive(packet.sender, packet.message)
+  proof all_stay_gapless(old @nodes, @nodes, packet.receiver, packet.sender, packet.message)
+  @post(Packet { sender: packet.receiver, receiver: packet.sender, message: try reply })
 }
 
 pub fn Cluster.drop(edit self, id: PacketId) { @in_flight.swap_remove(id) }
 
 // Whether no node has anything left to send.
 pub fn Cluster.is_settled(self) -> Bool {
+  claim if result {
+    every a in @nodes, b in @nodes { a.saved.takeoff.includes(b.saved.takeoff) }
+  }
+
   @nodes.all(sender => @nodes.all(peer => not sender.is_waiting_for(peer.id)))
 }
 
 fn Cluster.post(edit self, take packet: Packet) -> PacketId {
+  proved require packet.sender < @nodes.size and packet.receiver < @nodes.size
+  proved require is_truthful(packet.message, @nodes[packet.sender], packet.receiver)
+
   @packets_sent += 1
   @in_flight[@packets_sent] = packet
   @packets_sent

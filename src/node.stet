@@ -35,6 +35,28 @@ pub type Saved {
   pub readonly latest_change: Int,
   // for each peer, the change up to which the takeoff has them all
   pub readonly received: List<Int>,
+  // For each item, the number of the last change that touched it.
+  changed_at: ProofOnly<SpecMap<Item, Int>> = proof_only(SpecMap<Item, Int>()),
+}
+
+pub spec fn Saved.last_change_to(self, item: Item) -> Int { @changed_at.get(item) else 0 }
+
+// Whether `other` has each item that was last touched by a change from `after + 1` to `through`.
+pub spec fn Saved.is_covered_by(self, other: Takeoff, after: Int, through: Int) -> Bool {
+  every item, entry in @takeoff.entries {
+    if after < @last_change_to(item) <= through { other.knows(item, entry) }
+  }
+}
+
+// Whether this is a later state of the same node, in which whatever differs has a new number.
+pub spec fn Saved.follows(self, earlier: Saved) -> Bool {
+  @latest_change >= earlier.latest_change
+    and @takeoff.includes(earlier.takeoff)
+    and every item, entry in @takeoff.entries {
+      @last_change_to(item) > earlier.latest_change
+        or (@last_change_to(item) == earlier.last_change_to(item)
+          and identical(earlier.takeoff.entries.get(item), some(entry)))
+    }
 }
 
 // What a node keeps only in memory.
@@ -52,6 +74,26 @@ pub type Node {
   pub readonly saved: Saved,
   memory: Memory,
   log_limit: Size,
+}
+  claim @id < @saved.received.size == @memory.acknowledged.size
+  claim @memory.log.size <= @saved.latest_change
+  // Every item has a number, and is in the log at that number unless the change was discarded.
+  claim every item, _ in @saved.takeoff.entries {
+    1 <= @saved.last_change_to(item) <= @saved.latest_change
+  }
+  claim every item, _ in @saved.takeoff.entries {
+    at = @saved.last_change_to(item) - 1 - (@saved.latest_change - @memory.log.size)
+    at < 0 or @memory.log[at] == item
+  }
+
+pub spec fn Node.acknowledged(self) -> [Int] { @memory.acknowledged }
+
+// Whether this is the same node after some edits, or none, and no messages.
+pub spec fn Node.is_edit_of(self, earlier: Node) -> Bool {
+  @id == earlier.id
+    and @saved.follows(earlier.saved)
+    and @saved.received == earlier.saved.received
+    and @acknowledged() == earlier.acknowledged()
 }
 
 // The reasons that an estimator's edit is refused.
@@ -80,7 +122,7 @@ pub fn Node.restart(edit self) {
 }
 
 pub fn Node.add(edit self, name: Str, kind: Kind, quantity: Quantity) -> Item {
-  claim @saved.takeoff.includes(old @saved.takeoff)
+  claim @is_edit_of(old self)
   claim if succeeds and not (old @saved.takeoff.entries).has(result) {
     @saved.takeoff.counted(result) == quantity
   }
@@ -93,7 +135,7 @@ pub fn Node.add(edit self, name: Str, kind: Kind, quantity: Quantity) -> Item {
 }
 
 pub fn Node.correct(edit self, item: Item, quantity: Quantity) {
-  claim @saved.takeoff.includes(old @saved.takeoff)
+  claim @is_edit_of(old self)
   claim if succeeds { @saved.takeoff.counted(item) == quantity }
 
   var entry = copy (@saved.takeoff.entries.get(item) else fail Refusal.unknown_item)
@@ -105,7 +147,7 @@ pub fn Node.correct(edit self, item: Item, quantity: Quantity) {
 
 // Removing an item again dismisses any measurements that its first removal had set aside.
 pub fn Node.remove(edit self, item: Item) {
-  claim @saved.takeoff.includes(old @saved.takeoff)
+  claim @is_edit_of(old self)
   claim if succeeds { @saved.takeoff.has_removed(item) }
 
   var entry = copy (@saved.takeoff.entries.get(item) else fail Refusal.unknown_item)
@@ -126,6 +168,12 @@ pub fn Node.is_waiting_for(self, peer: NodeId) -> Bool {
 // The range that covers what the peer hasn't acknowledged, if there's any. The caller sends it on a
 // timer, which is all the retrying that any of the messages need.
 pub fn Node.range_for(self, peer: NodeId) -> Range? {
+  claim (result is not none) == @is_waiting_for(peer)
+  claim if result is some(range) {
+    range.through == @saved.latest_change
+      and @saved.is_covered_by(range.changes, range.after, range.through)
+  }
+
   if not @is_waiting_for(peer) { return none }
 
   // If the log doesn't go back far enough, the range starts where the log does. Only the peer knows
@@ -133,6 +181,8 @@ pub fn Node.range_for(self, peer: NodeId) -> Range? {
   after = max(@memory.acknowledged[peer], @last_discarded())
   var changes = Takeoff()
   for at in after - @last_discarded()..@memory.log.size {
+    invariant @saved.is_covered_by(changes, after, @last_discarded() + at)
+
     item = @memory.log[at]
     _ = changes.merge(item, @saved.takeoff.entries[item])
   }
@@ -151,7 +201,7 @@ pub fn Node.receive(edit self, sender: NodeId, message: Message) -> Message? {
   }
 
   // Nothing is forgotten, and no removed item comes back.
-  claim @saved.takeoff.includes(old @saved.takeoff)
+  claim @saved.follows(old @saved)
   claim every item: Item {
     if (old @saved.takeoff).has_removed(item) { @saved.takeoff.counted(item) is none }
   }
@@ -169,6 +219,10 @@ pub fn Node.receive(edit self, sender: NodeId, message: Message) -> Message? {
     identical(@saved.takeoff, old @saved.takeoff)
   }
 
+  // What the cluster's proof needs: the counters only move as the message allows.
+  claim @has_heard(old self, sender, message)
+  claim if result is some(reply) { @may_reply(sender, reply) }
+
   match message {
     :range(range) if range.after > @saved.received[sender] => :repair_request
     :range(range) => @accept(sender, range.through, range.changes)
@@ -184,8 +238,49 @@ pub fn Node.receive(edit self, sender: NodeId, message: Message) -> Message? {
   }
 }
 
+pub spec fn Node.has_heard(self, earlier: Node, sender: NodeId, message: Message) -> Bool {
+  @id == earlier.id
+    and @saved.received.size == earlier.saved.received.size
+    and (every peer, received in @saved.received {
+      before = earlier.saved.received[peer]
+      received == before
+        or (peer == sender and received > before and match message {
+          :range(range) => range.after <= before
+            and received == range.through
+            and @saved.takeoff.includes(range.changes)
+          :full_copy(full) => received == full.through and @saved.takeoff.includes(full.takeoff)
+          :acknowledgment(_) | :repair_request => false
+        })
+    })
+    and every peer, acknowledged in @acknowledged() {
+      before = earlier.acknowledged()[peer]
+      acknowledged == before
+        or (peer == sender
+          and message is :acknowledgment(through)
+          and before < acknowledged == through)
+    }
+}
+
+pub spec fn Node.may_reply(self, peer: NodeId, reply: Message) -> Bool {
+  match reply {
+    :range(_) => false
+    :acknowledgment(through) => @saved.received.get(peer) == through
+    :repair_request => true
+    :full_copy(full) =>
+      full.through == @saved.latest_change and identical(full.takeoff, @saved.takeoff)
+  }
+}
+
 // A repeat is acknowledged too, since the first acknowledgment may have been lost.
 fn Node.accept(edit self, sender: NodeId, through: Int, changes: Takeoff) -> Message {
+  claim @id == old @id and @saved.follows(old @saved) and @acknowledged() == old @acknowledged()
+  claim @saved.received
+    == (old @saved.received).with_item_at(sender, max((old @saved.received)[sender], through))
+  claim through <= (old @saved.received)[sender] or @saved.takeoff.includes(changes)
+  claim result == :acknowledgment(@saved.received[sender])
+  claim @saved.takeoff.only_gains(old @saved.takeoff, changes)
+  claim if (old @saved.takeoff).includes(changes) { identical(@saved.takeoff, old @saved.takeoff) }
+
   if through > @saved.received[sender] {
     for item, entry in changes.entries { @record(item, entry) }
     @saved.received[sender] = through
@@ -197,8 +292,11 @@ fn Node.accept(edit self, sender: NodeId, through: Int, changes: Takeoff) -> Mes
 // Merges an entry, and gives it the next number if it changed anything. What the node already knew
 // gets no number, which is what stops a change from circling the network forever.
 fn Node.record(edit self, item: Item, entry: Entry) {
+  claim @is_edit_of(old self) and @saved.takeoff.knows(item, entry)
+
   if not @saved.takeoff.merge(item, entry) { return }
   @saved.latest_change += 1
+  @saved.changed_at = proof_only(@saved.changed_at.with_entry(item, @saved.latest_change))
   @memory.log.push_back(item)
   @discard_old_changes()
 }

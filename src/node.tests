@@ -4,6 +4,11 @@ const cy = 2
 
 fn new_node(id: NodeId) -> Node { Node(id, 3, log_limit: 4) }
 
+// All that a node can change. A Node has no `==`, since one of its fields is only for proofs.
+fn Node.state(self) -> (Takeoff, Int, Int, List<Int>, Memory) {
+  (@saved.takeoff, @saved.items_added, @saved.latest_change, @saved.received, @memory)
+}
+
 fn range_to(sender: Node, peer: NodeId) -> Range {
   sender.range_for(peer) else panic("the test has made a change to send")
 }
@@ -48,7 +53,7 @@ test "a refused edit changes nothing" {
   expect node.remove(wall) fails :removed_item
   expect node.correct(Item { ..wall, number: 9 }, 11) fails :unknown_item
   expect node.remove(Item { ..wall, number: 9 }) fails :unknown_item
-  expect node == before
+  expect node.state() == before.state()
 }
 
 test "a range covers what isn't acknowledged, and has each item once" {
@@ -92,7 +97,7 @@ test "a range that skips even one change isn't applied" {
   sync(edit a, edit c)
   _ = a.add("wall", :length, 10)
   expect b.receive(ann, :range(range_to(a, cy))) == :repair_request
-  expect b == new_node(bob)
+  expect b.state() == new_node(bob).state()
 }
 
 test "a repair keeps my unsent measurements, and my deletions" {

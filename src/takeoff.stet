@@ -44,6 +44,20 @@ pub spec fn Takeoff.is_past(self, item: Item, author: NodeId, reading: Reading) 
     and later.is_after(reading)
 }
 
+// Whether every reading here comes from one of the two copies.
+pub spec fn Takeoff.only_gains(self, earlier: Takeoff, other: Takeoff) -> Bool {
+  every item, entry in @entries {
+    every author, reading in entry.readings {
+      earlier.reading(item, author) == reading or other.reading(item, author) == reading
+    }
+  }
+}
+
+pub spec fn Takeoff.reading(self, item: Item, author: NodeId) -> Reading? {
+  entry = @entries.get(item) else return none
+  entry.readings.get(author)
+}
+
 // The quantity that counts for the item, or none if it's unknown or removed.
 pub fn Takeoff.counted(self, item: Item) -> Quantity? { (try @entries.get(item)).counted() }
 

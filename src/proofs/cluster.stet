@@ -1,0 +1,107 @@
+// Why the cluster's claims survive a change to one node.
+part of cluster
+
+// A copy that has gained something still covers what it did.
+proof fn cover_survives_receiver(
+  saved: Saved,
+  smaller: Takeoff,
+  larger: Takeoff,
+  after: Int,
+  through: Int,
+) {
+  require saved.is_covered_by(smaller, after, through), larger.includes(smaller)
+  claim saved.is_covered_by(larger, after, through)
+}
+
+// Whatever a sender has changed since has a later number, so it's outside the range.
+proof fn cover_survives_sender(
+  earlier: Saved,
+  later: Saved,
+  other: Takeoff,
+  after: Int,
+  through: Int,
+) {
+  require later.follows(earlier)
+  claim if through <= earlier.latest_change and earlier.is_covered_by(other, after, through) {
+    later.is_covered_by(other, after, through)
+  }
+}
+
+// A node that has taken in a message is still gapless. This is where the gap rule matters: what it
+// had before and what the range brought only join up because the range started early enough.
+proof fn receiver_stays_gapless(
+  sender: Node,
+  before: Node,
+  after: Node,
+  source: NodeId,
+  message: Message,
+) {
+  require is_gapless(sender, before)
+  require after.saved.follows(before.saved), after.has_heard(before, source, message)
+  require source != sender.id or is_truthful(message, sender, before.id)
+  claim is_gapless(sender, after)
+
+  spec had = before.saved.received[sender.id]
+  cover_survives_receiver(sender.saved, before.saved.takeoff, after.saved.takeoff, 0, had)
+  if after.saved.received[sender.id] != had {
+    match message {
+      :range(range) => cover_survives_receiver(
+        sender.saved, range.changes, after.saved.takeoff, range.after, range.through,
+      )
+      :full_copy(full) =>
+        cover_survives_receiver(sender.saved, full.takeoff, after.saved.takeoff, 0, full.through)
+      :acknowledgment(_) | :repair_request => {}
+    }
+  }
+}
+
+proof fn sender_stays_gapless(
+  before: Node,
+  after: Node,
+  receiver: Node,
+  source: NodeId,
+  message: Message,
+) {
+  require is_gapless(before, receiver)
+  require after.saved.follows(before.saved), after.has_heard(before, source, message)
+  require source != receiver.id or is_truthful(message, receiver, before.id)
+  claim is_gapless(after, receiver)
+
+  cover_survives_sender(
+    before.saved,
+    after.saved,
+    receiver.saved.takeoff,
+    0,
+    receiver.saved.received[before.id],
+  )
+}
+
+// An edit moves the counters no more than a repair request does, so that stands in for one.
+proof fn all_stay_gapless(
+  before: [Node],
+  after: [Node],
+  id: NodeId,
+  source: NodeId,
+  message: Message,
+) {
+  require id < before.size, source < before.size, after.size == before.size
+  require every at in 0..before.size { at == id or identical(after[at], before[at]) }
+  require every at, node in before { node.id == at }
+  require all_gapless(before)
+  require after[id].saved.follows(before[id].saved),
+    after[id].has_heard(before[id], source, message)
+  require is_truthful(message, before[source], id)
+  claim all_gapless(after)
+
+  prove every sender in 0..after.size, receiver in 0..after.size {
+    if sender != receiver { is_gapless(after[sender], after[receiver]) }
+  } by {
+    if receiver == id {
+      receiver_stays_gapless(before[sender], before[id], after[id], source, message)
+    }
+
+    if sender == id {
+      sender_stays_gapless(before[id], after[id], before[receiver], source, message)
+    }
+  }
+}
