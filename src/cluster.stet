@@ -24,6 +24,14 @@ pub type Cluster {
       and packet.receiver < @nodes.size
       and is_truthful(packet.message, @nodes[packet.sender], packet.receiver)
   }
+  // No edit, message or restart makes a node forget anything, or counts a removed item again.
+  claim every method {
+    @nodes.size == old @nodes.size and every id, before in old @nodes {
+      @nodes[id].saved.takeoff.includes(before.saved.takeoff) and every item: Item {
+        if before.saved.takeoff.has_removed(item) { @nodes[id].saved.takeoff.counted(item) is none }
+      }
+    }
+  }
 
 spec fn all_gapless(nodes: [Node]) -> Bool {
   every sender in 0..nodes.size, receiver in 0..nodes.size {
@@ -104,11 +112,20 @@ pub fn Cluster.drop(edit self, id: PacketId) { @in_flight.swap_remove(id) }
 
 // Whether no node has anything left to send.
 pub fn Cluster.is_settled(self) -> Bool {
+  // Then they all have the same measurements, and count the same quantity for every item.
   claim if result {
-    every a in @nodes, b in @nodes { a.saved.takeoff.includes(b.saved.takeoff) }
+    every a in @nodes, b in @nodes { a.saved.takeoff.agrees_with(b.saved.takeoff) }
   }
 
-  @nodes.all(sender => @nodes.all(peer => not sender.is_waiting_for(peer.id)))
+  is_settled = @nodes.all(sender => @nodes.all(peer => not sender.is_waiting_for(peer.id)))
+  if is_settled {
+    prove every a in @nodes, b in @nodes { a.saved.takeoff.includes(b.saved.takeoff) }
+    prove every a in @nodes, b in @nodes { a.saved.takeoff.agrees_with(b.saved.takeoff) } by {
+      mutual_inclusion_is_agreement(a.saved.takeoff, b.saved.takeoff)
+    }
+  }
+
+  is_settled
 }
 
 fn Cluster.post(edit self, take packet: Packet) -> PacketId {

@@ -196,6 +196,10 @@ pub fn Node.receive(edit self, sender: NodeId, message: Message) -> Message? {
   spec is_gap = message is :range(range) and range.after > (old @saved.received)[sender]
   claim (result is some(:repair_request)) == is_gap
   claim if is_gap { identical(self, old self) }
+  claim if message is :range(Range { through, .. }) | :full_copy(FullCopy { through, .. }) {
+    is_gap or (result is some(:acknowledgment(acknowledged)) and acknowledged >= through)
+  }
+
   claim if message is :repair_request {
     result is some(:full_copy(full)) and identical(full.takeoff, @saved.takeoff)
   }

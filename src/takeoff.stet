@@ -26,6 +26,13 @@ pub spec fn Takeoff.includes(self, other: Takeoff) -> Bool {
   every item, entry in other.entries { @knows(item, entry) }
 }
 
+pub spec fn Takeoff.agrees_with(self, other: Takeoff) -> Bool {
+  every item: Item {
+    @counted(item) == other.counted(item)
+      and every author: NodeId { @reading(item, author) == other.reading(item, author) }
+  }
+}
+
 pub spec fn Takeoff.has_removed(self, item: Item) -> Bool {
   @entries.get(item) is some(entry) and entry.is_removed
 }
@@ -63,6 +70,9 @@ pub fn Takeoff.counted(self, item: Item) -> Quantity? { (try @entries.get(item))
 
 // The sum of the items of one kind, in thousandths. It may be too large for a Quantity.
 pub fn Takeoff.total(self, kind: Kind) -> i128 {
+  claim result == @entries.entry_list()
+    .sum(it => if it.key.kind == kind { it.value.counted()?.units else 0 } else { 0 })
+
   var total: i128 = 0
   for item, entry in @entries {
     if item.kind == kind and entry.counted() is some(quantity) { total += quantity.units }

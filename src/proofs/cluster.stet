@@ -105,3 +105,8 @@ proof fn all_stay_gapless(
     }
   }
 }
+
+proof fn mutual_inclusion_is_agreement(a: Takeoff, b: Takeoff) {
+  require a.includes(b), b.includes(a)
+  claim a.agrees_with(b)
+}
