@@ -33,7 +33,7 @@ pub type Saved {
   pub readonly takeoff: Takeoff,
   pub readonly items_added: Int,
   pub readonly latest_change: Int,
-  // for each peer, the change up to which the takeoff has them all
+  // For each peer, the number up to which the takeoff has all of that peer's changes.
   pub readonly received: List<Int>,
   // For each item, the number of the last change that touched it.
   changed_at: ProofOnly<SpecMap<Item, Int>> = proof_only(SpecMap<Item, Int>()),
@@ -242,6 +242,7 @@ pub fn Node.receive(edit self, sender: NodeId, message: Message) -> Message? {
   }
 }
 
+// Whether the counters have moved only as far as the message justifies.
 pub spec fn Node.has_heard(self, earlier: Node, sender: NodeId, message: Message) -> Bool {
   @id == earlier.id
     and @saved.received.size == earlier.saved.received.size
@@ -265,6 +266,7 @@ pub spec fn Node.has_heard(self, earlier: Node, sender: NodeId, message: Message
     }
 }
 
+// Whether the reply describes this node as it is now.
 pub spec fn Node.may_reply(self, peer: NodeId, reply: Message) -> Bool {
   match reply {
     :range(_) => false

@@ -13,20 +13,6 @@ proof fn cover_survives_receiver(
   claim saved.is_covered_by(larger, after, through)
 }
 
-// Whatever a sender has changed since has a later number, so it's outside the range.
-proof fn cover_survives_sender(
-  earlier: Saved,
-  later: Saved,
-  other: Takeoff,
-  after: Int,
-  through: Int,
-) {
-  require later.follows(earlier)
-  claim if through <= earlier.latest_change and earlier.is_covered_by(other, after, through) {
-    later.is_covered_by(other, after, through)
-  }
-}
-
 // A node that has taken in a message is still gapless. This is where the gap rule matters: what it
 // had before and what the range brought only join up because the range started early enough.
 proof fn receiver_stays_gapless(
@@ -55,28 +41,9 @@ proof fn receiver_stays_gapless(
   }
 }
 
-proof fn sender_stays_gapless(
-  before: Node,
-  after: Node,
-  receiver: Node,
-  source: NodeId,
-  message: Message,
-) {
-  require is_gapless(before, receiver)
-  require after.saved.follows(before.saved), after.has_heard(before, source, message)
-  require source != receiver.id or is_truthful(message, receiver, before.id)
-  claim is_gapless(after, receiver)
-
-  cover_survives_sender(
-    before.saved,
-    after.saved,
-    receiver.saved.takeoff,
-    0,
-    receiver.saved.received[before.id],
-  )
-}
-
-// An edit moves the counters no more than a repair request does, so that stands in for one.
+// As a sender, the node that changed needs no step: whatever it changed has a later number than any
+// that a peer has received. An edit moves the counters no more than a repair request does, so
+// `Cluster.enter` passes one as the message.
 proof fn all_stay_gapless(
   before: [Node],
   after: [Node],
@@ -98,10 +65,6 @@ proof fn all_stay_gapless(
   } by {
     if receiver == id {
       receiver_stays_gapless(before[sender], before[id], after[id], source, message)
-    }
-
-    if sender == id {
-      sender_stays_gapless(before[id], after[id], before[receiver], source, message)
     }
   }
 }
