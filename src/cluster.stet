@@ -110,22 +110,14 @@ pub fn Cluster.deliver(edit self, id: PacketId) -> PacketId? {
 
 pub fn Cluster.drop(edit self, id: PacketId) { @in_flight.swap_remove(id) }
 
-// Whether no node has anything left to send.
-pub fn Cluster.is_settled(self) -> Bool {
-  // Then they all have the same measurements, and count the same quantity for every item.
-  claim if result {
-    every a in @nodes, b in @nodes { a.saved.takeoff.agrees_with(b.saved.takeoff) }
-  }
+// Whether two nodes have nothing left to send each other.
+pub fn Cluster.are_in_step(self, a: NodeId, b: NodeId) -> Bool {
+  // Then they have the same measurements, and count the same quantity for every item.
+  claim if result { @nodes[a].saved.takeoff.agrees_with(@nodes[b].saved.takeoff) }
 
-  is_settled = @nodes.all(sender => @nodes.all(peer => not sender.is_waiting_for(peer.id)))
-  if is_settled {
-    prove every a in @nodes, b in @nodes { a.saved.takeoff.includes(b.saved.takeoff) }
-    prove every a in @nodes, b in @nodes { a.saved.takeoff.agrees_with(b.saved.takeoff) } by {
-      mutual_inclusion_is_agreement(a.saved.takeoff, b.saved.takeoff)
-    }
-  }
-
-  is_settled
+  if @nodes[a].is_waiting_for(b) or @nodes[b].is_waiting_for(a) { return false }
+  proof mutual_inclusion_is_agreement(@nodes[a].saved.takeoff, @nodes[b].saved.takeoff)
+  true
 }
 
 fn Cluster.post(edit self, take packet: Packet) -> PacketId {

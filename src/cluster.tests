@@ -150,8 +150,8 @@ test "every laptop shows just what the model does, and all agree after two clean
   // Packets from long ago change nothing.
   for id in run.cluster.in_flight.keys() { _ = run.deliver(id) }
 
-  expect run.cluster.is_settled()
   for node in run.cluster.nodes {
+    for peer in 0..node_count { expect run.cluster.are_in_step(node.id, peer) }
     expect run.model.known[node.id].size == run.model.events.size
     expect node.saved.takeoff == run.cluster.nodes[0].saved.takeoff
     run.model.check(node)

@@ -17,6 +17,13 @@ pub data Reading {
 
 // Every field takes part in this order, so two readings only tie if they're equal.
 pub fn Reading.is_after(self, other: Reading) -> Bool {
+  claim if @revision != other.revision { result == (@revision > other.revision) }
+
+  // Being replaced can't be undone.
+  claim if @revision == other.revision and @quantity == other.quantity {
+    result == (@is_replaced and not other.is_replaced)
+  }
+
   if @revision != other.revision { return @revision > other.revision }
   if @quantity != other.quantity { return @quantity > other.quantity }
   @is_replaced and not other.is_replaced

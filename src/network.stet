@@ -100,9 +100,11 @@ pub fn Network.tick(edit self, watch: fn(Event)) {
 // Runs with no new faults until nothing is in flight, and the laptops that can reach each other
 // have nothing more to say.
 pub fn Network.settle(edit self, watch: fn(Event)) {
+  claim @reachable_laptops_agree()
+
   faults = replace(edit @faults, no_faults)
   loop {
-    if not @has_unacknowledged_changes() {
+    if @is_settled() {
       // Skip to the next straggler, which may still bring news from a laptop that's gone.
       next = @arrivals.peek() else break
       @now = next.tick - 1
@@ -118,9 +120,26 @@ fn Network.is_reachable(self, id: NodeId) -> Bool {
   @laptops[id].is_running and @laptops[id].is_online
 }
 
-fn Network.has_unacknowledged_changes(self) -> Bool {
-  present = @cluster.nodes.map(node => node.id).filter(id => @is_reachable(id))
-  present.any(sender => present.any(peer => @cluster.nodes[sender].is_waiting_for(peer)))
+// Whether all the laptops that can reach each other are in step.
+pub fn Network.is_settled(self) -> Bool {
+  claim if result { @reachable_laptops_agree() }
+
+  for a in 0..@laptops.size {
+    for b in 0..@laptops.size {
+      if @is_reachable(a) and @is_reachable(b) and not @cluster.are_in_step(a, b) { return false }
+    }
+  }
+
+  true
+}
+
+pub spec fn Network.reachable_laptops_agree(self) -> Bool {
+  every a, first in @cluster.nodes, b, second in @cluster.nodes {
+    if @laptops.get(a) == Laptop { is_running: true, is_online: true }
+        and @laptops.get(b) == Laptop { is_running: true, is_online: true } {
+      first.saved.takeoff.agrees_with(second.saved.takeoff)
+    }
+  }
 }
 
 fn Network.transmit(edit self, id: PacketId, watch: fn(Event)) {

@@ -26,14 +26,14 @@ test "whatever the faults, the network settles with the wall counted once" (
   network.run(30)
   network.settle(_ => {})
   expect network.lengths() == [10_000, 10_000, 10_000]
-  expect network.cluster.is_settled() and network.cluster.in_flight.is_empty()
+  expect network.is_settled() and network.cluster.in_flight.is_empty()
   expect network.faults == faults
 }
 
 test "retries get through a bad network without its settling" {
   var network = with_a_wall(Faults { loss: 60, repeat: 50, max_delay: 12 }, each(0..10))
   network.run(1000)
-  expect network.cluster.is_settled() and network.lengths() == [10_000, 10_000, 10_000]
+  expect network.is_settled() and network.lengths() == [10_000, 10_000, 10_000]
 }
 
 test "nothing arrives when everything is lost" {

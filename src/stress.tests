@@ -13,7 +13,7 @@ test "whatever goes wrong, every laptop ends with just what was entered" (
   var network = Network(laptop_count, log_limit, faults, seed)
   audit = run(edit network, Workload { edits: 60, crashes, outages }, seed, _ => {})
   expect audit.check(network) succeeds
-  expect network.cluster.is_settled()
+  expect network.is_settled()
 }
 
 test "a run has repairs, conflicts and corrections of removed items" {
