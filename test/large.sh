@@ -1,0 +1,26 @@
+#!/bin/sh
+# Runs the built program, $PROGRAM, on a takeoff far larger than a real one.
+set -e
+
+# Bob is away for 100,000 additions, which is much more than Ann's log keeps.
+awk 'BEGIN {
+  print "laptops ann bob cy"
+  print "bob: offline"
+  print "bob: add area roof 95.2"
+  for (i = 1; i <= 100000; i++) {
+    print "ann: add length wall-" i " 1.5"
+    if (i % 50 == 0) print "settle"
+  }
+  for (i = 1; i <= 50000; i++) print "cy: remove wall-" i
+  print "bob: online"
+  print "run 30"
+  print "settle"
+  print "show"
+}' > script
+"$PROGRAM" play script > out
+test "$(head -n 1 out)" = "ann, bob, cy:"
+test "$(tail -n 1 out)" = "  totals: length 75000, area 95.2, count 0"
+test "$(wc -l < out)" -eq 50003
+
+"$PROGRAM" stress --edits 10000
+"$PROGRAM" stress --laptops 20 --loss 50 --repeat 50 --delay 30 --keep 5
