@@ -17,3 +17,16 @@
 4. Once the network settles, everyone has the same quantities.
 5. Nothing is counted twice, however often a message arrives.
 6. A crash loses nothing that I entered, or that my laptop acknowledged.
+
+## Other rules
+- The set of laptops is fixed for a run, and every laptop talks to every other.
+- A quantity isn't negative, and has at most three decimals. A count is a whole number. Anything
+  else is refused, and never rounded.
+- There are no units: everyone is taken to use the same ones.
+- A correction changes only the quantity. To rename an item or change its kind, remove it and add
+  another. An item that's added again after its removal is a new item.
+- A removed item can't be corrected on a laptop that knows of the removal.
+- In a script, a name means the item that's counted on that laptop, or else a removed one. If that
+  leaves several, the line is refused and lists their ids.
+- Simultaneous corrections to the same quantity aren't shown as a conflict.
+- A script with a line that can't be read doesn't start. A step that can't be taken stops it there.
