@@ -82,18 +82,34 @@ pub fn Network.restart(edit self, id: NodeId) {
 
 // Delivers what's due, and lets the laptops whose timers have run out send their ranges.
 pub fn Network.tick(edit self, watch: fn(Event)) {
+  claim @spares_the_unreachable(old self)
+
   @now += 1
   while @arrivals.peek() is some(next) and next.tick <= @now {
+    invariant @spares_the_unreachable(old self)
+
     arrival = copy next
     @arrivals.pop(is_sooner)
     @arrive(arrival, watch)
   }
 
   for sender in @now % ticks_between_sends..@laptops.size by ticks_between_sends {
+    invariant @spares_the_unreachable(old self)
+
     if not @is_reachable(sender) { continue }
     for receiver in 0..@laptops.size {
+      invariant @spares_the_unreachable(old self)
+
       if @cluster.send(sender, receiver) is some(id) { @transmit(id, watch) }
     }
+  }
+}
+
+// Whether each laptop that has crashed or is offline has heard nothing since the earlier state.
+pub spec fn Network.spares_the_unreachable(self, earlier: Network) -> Bool {
+  @laptops == earlier.laptops and every id, laptop in @laptops {
+    (laptop.is_running and laptop.is_online)
+      or identical(@cluster.nodes.get(id), earlier.cluster.nodes.get(id))
   }
 }
 
@@ -172,6 +188,8 @@ fn Network.transmit(edit self, id: PacketId, watch: fn(Event)) {
 }
 
 fn Network.arrive(edit self, arrival: Arrival, watch: fn(Event)) {
+  claim @spares_the_unreachable(old self)
+
   packet = @cluster.in_flight[arrival.packet]
   if @is_reachable(packet.receiver) {
     if arrival.is_repeat { @counts.repeated += 1 }

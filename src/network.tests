@@ -86,3 +86,27 @@ test "a crash before sending loses the log, so the peers are repaired" {
   network.settle(_ => {})
   expect network.lengths() == [10_000, 10_000, 10_000] and network.counts.full_copies == 2
 }
+
+test "a laptop that goes down neither takes nor answers what was already in flight" {
+  var network = with_a_wall(no_faults), fates = List<Fate>()
+  network.run(ticks_between_sends)
+  expect network.cluster.in_flight.any((_, packet) => packet.receiver == bob)
+
+  if each(true, false) { network.crash(bob) } else { network.set_online(bob, false) }
+  for _ in 0..20 {
+    network.tick(event => {
+      expect event.packet.sender != bob
+      if event.packet.receiver == bob { fates.push(event.fate) }
+    })
+  }
+
+  expect network.lengths() == [10_000, 0, 10_000]
+  expect not fates.is_empty() and fates.all(fate => fate == :unreachable)
+}
+
+test "an offline laptop sends nothing" {
+  var network = with_a_wall(no_faults)
+  network.set_online(ann, false)
+  network.run(20)
+  expect network.lengths() == [10_000, 0, 0] and network.counts == Counts {}
+}
