@@ -6,7 +6,12 @@ import ./network { Network }
 import ./takeoff { Item, Kind, Takeoff }
 
 data Measurement { author: NodeId, revision: Int, quantity: Quantity }
-data Expected { standing: List<Measurement> = [], is_removed: Bool = false }
+
+data Expected {
+  entered: List<Measurement> = [],
+  standing: List<Measurement> = [],  // those that no edit has replaced
+  is_removed: Bool = false,
+}
 
 pub type Audit { items: Map<Item, Expected> }
 
@@ -16,20 +21,25 @@ pub table Violation | message: Str {
   wrong_removal     | "a removed item came back, or one was lost that nobody removed"
   wrong_measurement | "a measurement was wiped out, or one that was replaced came back"
   wrong_total       | "a total doesn't count each item once"
+  wrong_revision    | "a measurement has the wrong number of revisions behind it"
 }
 
 pub fn Audit.new() -> Audit { Audit { items: Map() } }
 
 // Makes an edit, and notes it. The edit replaces just the measurements that its laptop was showing.
+// The laptop only says which of the entered ones those were, and the audit numbers the new one.
 pub fn Audit.enter(edit self, edit network: Network, id: NodeId, change: Edit) -> Item {
-  seen = if change is :correct(item, _) | :remove(item) { shown(network, id, item) } else { [] }
+  showing = if change is :correct(item, _) | :remove(item) { shown(network, id, item) } else { [] }
   item = network.enter(id, change)
   edit expected = @items.get_or_insert(item, Expected {})
+  seen = expected.entered.filter(measurement => showing.has(measurement))
   expected.standing.retain(measurement => not seen.has(measurement))
   match change {
     :add(_, _, quantity) | :correct(_, quantity) => {
-      revision = network.cluster.nodes[id].saved.takeoff.entries[item].readings[id].revision
-      expected.standing.push(Measurement { author: id, revision, quantity })
+      revision = 1 + (seen.map(it => it.revision).max() else 0)
+      measurement = Measurement { author: id, revision, quantity }
+      expected.entered.push(measurement)
+      expected.standing.push(measurement)
     }
     :remove(_) => expected.is_removed = true
   }
@@ -70,4 +80,12 @@ fn Audit.check_copy(self, takeoff: Takeoff) {
   }
 
   if totals != Kind.all.map(kind => takeoff.total(kind)) { fail Violation.wrong_total }
+
+  // A wrong revision that changes no total today could still decide a later conflict.
+  for item, expected in @items {
+    readings = takeoff.entries[item].readings
+    if expected.standing.any(it => readings[it.author].revision != it.revision) {
+      fail Violation.wrong_revision
+    }
+  }
 }

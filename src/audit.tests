@@ -1,3 +1,4 @@
+import ./entry { Entry }
 import ./network { no_faults }
 
 test "the audit notices each edit that a copy lacks" {
@@ -32,4 +33,43 @@ test "the audit notices an item that nobody entered" {
   _ = network.enter(0, :add("wall", :length, 10))
   network.settle(_ => {})
   expect audit.check(network) fails :wrong_items
+}
+
+// A copy in which the first laptop corrected the wall to 12, and the second to 11, at once. Each
+// reached its quantity in the given number of corrections.
+fn copy_with_conflict(wall: Item, corrections: [Size]) -> Takeoff {
+  var takeoff = Takeoff()
+  for author, count in corrections {
+    var entry = Entry(0, 10)
+    for _ in 0..count {
+      entry.correct(author, if author == 0 { 12 } else { 11 })
+    }
+
+    _ = takeoff.merge(wall, entry)
+  }
+
+  takeoff
+}
+
+test "the audit notices a wrong revision, and a total that counts the wrong correction" {
+  var network = Network(2, 100, no_faults, 1), audit = Audit()
+  wall = audit.enter(edit network, 0, :add("wall", :length, 10))
+  network.settle(_ => {})
+  _ = audit.enter(edit network, 0, :correct(wall, 12))
+  _ = audit.enter(edit network, 1, :correct(wall, 11))
+
+  expect audit.check_copy(copy_with_conflict(wall, [1, 1])) succeeds
+  expect audit.check_copy(copy_with_conflict(wall, [1, 2])) fails :wrong_total
+  expect audit.check_copy(copy_with_conflict(wall, [2, 1])) fails :wrong_revision
+}
+
+test "the audit doesn't take a revision from the laptop that it's checking" {
+  var network = Network(1, 100, no_faults, 1), audit = Audit()
+  wall = audit.enter(edit network, 0, :add("wall", :length, 10))
+  _ = network.enter(0, :correct(wall, 10))  // This leaves the laptop a revision ahead.
+  expect audit.check(network) fails :wrong_revision
+
+  _ = audit.enter(edit network, 0, :correct(wall, 11))
+  expect audit.items[wall].entered.all(it => it.revision < 3)
+  expect audit.check(network) fails :wrong_measurement
 }
