@@ -2,6 +2,7 @@
 import cli
 import io
 import system
+import ./audit { Audit }
 import ./network { Delay, Event, Faults, Network, Percent }
 import ./playback
 import ./report
@@ -70,6 +71,8 @@ fn play_file(options: Options, file: cli.FileOrDash) -> u8 {
 }
 
 fn run_stress(options: Options, settings: Stress) -> u8 {
+  claim (result == 0) == (Audit.check returned _)
+
   names = List.filled_by(settings.laptops, id => "laptop{id + 1}")
   workload = Workload {
     edits: settings.edits,
@@ -79,6 +82,10 @@ fn run_stress(options: Options, settings: Stress) -> u8 {
 
   var network = options.network(names.size)
   audit = stress.run(edit network, workload, options.seed, event => options.watch(names, event))
+  print_verdict(audit, network)
+}
+
+fn print_verdict(audit: Audit, network: Network) -> u8 {
   Console.print(report.traffic(network))
   audit.check(network) catch violation { return report_error(exit_failed, violation.message) }
 

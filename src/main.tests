@@ -105,3 +105,25 @@ test "a stress run reports its traffic and its audit" with scenarios {
     expect run_command("stress --laptops 0").exit_code == 2
   })
 }
+
+// Correct laptops never fail the audit, so this one is given an item behind the audit's back.
+fn fail_an_audit() -> u8 {
+  var network = Network(1, 100, Faults { loss: 0, repeat: 0, max_delay: 1 }, 1)
+  _ = network.enter(0, :add("wall", :length, 10)) catch _ { panic("any laptop can add a wall") }
+  print_verdict(Audit(), network)
+}
+
+test "a failed audit exits with 1, and prints no totals or word of success" with scenarios {
+  scenarios.run(fail_an_audit, autostart: false, () => {
+    expect run_command("stress") == CommandResult {
+      exit_code: 1,
+      stdout: """
+        ticks: 0
+        sent: ranges 0, acknowledgments 0, repair requests 0, full copies 0
+        faults: lost 0, repeated 0, crashes 0
+
+        """,
+      stderr: "takeoff: an item is missing, or is there more than once\n",
+    }
+  })
+}
