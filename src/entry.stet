@@ -49,6 +49,9 @@ pub spec fn Entry.stands(self, author: NodeId, quantity: Quantity) -> Bool {
 
 // Whether this entry has the author's reading, or what has become of it since.
 pub fn Entry.has_reached(self, author: NodeId, reading: Reading) -> Bool {
+  claim result
+    == (@readings.get(author) is some(mine) and (mine == reading or mine.is_after(reading)))
+
   @readings.get(author) is some(mine) and not reading.is_after(mine)
 }
 
@@ -86,6 +89,12 @@ fn Entry.latest(self) -> Reading {
 // The measurements that nobody has replaced, in the order of their authors. An item has several
 // after simultaneous corrections, and a removed one has those that its remover hadn't seen.
 pub fn Entry.standing(self) -> List<(NodeId, Quantity)> {
+  claim every author, reading in @readings {
+    reading.is_replaced or result.has((author, reading.quantity))
+  }
+
+  claim every pair in result { @stands(pair.0, pair.1) }
+
   @readings
     .filter_map((author, reading) => if reading.is_replaced {
       none

@@ -4,7 +4,7 @@
 // A node numbers every change to its copy, whether its own estimator made it or a peer passed it
 // on. So a measurement reaches everyone even if its author goes offline after telling one peer.
 import ./entry { Entry, NodeId, Quantity, Reading }
-import ./takeoff { Item, Kind, Takeoff }
+import ./takeoff { Item, Kind, Takeoff, suits }
 
 // The sender's changes from `after + 1` to `through`. Each item that they touched is in `changes`
 // once, as the sender has it now.
@@ -123,6 +123,9 @@ pub fn Node.restart(edit self) {
 
 pub fn Node.add(edit self, name: Str, kind: Kind, quantity: Quantity) -> Item {
   claim @is_edit_of(old self)
+  claim succeeds == suits(kind, quantity)
+  claim if fails { identical(self, old self) }
+  claim if succeeds { @saved.takeoff.differs_only_at(old @saved.takeoff, result) }
   claim if succeeds and not (old @saved.takeoff.entries).has(result) {
     @saved.takeoff.counted(result) == quantity
   }
@@ -136,6 +139,9 @@ pub fn Node.add(edit self, name: Str, kind: Kind, quantity: Quantity) -> Item {
 
 pub fn Node.correct(edit self, item: Item, quantity: Quantity) {
   claim @is_edit_of(old self)
+  claim succeeds == (old @saved.takeoff).can_correct(item, quantity)
+  claim if fails { identical(self, old self) }
+  claim @saved.takeoff.differs_only_at(old @saved.takeoff, item)
   claim if succeeds { @saved.takeoff.counted(item) == quantity }
 
   var entry = copy (@saved.takeoff.entries.get(item) else fail Refusal.unknown_item)
@@ -148,6 +154,9 @@ pub fn Node.correct(edit self, item: Item, quantity: Quantity) {
 // Removing an item again dismisses any measurements that its first removal had set aside.
 pub fn Node.remove(edit self, item: Item) {
   claim @is_edit_of(old self)
+  claim succeeds == (old @saved.takeoff).can_remove(item)
+  claim if fails { identical(self, old self) }
+  claim @saved.takeoff.differs_only_at(old @saved.takeoff, item)
   claim if succeeds { @saved.takeoff.has_removed(item) }
 
   var entry = copy (@saved.takeoff.entries.get(item) else fail Refusal.unknown_item)
@@ -299,6 +308,7 @@ fn Node.accept(edit self, sender: NodeId, through: Int, changes: Takeoff) -> Mes
 // gets no number, which is what stops a change from circling the network forever.
 fn Node.record(edit self, item: Item, entry: Entry) {
   claim @is_edit_of(old self) and @saved.takeoff.knows(item, entry)
+  claim @saved.takeoff.differs_only_at(old @saved.takeoff, item)
 
   if not @saved.takeoff.merge(item, entry) { return }
   @saved.latest_change += 1

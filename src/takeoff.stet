@@ -33,8 +33,30 @@ pub spec fn Takeoff.agrees_with(self, other: Takeoff) -> Bool {
   }
 }
 
+// Whether the two copies are the same, apart from one item.
+pub spec fn Takeoff.differs_only_at(self, earlier: Takeoff, item: Item) -> Bool {
+  every other: Item {
+    other == item or identical(@entries.get(other), earlier.entries.get(other))
+  }
+}
+
 pub spec fn Takeoff.has_removed(self, item: Item) -> Bool {
   @entries.get(item) is some(entry) and entry.is_removed
+}
+
+// Whether an item of this kind can have the quantity. A count is a whole number.
+pub spec fn suits(kind: Kind, quantity: Quantity) -> Bool {
+  kind != :count or quantity.units / 1000 * 1000 == quantity.units
+}
+
+pub spec fn Takeoff.can_correct(self, item: Item, quantity: Quantity) -> Bool {
+  @entries.has(item) and not @has_removed(item) and suits(item.kind, quantity)
+}
+
+// A removed item can be removed again while it has a measurement that was set aside.
+pub spec fn Takeoff.can_remove(self, item: Item) -> Bool {
+  @entries.get(item) is some(entry)
+    and (not entry.is_removed or any _, reading in entry.readings { not reading.is_replaced })
 }
 
 // Whether this is the author's measurement of the item, and nobody has replaced it.
@@ -87,10 +109,7 @@ pub fn Takeoff.merge(edit self, item: Item, entry: Entry) -> Bool {
   claim @includes(old self) and @knows(item, entry)
   claim result == not (old self).knows(item, entry)
   claim result or identical(self, old self)
-  claim every other: Item {
-    other == item or identical(@entries.get(other), (old @entries).get(other))
-  }
-
+  claim @differs_only_at(old self, item)
   claim @has_removed(item) == ((old self).has_removed(item) or entry.is_removed)
   claim every author, reading in @entries[item].readings {
     entry.readings.get(author) == reading
