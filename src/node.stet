@@ -219,6 +219,19 @@ pub fn Node.receive(edit self, sender: NodeId, message: Message) -> Message? {
     if (old @saved.takeoff).has_removed(item) { @saved.takeoff.counted(item) is none }
   }
 
+  // An item that counts goes on counting, unless the message says that it was removed.
+  claim every item: Item {
+    if (old @saved.takeoff).counted(item) is not none and @saved.takeoff.counted(item) is none {
+      message.contents() is some(sent) and sent.has_removed(item)
+    }
+  }
+
+  // Nothing is made up, and an item that the message doesn't carry is left as it was.
+  claim match message.contents() {
+    some(sent) => @saved.takeoff.only_gains(old @saved.takeoff, sent)
+    none => identical(@saved, old @saved)
+  }
+
   // A measurement stays, unless the message says that this very one was corrected or removed.
   claim every item: Item, author: NodeId, reading: Reading {
     if (old @saved.takeoff).stands(item, author, reading) {

@@ -73,12 +73,15 @@ pub spec fn Takeoff.is_past(self, item: Item, author: NodeId, reading: Reading) 
     and later.is_after(reading)
 }
 
-// Whether every reading here comes from one of the two copies.
+// Whether every reading and removal here comes from one of the two copies, and the items that
+// `other` lacks are just as they were.
 pub spec fn Takeoff.only_gains(self, earlier: Takeoff, other: Takeoff) -> Bool {
   every item, entry in @entries {
-    every author, reading in entry.readings {
-      earlier.reading(item, author) == reading or other.reading(item, author) == reading
-    }
+    (other.entries.has(item) or identical(earlier.entries.get(item), some(entry)))
+      and (not entry.is_removed or earlier.has_removed(item) or other.has_removed(item))
+      and every author, reading in entry.readings {
+        earlier.reading(item, author) == reading or other.reading(item, author) == reading
+      }
   }
 }
 
