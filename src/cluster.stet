@@ -4,6 +4,7 @@
 part proofs/cluster
 
 import ./entry { NodeId, Quantity }
+import ./history { Entered, explains, explains_message, ids_are_unique }
 import ./node { Message, Node, Saved }
 import ./takeoff { Item, Kind, Takeoff }
 
@@ -16,6 +17,7 @@ pub type Cluster {
   pub readonly nodes: List<Node>,
   pub readonly in_flight: Map<PacketId, Packet>,
   packets_sent: Int,
+  pub readonly history: ProofOnly<List<Entered>> = proof_only([]),
 }
   claim every id, node in @nodes { node.id == id and node.saved.received.size == @nodes.size }
   claim all_gapless(@nodes)
@@ -24,6 +26,12 @@ pub type Cluster {
       and packet.receiver < @nodes.size
       and is_truthful(packet.message, @nodes[packet.sender], packet.receiver)
   }
+  // Nothing that a laptop holds or a message carries is made up.
+  claim every node in @nodes { explains(@history, node.saved.takeoff) }
+  claim every _, packet in @in_flight { explains_message(@history, packet.message) }
+  claim every method except [enter] { identical(@history, old @history) }
+  // No two additions get the same id, whatever restarts come between them.
+  claim ids_are_unique(@history) and ids_are_used_up(@history, @nodes)
   // No edit, message or restart makes a node forget anything, or counts a removed item again.
   claim every method {
     @nodes.size == old @nodes.size and every id, before in old @nodes {
@@ -32,6 +40,15 @@ pub type Cluster {
       }
     }
   }
+
+// Whether each laptop's counter is past the numbers that it has given out.
+spec fn ids_are_used_up(history: [Entered], nodes: [Node]) -> Bool {
+  every entered in history {
+    if entered.change is :add(_, _, _) {
+      nodes.get(entered.item.author) is some(node) and entered.item.number <= node.saved.items_added
+    }
+  }
+}
 
 spec fn all_gapless(nodes: [Node]) -> Bool {
   every sender in 0..nodes.size, receiver in 0..nodes.size {
@@ -69,7 +86,20 @@ pub fn Cluster.new(node_count: Size, log_limit: Size) -> Cluster {
 
 // Makes an estimator's edit on one node, and returns the item that it touched.
 pub fn Cluster.enter(edit self, id: NodeId, change: Edit) -> Item {
+  claim if fails { identical(self, old self) }
+  claim if succeeds {
+    identical(@history, old @history + [Entered { author: id, change, item: result }])
+  }
+
+  // An addition is a new item with an id that no laptop has, and it counts as it was entered.
+  claim if succeeds and change is :add(_, _, quantity) {
+    @nodes[id].saved.takeoff.counted(result) == quantity and every node in old @nodes {
+      every item, _ in node.saved.takeoff.entries { not item.has_id_of(result) }
+    }
+  }
+
   item = make_edit(edit @nodes[id], change)
+  @history = proof_only(@history + [Entered { author: id, change, item }])
   proof all_stay_gapless(old @nodes, @nodes, id, id, :repair_request)
   item
 }
@@ -77,6 +107,20 @@ pub fn Cluster.enter(edit self, id: NodeId, change: Edit) -> Item {
 fn make_edit(edit node: Node, change: Edit) -> Item {
   claim node.is_edit_of(old node)
   claim if fails { identical(node, old node) }
+  claim if succeeds {
+    node.saved.takeoff.differs_only_at(old node.saved.takeoff, result)
+  }
+
+  claim if succeeds {
+    match change {
+      :add(_, _, quantity) => result.author == node.id
+        and result.number == node.saved.items_added > old node.saved.items_added
+        and ((old node.saved.takeoff.entries).has(result)
+          or node.saved.takeoff.counted(result) == quantity)
+      :correct(item, _) | :remove(item) =>
+        result == item and (old node.saved.takeoff.entries).has(item)
+    }
+  }
 
   match change {
     :add(name, kind, quantity) => node.add(name, kind, quantity)
@@ -123,6 +167,7 @@ pub fn Cluster.are_in_step(self, a: NodeId, b: NodeId) -> Bool {
 fn Cluster.post(edit self, take packet: Packet) -> PacketId {
   proved require packet.sender < @nodes.size and packet.receiver < @nodes.size
   proved require is_truthful(packet.message, @nodes[packet.sender], packet.receiver)
+  proved require explains_message(@history, packet.message)
 
   @packets_sent += 1
   @in_flight[@packets_sent] = packet

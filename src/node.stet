@@ -51,6 +51,7 @@ pub spec fn Saved.is_covered_by(self, other: Takeoff, after: Int, through: Int) 
 // Whether this is a later state of the same node, in which whatever differs has a new number.
 pub spec fn Saved.follows(self, earlier: Saved) -> Bool {
   @latest_change >= earlier.latest_change
+    and @items_added >= earlier.items_added
     and @takeoff.includes(earlier.takeoff)
     and every item, entry in @takeoff.entries {
       @last_change_to(item) > earlier.latest_change
@@ -126,6 +127,13 @@ pub fn Node.add(edit self, name: Str, kind: Kind, quantity: Quantity) -> Item {
   claim succeeds == suits(kind, quantity)
   claim if fails { identical(self, old self) }
   claim if succeeds { @saved.takeoff.differs_only_at(old @saved.takeoff, result) }
+
+  // The item gets the next number. `Cluster.enter` shows that no laptop has used it.
+  claim if succeeds {
+    result.author == @id and result.number == @saved.items_added == old @saved.items_added + 1
+  }
+
+  claim if succeeds { result.name == name and result.kind == kind }
   claim if succeeds and not (old @saved.takeoff.entries).has(result) {
     @saved.takeoff.counted(result) == quantity
   }
@@ -181,6 +189,7 @@ pub fn Node.range_for(self, peer: NodeId) -> Range? {
   claim if result is some(range) {
     range.through == @saved.latest_change
       and @saved.is_covered_by(range.changes, range.after, range.through)
+      and range.changes.is_part_of(@saved.takeoff)
   }
 
   if not @is_waiting_for(peer) { return none }
@@ -191,6 +200,7 @@ pub fn Node.range_for(self, peer: NodeId) -> Range? {
   var changes = Takeoff()
   for at in after - @last_discarded()..@memory.log.size {
     invariant @saved.is_covered_by(changes, after, @last_discarded() + at)
+    invariant changes.is_part_of(@saved.takeoff)
 
     item = @memory.log[at]
     _ = changes.merge(item, @saved.takeoff.entries[item])

@@ -8,6 +8,10 @@ pub type Kind = length | area | count
 // are the same item, whatever they're called.
 pub data Item { author: NodeId, number: Int, name: Text, kind: Kind }
 
+pub spec fn Item.has_id_of(self, other: Item) -> Bool {
+  @author == other.author and @number == other.number
+}
+
 // A removed item keeps its entry for good, so that no old copy can bring it back.
 pub type Takeoff { pub readonly entries: Map<Item, Entry> }
 
@@ -31,6 +35,11 @@ pub spec fn Takeoff.agrees_with(self, other: Takeoff) -> Bool {
     @counted(item) == other.counted(item)
       and every author: NodeId { @reading(item, author) == other.reading(item, author) }
   }
+}
+
+// Whether each item here is just as the larger copy has it.
+pub spec fn Takeoff.is_part_of(self, whole: Takeoff) -> Bool {
+  every item, entry in @entries { identical(whole.entries.get(item), some(entry)) }
 }
 
 // Whether the two copies are the same, apart from one item.
@@ -113,6 +122,7 @@ pub fn Takeoff.merge(edit self, item: Item, entry: Entry) -> Bool {
   claim result == not (old self).knows(item, entry)
   claim result or identical(self, old self)
   claim @differs_only_at(old self, item)
+  claim (old @entries).has(item) or identical(@entries.get(item), some(entry))
   claim @has_removed(item) == ((old self).has_removed(item) or entry.is_removed)
   claim every author, reading in @entries[item].readings {
     entry.readings.get(author) == reading
