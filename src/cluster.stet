@@ -1,10 +1,13 @@
 // The nodes and the messages between them, with no rule about timing. The caller decides which
 // message arrives next, how often, and when a node restarts. So what holds here holds on any
 // network that loses, delays, reorders and repeats messages.
-part proofs/cluster
+part proofs/cluster, proofs/history
 
-import ./entry { NodeId, Quantity }
-import ./history { Entered, explains, explains_message, ids_are_unique }
+import ./entry { NodeId, Quantity, Reading }
+import ./history {
+  Entered, explains, explains_message, ids_are_unique, was_measured, was_replaced,
+  has_nothing_made_up, has_nothing_wiped_out,
+}
 import ./node { Message, Node, Saved }
 import ./takeoff { Item, Kind, Takeoff }
 
@@ -26,10 +29,13 @@ pub type Cluster {
       and packet.receiver < @nodes.size
       and is_truthful(packet.message, @nodes[packet.sender], packet.receiver)
   }
-  // Nothing that a laptop holds or a message carries is made up.
+  // No laptop or message has anything that nobody entered, or has given up a measurement unless
+  // someone who had seen it replaced it.
   claim every node in @nodes { explains(@history, node.saved.takeoff) }
   claim every _, packet in @in_flight { explains_message(@history, packet.message) }
   claim every method except [enter] { identical(@history, old @history) }
+  // Each laptop has the measurements that were made on it, or word of what became of them.
+  claim authors_keep_measurements(@history, @nodes)
   // No two additions get the same id, whatever restarts come between them.
   claim ids_are_unique(@history) and ids_are_used_up(@history, @nodes)
   // No edit, message or restart makes a node forget anything, or counts a removed item again.
@@ -40,6 +46,17 @@ pub type Cluster {
       }
     }
   }
+
+spec fn authors_keep_measurements(history: [Entered], nodes: [Node]) -> Bool {
+  every entered in history {
+    if entered.measurement is some(reading) {
+      not reading.is_replaced
+        and nodes.get(entered.author) is some(node)
+        and node.saved.takeoff.entries.get(entered.item) is some(entry)
+        and entry.has_reached(entered.author, reading)
+    }
+  }
+}
 
 // Whether each laptop's counter is past the numbers that it has given out.
 spec fn ids_are_used_up(history: [Entered], nodes: [Node]) -> Bool {
@@ -79,6 +96,13 @@ spec fn is_truthful(message: Message, sender: Node, receiver: NodeId) -> Bool {
   }
 }
 
+// My measurement stands on my laptop, sent or not, until someone who has seen it replaces it.
+pub proof fn measurement_stands(cluster: Cluster, item: Item, author: NodeId, reading: Reading) {
+  require was_measured(cluster.history, item, author, reading)
+  claim cluster.nodes[author].saved.takeoff.stands(item, author, reading)
+    or was_replaced(cluster.history, item, author, reading)
+}
+
 pub fn Cluster.new(node_count: Size, log_limit: Size) -> Cluster {
   nodes = List.filled_by(node_count, id => Node(id, node_count, log_limit))
   Cluster { nodes, in_flight: Map(), packets_sent: 0 }
@@ -88,7 +112,7 @@ pub fn Cluster.new(node_count: Size, log_limit: Size) -> Cluster {
 pub fn Cluster.enter(edit self, id: NodeId, change: Edit) -> Item {
   claim if fails { identical(self, old self) }
   claim if succeeds {
-    identical(@history, old @history + [Entered { author: id, change, item: result }])
+    identical(@history, old @history + [record_of(change, result, (old @nodes)[id], @nodes[id])])
   }
 
   // An addition is a new item with an id that no laptop has, and it counts as it was entered.
@@ -99,27 +123,47 @@ pub fn Cluster.enter(edit self, id: NodeId, change: Edit) -> Item {
   }
 
   item = make_edit(edit @nodes[id], change)
-  @history = proof_only(@history + [Entered { author: id, change, item }])
+  spec entered = record_of(change, item, (old @nodes)[id], @nodes[id])
+  @history = proof_only(@history + [entered])
+  proof edit_is_explained(old @history, entered, old @nodes, @nodes)
   proof all_stay_gapless(old @nodes, @nodes, id, id, :repair_request)
   item
+}
+
+// Whether `after` is the takeoff with just this edit made.
+spec fn is_made(change: Edit, item: Item, author: NodeId, before: Takeoff, after: Takeoff) -> Bool {
+  entry = after.entries.get(item) else return false
+  after.differs_only_at(before, item) and match change {
+    :add(_, _, quantity) => before.entries.has(item) or entry.is_addition(author, quantity)
+    :correct(named, quantity) => named == item
+      and before.entries.get(item) is some(earlier)
+      and entry.is_correction_of(earlier, author, quantity)
+    :remove(named) =>
+      named == item and before.entries.get(item) is some(earlier) and entry.is_removal_of(earlier)
+  }
+}
+
+// The history's record of an edit.
+pub spec fn record_of(change: Edit, item: Item, before: Node, after: Node) -> Entered {
+  measurement = if change is :remove(_) {
+    none
+  } else {
+    after.saved.takeoff.reading(item, after.id)
+  }
+
+  Entered { author: after.id, change, item, shown: before.saved.takeoff, measurement }
 }
 
 fn make_edit(edit node: Node, change: Edit) -> Item {
   claim node.is_edit_of(old node)
   claim if fails { identical(node, old node) }
   claim if succeeds {
-    node.saved.takeoff.differs_only_at(old node.saved.takeoff, result)
+    is_made(change, result, node.id, old node.saved.takeoff, node.saved.takeoff)
   }
 
-  claim if succeeds {
-    match change {
-      :add(_, _, quantity) => result.author == node.id
-        and result.number == node.saved.items_added > old node.saved.items_added
-        and ((old node.saved.takeoff.entries).has(result)
-          or node.saved.takeoff.counted(result) == quantity)
-      :correct(item, _) | :remove(item) =>
-        result == item and (old node.saved.takeoff.entries).has(item)
-    }
+  claim if succeeds and change is :add(_, _, _) {
+    result.author == node.id
+      and result.number == node.saved.items_added > old node.saved.items_added
   }
 
   match change {

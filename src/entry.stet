@@ -29,15 +29,25 @@ pub fn Reading.is_after(self, other: Reading) -> Bool {
   @is_replaced and not other.is_replaced
 }
 
+pub spec fn Reading.as_entered(self) -> Reading { Reading { ..self, is_replaced: false } }
+pub spec fn Reading.as_replaced(self) -> Reading { Reading { ..self, is_replaced: true } }
+
 pub type Entry { pub readonly readings: Map<NodeId, Reading>, pub readonly is_removed: Bool }
   claim not @readings.is_empty()
 
 pub fn Entry.new(author: NodeId, quantity: Quantity) -> Entry {
-  claim not result.is_removed and result.stands(author, quantity)
+  claim result.is_addition(author, quantity)
 
   var readings = Map<NodeId, Reading>()
   readings[author] = Reading { revision: 1, quantity, is_replaced: false }
   Entry { readings, is_removed: false }
+}
+
+// Whether the entry has just its author's first measurement.
+pub spec fn Entry.is_addition(self, author: NodeId, quantity: Quantity) -> Bool {
+  not @is_removed
+    and @stands(author, quantity)
+    and every other, reading in @readings { other == author and reading.revision == 1 }
 }
 
 // Whether this is the author's measurement, and nobody has replaced it.
@@ -104,11 +114,33 @@ pub fn Entry.standing(self) -> List<(NodeId, Quantity)> {
     .sorted_by(((author, _)) => author)
 }
 
+// Whether this is the earlier entry with every measurement replaced, and the author's new one.
+pub spec fn Entry.is_correction_of(
+  self,
+  earlier: Entry,
+  author: NodeId,
+  quantity: Quantity,
+) -> Bool {
+  not @is_removed
+    and @stands(author, quantity)
+    and (every _, reading in earlier.readings { reading.revision < @readings[author].revision })
+    and (any _, reading in earlier.readings { reading.revision + 1 == @readings[author].revision })
+    and every other: NodeId {
+      other == author or @readings.get(other) == earlier.readings.get(other)?.as_replaced()
+    }
+}
+
+pub spec fn Entry.is_removal_of(self, earlier: Entry) -> Bool {
+  @is_removed and every author: NodeId {
+    @readings.get(author) == earlier.readings.get(author)?.as_replaced()
+  }
+}
+
 // Replaces every measurement that this entry holds with the author's new one.
 pub fn Entry.correct(edit self, author: NodeId, quantity: Quantity) {
   require not @is_removed
   claim @includes(old self)
-  claim @stands(author, quantity) and @counted() == quantity
+  claim @is_correction_of(old self, author, quantity) and @counted() == quantity
 
   revision = @latest().revision + 1
   replace_all(edit @readings)
@@ -116,7 +148,7 @@ pub fn Entry.correct(edit self, author: NodeId, quantity: Quantity) {
 }
 
 pub fn Entry.remove(edit self) {
-  claim @includes(old self) and @is_removed
+  claim @includes(old self) and @is_removal_of(old self)
 
   replace_all(edit @readings)
   @is_removed = true

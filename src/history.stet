@@ -1,14 +1,39 @@
 // Every edit that the estimators have made, in order. No laptop could keep this, and the program
 // doesn't either. It's only for claims, which compare what the laptops hold with what was entered.
 import ./cluster { Edit }
-import ./entry { NodeId }
+import ./entry { NodeId, Reading }
 import ./node { Message }
 import ./takeoff { Item, Takeoff }
 
-pub data Entered { author: NodeId, change: Edit, item: Item }
+pub data Entered {
+  author: NodeId,
+  change: Edit,
+  item: Item,
+  shown: Takeoff,         // what the author's laptop had just before
+  measurement: Reading?,  // none for a removal
+}
 
 pub spec fn was_added(history: [Entered], item: Item) -> Bool {
   any entered in history { entered.item == item and entered.change is :add(_, _, _) }
+}
+
+pub spec fn was_removed(history: [Entered], item: Item) -> Bool {
+  any entered in history { entered.item == item and entered.change is :remove(_) }
+}
+
+pub spec fn was_measured(history: [Entered], item: Item, author: NodeId, reading: Reading) -> Bool {
+  any entered in history {
+    entered.item == item and entered.author == author and entered.measurement == reading
+  }
+}
+
+// Whether someone corrected or removed the item while their laptop was showing this measurement.
+pub spec fn was_replaced(history: [Entered], item: Item, author: NodeId, reading: Reading) -> Bool {
+  any entered in history {
+    entered.item == item
+      and entered.change is :correct(_, _) | :remove(_)
+      and entered.shown.stands(item, author, reading)
+  }
 }
 
 // Whether each addition has an id of its own.
@@ -22,7 +47,27 @@ pub spec fn ids_are_unique(history: [Entered]) -> Bool {
 
 // Whether all that the copy says was really entered.
 pub spec fn explains(history: [Entered], takeoff: Takeoff) -> Bool {
-  every item, _ in takeoff.entries { was_added(history, item) }
+  has_nothing_made_up(history, takeoff) and has_nothing_wiped_out(history, takeoff)
+}
+
+pub spec fn has_nothing_made_up(history: [Entered], takeoff: Takeoff) -> Bool {
+  every item, entry in takeoff.entries {
+    was_added(history, item)
+      and (not entry.is_removed or was_removed(history, item))
+      and every author, reading in entry.readings {
+        was_measured(history, item, author, reading.as_entered())
+      }
+  }
+}
+
+// Whether each measurement that the copy has given up was replaced by someone who had seen it.
+pub spec fn has_nothing_wiped_out(history: [Entered], takeoff: Takeoff) -> Bool {
+  every entered in history {
+    if entered.measurement is some(reading)
+        and takeoff.is_past(entered.item, entered.author, reading) {
+      was_replaced(history, entered.item, entered.author, reading)
+    }
+  }
 }
 
 pub spec fn explains_message(history: [Entered], message: Message) -> Bool {

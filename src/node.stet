@@ -136,6 +136,7 @@ pub fn Node.add(edit self, name: Str, kind: Kind, quantity: Quantity) -> Item {
   claim if succeeds { result.name == name and result.kind == kind }
   claim if succeeds and not (old @saved.takeoff.entries).has(result) {
     @saved.takeoff.counted(result) == quantity
+      and @saved.takeoff.entries[result].is_addition(@id, quantity)
   }
 
   check_quantity(kind, quantity)
@@ -151,6 +152,9 @@ pub fn Node.correct(edit self, item: Item, quantity: Quantity) {
   claim if fails { identical(self, old self) }
   claim @saved.takeoff.differs_only_at(old @saved.takeoff, item)
   claim if succeeds { @saved.takeoff.counted(item) == quantity }
+  claim if succeeds {
+    @saved.takeoff.entries[item].is_correction_of((old @saved.takeoff.entries)[item], @id, quantity)
+  }
 
   var entry = copy (@saved.takeoff.entries.get(item) else fail Refusal.unknown_item)
   if entry.is_removed { fail Refusal.removed_item }
@@ -165,7 +169,9 @@ pub fn Node.remove(edit self, item: Item) {
   claim succeeds == (old @saved.takeoff).can_remove(item)
   claim if fails { identical(self, old self) }
   claim @saved.takeoff.differs_only_at(old @saved.takeoff, item)
-  claim if succeeds { @saved.takeoff.has_removed(item) }
+  claim if succeeds {
+    @saved.takeoff.entries[item].is_removal_of((old @saved.takeoff.entries)[item])
+  }
 
   var entry = copy (@saved.takeoff.entries.get(item) else fail Refusal.unknown_item)
   if entry.is_removed and entry.standing().is_empty() { fail Refusal.removed_item }

@@ -131,6 +131,7 @@ pub fn Takeoff.merge(edit self, item: Item, entry: Entry) -> Bool {
 
   claim if not (old @entries).has(item) or entry.includes((old @entries)[item]) {
     @counted(item) == entry.counted()
+      and every author: NodeId { @reading(item, author) == entry.readings.get(author) }
   }
 
   if edit @entries.get(item) is some(mine) { return mine.merge(entry) }
