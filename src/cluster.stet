@@ -5,8 +5,8 @@ part proofs/cluster, proofs/history
 
 import ./entry { NodeId, Quantity, Reading }
 import ./history {
-  Entered, explains, explains_message, ids_are_unique, was_measured, was_replaced,
-  has_nothing_made_up, has_nothing_wiped_out,
+  Entered, explains, explains_message, ids_are_unique, was_added, was_removed, was_measured,
+  was_replaced, has_nothing_made_up, has_nothing_wiped_out, has_successors,
 }
 import ./node { Message, Node, Saved }
 import ./takeoff { Item, Kind, Takeoff }
@@ -34,8 +34,8 @@ pub type Cluster {
   claim every node in @nodes { explains(@history, node.saved.takeoff) }
   claim every _, packet in @in_flight { explains_message(@history, packet.message) }
   claim every method except [enter] { identical(@history, old @history) }
-  // Each laptop has the measurements that were made on it, or word of what became of them.
-  claim authors_keep_measurements(@history, @nodes)
+  // Each laptop has the edits that were made on it, or word of what became of them.
+  claim authors_keep_edits(@history, @nodes)
   // No two additions get the same id, whatever restarts come between them.
   claim ids_are_unique(@history) and ids_are_used_up(@history, @nodes)
   // No edit, message or restart makes a node forget anything, or counts a removed item again.
@@ -47,14 +47,9 @@ pub type Cluster {
     }
   }
 
-spec fn authors_keep_measurements(history: [Entered], nodes: [Node]) -> Bool {
+spec fn authors_keep_edits(history: [Entered], nodes: [Node]) -> Bool {
   every entered in history {
-    if entered.measurement is some(reading) {
-      not reading.is_replaced
-        and nodes.get(entered.author) is some(node)
-        and node.saved.takeoff.entries.get(entered.item) is some(entry)
-        and entry.has_reached(entered.author, reading)
-    }
+    nodes.get(entered.author) is some(node) and entered.is_known_to(node.saved.takeoff)
   }
 }
 
@@ -101,6 +96,34 @@ pub proof fn measurement_stands(cluster: Cluster, item: Item, author: NodeId, re
   require was_measured(cluster.history, item, author, reading)
   claim cluster.nodes[author].saved.takeoff.stands(item, author, reading)
     or was_replaced(cluster.history, item, author, reading)
+}
+
+// A laptop never counts a measurement that it knows to have been corrected.
+pub proof fn counted_measurement_stands(cluster: Cluster, id: NodeId, item: Item) {
+  require id < cluster.nodes.size
+
+  spec takeoff = cluster.nodes[id].saved.takeoff
+  claim if takeoff.counted(item) is some(quantity) {
+    any author, _ in takeoff.entries[item].readings {
+      takeoff.entries[item].stands(author, quantity)
+    }
+  }
+}
+
+// Once all the laptops agree, each has exactly what was entered and not taken back.
+pub proof fn agreement_is_exact(cluster: Cluster, takeoff: Takeoff) {
+  require cluster.nodes.any(node => identical(node.saved.takeoff, takeoff))
+  require every node in cluster.nodes { node.saved.takeoff.agrees_with(takeoff) }
+  claim every item: Item {
+    (takeoff.counted(item) is not none)
+      == (was_added(cluster.history, item) and not was_removed(cluster.history, item))
+  }
+
+  claim every item: Item, author: NodeId, reading: Reading {
+    takeoff.stands(item, author, reading)
+      == (was_measured(cluster.history, item, author, reading)
+        and not was_replaced(cluster.history, item, author, reading))
+  }
 }
 
 pub fn Cluster.new(node_count: Size, log_limit: Size) -> Cluster {
@@ -193,6 +216,13 @@ pub fn Cluster.deliver(edit self, id: PacketId) -> PacketId? {
   packet = @in_flight[id]
   reply = @nodes[packet.receiver].receive(packet.sender, packet.message)
   proof all_stay_gapless(old @nodes, @nodes, packet.receiver, packet.sender, packet.message)
+  proof edits_stay_known(@history, old @nodes, @nodes)
+  proof message_is_explained(
+    @history,
+    (old @nodes)[packet.receiver].saved.takeoff,
+    packet.message,
+    @nodes[packet.receiver].saved.takeoff,
+  )
   @post(Packet { sender: packet.receiver, receiver: packet.sender, message: try reply })
 }
 

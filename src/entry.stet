@@ -122,6 +122,7 @@ pub spec fn Entry.is_correction_of(
   quantity: Quantity,
 ) -> Bool {
   not @is_removed
+    and not earlier.is_removed
     and @stands(author, quantity)
     and (every _, reading in earlier.readings { reading.revision < @readings[author].revision })
     and (any _, reading in earlier.readings { reading.revision + 1 == @readings[author].revision })

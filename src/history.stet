@@ -13,6 +13,18 @@ pub data Entered {
   measurement: Reading?,  // none for a removal
 }
 
+// Whether the copy has this edit's measurement or removal, and has given up all that it replaced.
+pub spec fn Entered.is_known_to(self, takeoff: Takeoff) -> Bool {
+  entry = takeoff.entries.get(@item) else return false
+  (if @measurement is some(reading) {
+    not reading.is_replaced and entry.has_reached(@author, reading)
+  })
+    and (if @change is :remove(_) { entry.is_removed })
+    and (if @change is :correct(_, _) | :remove(_) and @shown.entries.get(@item) is some(seen) {
+      every author, reading in seen.readings { entry.has_reached(author, reading.as_replaced()) }
+    })
+}
+
 pub spec fn was_added(history: [Entered], item: Item) -> Bool {
   any entered in history { entered.item == item and entered.change is :add(_, _, _) }
 }
@@ -47,7 +59,19 @@ pub spec fn ids_are_unique(history: [Entered]) -> Bool {
 
 // Whether all that the copy says was really entered.
 pub spec fn explains(history: [Entered], takeoff: Takeoff) -> Bool {
-  has_nothing_made_up(history, takeoff) and has_nothing_wiped_out(history, takeoff)
+  has_nothing_made_up(history, takeoff)
+    and has_nothing_wiped_out(history, takeoff)
+    and has_successors(takeoff)
+}
+
+// Whether each replaced reading comes with the removal or the later revision that replaced it.
+pub spec fn has_successors(takeoff: Takeoff) -> Bool {
+  every _, entry in takeoff.entries {
+    entry.is_removed or every _, reading in entry.readings {
+      not reading.is_replaced
+        or any _, later in entry.readings { later.revision > reading.revision }
+    }
+  }
 }
 
 pub spec fn has_nothing_made_up(history: [Entered], takeoff: Takeoff) -> Bool {

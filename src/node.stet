@@ -248,6 +248,11 @@ pub fn Node.receive(edit self, sender: NodeId, message: Message) -> Message? {
     none => identical(@saved, old @saved)
   }
 
+  // A message is merged whole, or not at all.
+  claim if message.contents() is some(sent) {
+    @saved.takeoff.includes(sent) or identical(@saved, old @saved)
+  }
+
   // A measurement stays, unless the message says that this very one was corrected or removed.
   claim every item: Item, author: NodeId, reading: Reading {
     if (old @saved.takeoff).stands(item, author, reading) {
@@ -321,6 +326,7 @@ fn Node.accept(edit self, sender: NodeId, through: Int, changes: Takeoff) -> Mes
   claim @saved.received
     == (old @saved.received).with_item_at(sender, max((old @saved.received)[sender], through))
   claim through <= (old @saved.received)[sender] or @saved.takeoff.includes(changes)
+  claim through > (old @saved.received)[sender] or identical(self, old self)
   claim result == :acknowledgment(@saved.received[sender])
   claim @saved.takeoff.only_gains(old @saved.takeoff, changes)
   claim if (old @saved.takeoff).includes(changes) { identical(@saved.takeoff, old @saved.takeoff) }

@@ -1,4 +1,4 @@
-// Why the history still explains every copy after an edit.
+// Why the history still explains every copy after an edit or a message.
 part of cluster
 
 // A new measurement is later than any of its author's that a copy could have, since the author's
@@ -35,10 +35,10 @@ proof fn edit_is_explained(history: [Entered], entered: Entered, before: [Node],
     after[entered.author].saved.takeoff,
   )
   require entered.change is not :add(_, _, _) or not entered.shown.entries.has(entered.item)
-  require authors_keep_measurements(history, before)
+  require authors_keep_edits(history, before)
   require every node in before { explains(history, node.saved.takeoff) }
   claim is_newest(history, entered)
-  claim authors_keep_measurements(history + [entered], after)
+  claim authors_keep_edits(history + [entered], after)
   claim every node in after { explains(history + [entered], node.saved.takeoff) }
 
   prove is_newest(history, entered)
@@ -48,4 +48,44 @@ proof fn edit_is_explained(history: [Entered], entered: Entered, before: [Node],
 
   prove has_nothing_made_up(history + [entered], after[entered.author].saved.takeoff)
   prove has_nothing_wiped_out(history + [entered], after[entered.author].saved.takeoff)
+}
+
+// Each part of a merged copy comes from one of two copies that are explained already.
+proof fn message_is_explained(
+  history: [Entered],
+  before: Takeoff,
+  message: Message,
+  after: Takeoff,
+) {
+  require explains(history, before), explains_message(history, message), after.includes(before)
+  require match message.contents() {
+    some(sent) =>
+      identical(after, before) or (after.only_gains(before, sent) and after.includes(sent))
+    none => identical(after, before)
+  }
+
+  claim explains(history, after)
+
+  prove has_nothing_made_up(history, after)
+  prove has_nothing_wiped_out(history, after)
+  prove has_successors(after)
+}
+
+proof fn edit_stays_known(entered: Entered, before: Takeoff, after: Takeoff) {
+  require entered.is_known_to(before), after.includes(before)
+  claim entered.is_known_to(after)
+}
+
+proof fn edits_stay_known(history: [Entered], before: [Node], after: [Node]) {
+  require authors_keep_edits(history, before), after.size == before.size
+  require every id, node in before { after[id].saved.takeoff.includes(node.saved.takeoff) }
+  claim authors_keep_edits(history, after)
+
+  prove every entered in history { entered.is_known_to(after[entered.author].saved.takeoff) } by {
+    edit_stays_known(
+      entered,
+      before[entered.author].saved.takeoff,
+      after[entered.author].saved.takeoff,
+    )
+  }
 }
