@@ -24,6 +24,7 @@ pub type Cluster {
 }
   claim every id, node in @nodes { node.id == id and node.saved.received.size == @nodes.size }
   claim all_gapless(@nodes)
+  claim every id, _ in @in_flight { id <= @packets_sent }
   claim every _, packet in @in_flight {
     packet.sender < @nodes.size
       and packet.receiver < @nodes.size
@@ -206,6 +207,8 @@ pub fn Cluster.restart(edit self, id: NodeId) { @nodes[id].restart() }
 
 // Sends the receiver a range, unless it has acknowledged everything.
 pub fn Cluster.send(edit self, sender: NodeId, receiver: NodeId) -> PacketId? {
+  claim identical(@nodes, old @nodes) and @has_posted(old self, result)
+
   range = try @nodes[sender].range_for(receiver)
   @post(Packet { sender, receiver, message: :range(range) })
 }
@@ -213,6 +216,12 @@ pub fn Cluster.send(edit self, sender: NodeId, receiver: NodeId) -> PacketId? {
 // Hands a packet to its receiver, and returns the reply. The packet stays in flight until it's
 // dropped, so it can arrive again.
 pub fn Cluster.deliver(edit self, id: PacketId) -> PacketId? {
+  spec arrived = (old @in_flight)[id]
+  claim @has_posted(old self, result)
+  claim every other, node in @nodes {
+    other == arrived.receiver or identical(node, (old @nodes)[other])
+  }
+
   packet = @in_flight[id]
   reply = @nodes[packet.receiver].receive(packet.sender, packet.message)
   proof all_stay_gapless(old @nodes, @nodes, packet.receiver, packet.sender, packet.message)
@@ -226,7 +235,24 @@ pub fn Cluster.deliver(edit self, id: PacketId) -> PacketId? {
   @post(Packet { sender: packet.receiver, receiver: packet.sender, message: try reply })
 }
 
-pub fn Cluster.drop(edit self, id: PacketId) { @in_flight.swap_remove(id) }
+pub fn Cluster.drop(edit self, id: PacketId) {
+  claim identical(@nodes, old @nodes) and @keeps_packets(old self, id)
+
+  @in_flight.swap_remove(id)
+}
+
+// Whether the same packets are in flight, apart from the given one.
+pub spec fn Cluster.keeps_packets(self, earlier: Cluster, id: PacketId?) -> Bool {
+  every other: PacketId {
+    other == id or identical(@in_flight.get(other), earlier.in_flight.get(other))
+  }
+}
+
+// Whether the given packet, if any, is the only new one.
+pub spec fn Cluster.has_posted(self, earlier: Cluster, id: PacketId?) -> Bool {
+  @keeps_packets(earlier, id)
+    and if id is some(new) { @in_flight.has(new) and not earlier.in_flight.has(new) }
+}
 
 // Whether two nodes have nothing left to send each other.
 pub fn Cluster.are_in_step(self, a: NodeId, b: NodeId) -> Bool {

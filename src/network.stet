@@ -4,6 +4,7 @@ import random
 import ./cluster { Cluster, Edit, Packet, PacketId }
 import ./entry { NodeId }
 import ./takeoff { Item }
+import ./timetable { Arrival, Timetable }
 
 const ticks_between_sends = 5
 
@@ -35,25 +36,33 @@ pub data Counts {
   crashes: Int = 0,
 }
 
-data Arrival { tick: Int, packet: PacketId, is_repeat: Bool, is_last: Bool }
-
-fn is_sooner(a: Arrival, b: Arrival) -> Bool {
-  (a.tick, a.packet, a.is_repeat) < (b.tick, b.packet, b.is_repeat)
-}
-
 pub type Network {
   pub readonly cluster: Cluster,
   pub readonly laptops: List<Laptop>,
-  pub readonly now: Int = 0,
+  pub readonly now: Int = 0,  // how many ticks have ended
   pub readonly counts: Counts = Counts {},
   faults: Faults,
   rng: random.Rng,
-  arrivals: Heap<Arrival> = Heap(),
+  timetable: Timetable,
 }
+  claim @now >= 0 and @laptops.size == @cluster.nodes.size
+  // No arrival is overdue, and a packet is kept until it has arrived for the last time.
+  claim every arrival in @timetable.arrivals() {
+    arrival.tick > @now and @cluster.in_flight.has(arrival.packet)
+  }
+  claim every last in @timetable.arrivals(), other in @timetable.arrivals() {
+    if last.is_last and other.packet == last.packet { other == last or other.tick < last.tick }
+  }
 
 pub fn Network.new(laptop_count: Size, log_limit: Size, faults: Faults, seed: Int) -> Network {
   laptops = List.filled(laptop_count, Laptop {})
-  Network { cluster: Cluster(laptop_count, log_limit), laptops, faults, rng: random.new(seed) }
+  Network {
+    cluster: Cluster(laptop_count, log_limit),
+    laptops,
+    faults,
+    rng: random.new(seed),
+    timetable: Timetable(),
+  }
 }
 
 pub fn Network.enter(edit self, id: NodeId, change: Edit) -> Item {
@@ -84,26 +93,39 @@ pub fn Network.restart(edit self, id: NodeId) {
 pub fn Network.tick(edit self, watch: fn(Event)) {
   claim @spares_the_unreachable(old self)
 
-  @now += 1
-  while @arrivals.peek() is some(next) and next.tick <= @now {
-    invariant @spares_the_unreachable(old self)
+  @deliver_due(watch)
+  spec delivered = self
+  for sender in @current_tick() % ticks_between_sends..@laptops.size by ticks_between_sends {
+    invariant @is_later_in_tick(delivered) and identical(@cluster.nodes, delivered.cluster.nodes)
 
-    arrival = copy next
-    @arrivals.pop(is_sooner)
+    if @is_reachable(sender) { @send_ranges(sender, watch) }
+  }
+
+  @now += 1
+}
+
+fn Network.deliver_due(edit self, watch: fn(Event)) {
+  claim @now == old @now and @spares_the_unreachable(old self)
+  claim every arrival in @timetable.arrivals() { arrival.tick > @now + 1 }
+
+  while @timetable.take_due(@current_tick()) is some(arrival) {
+    invariant @now == old @now and @spares_the_unreachable(old self)
+
     @arrive(arrival, watch)
   }
+}
 
-  for sender in @now % ticks_between_sends..@laptops.size by ticks_between_sends {
-    invariant @spares_the_unreachable(old self)
+fn Network.send_ranges(edit self, sender: NodeId, watch: fn(Event)) {
+  claim @is_later_in_tick(old self) and identical(@cluster.nodes, old @cluster.nodes)
 
-    if not @is_reachable(sender) { continue }
-    for receiver in 0..@laptops.size {
-      invariant @spares_the_unreachable(old self)
+  for receiver in 0..@laptops.size {
+    invariant @is_later_in_tick(old self) and identical(@cluster.nodes, old @cluster.nodes)
 
-      if @cluster.send(sender, receiver) is some(id) { @transmit(id, watch) }
-    }
+    if @cluster.send(sender, receiver) is some(id) { @transmit(id, watch) }
   }
 }
+
+fn Network.current_tick(self) -> Int { @now + 1 }
 
 // Whether each laptop that has crashed or is offline has heard nothing since the earlier state.
 pub spec fn Network.spares_the_unreachable(self, earlier: Network) -> Bool {
@@ -122,8 +144,8 @@ pub fn Network.settle(edit self, watch: fn(Event)) {
   loop {
     if @is_settled() {
       // Skip to the next straggler, which may still bring news from a laptop that's gone.
-      next = @arrivals.peek() else break
-      @now = next.tick - 1
+      next = @timetable.next_tick() else break
+      @now = next - 1
     }
 
     @tick(watch)
@@ -158,7 +180,30 @@ pub spec fn Network.reachable_laptops_agree(self) -> Bool {
   }
 }
 
+// Whether no arrival has been taken since the earlier state, or added for the current tick.
+spec fn Network.is_later_in_tick(self, earlier: Network) -> Bool {
+  @now == earlier.now
+    and @laptops == earlier.laptops
+    and @faults == earlier.faults
+    and (every arrival in earlier.timetable.arrivals() { @timetable.arrivals().has(arrival) })
+    and every arrival in @timetable.arrivals() {
+      earlier.timetable.arrivals().has(arrival) or arrival.tick > @now + 1
+    }
+}
+
+spec fn Network.is_scheduled(self, id: PacketId) -> Bool {
+  any arrival in @timetable.arrivals() { arrival.packet == id }
+}
+
 fn Network.transmit(edit self, id: PacketId, watch: fn(Event)) {
+  proved require @cluster.in_flight.has(id) and not @is_scheduled(id)
+  claim @is_later_in_tick(old self) and identical(@cluster.nodes, old @cluster.nodes)
+  claim @cluster.keeps_packets(old @cluster, id)
+  claim every arrival in @timetable.arrivals() {
+    (old @timetable).arrivals().has(arrival) or arrival.packet == id
+  }
+
+  tick = @current_tick()
   packet = @cluster.in_flight[id]
   match packet.message {
     :range(_) => @counts.ranges += 1
@@ -170,39 +215,34 @@ fn Network.transmit(edit self, id: PacketId, watch: fn(Event)) {
   is_cut_off = not @is_reachable(packet.receiver)
   if is_cut_off or @rng.below(100) < @faults.loss {
     @counts.lost += 1
-    watch(Event { tick: @now, packet, fate: if is_cut_off { :unreachable } else { :lost } })
+    watch(Event { tick, packet, fate: if is_cut_off { :unreachable } else { :lost } })
     @cluster.drop(id)
     return
   }
 
   repeats = @rng.below(100) < @faults.repeat
-  first = @now + 1 + @rng.below(@faults.max_delay)
-  @arrivals.push(
-    Arrival { tick: first, packet: id, is_repeat: false, is_last: not repeats },
-    is_sooner,
-  )
+  first = tick + 1 + @rng.below(@faults.max_delay)
+  @timetable.add(Arrival { tick: first, packet: id, is_repeat: false, is_last: not repeats })
   if repeats {
     second = first + 1 + @rng.below(@faults.max_delay)
-    @arrivals.push(Arrival { tick: second, packet: id, is_repeat: true, is_last: true }, is_sooner)
+    @timetable.add(Arrival { tick: second, packet: id, is_repeat: true, is_last: true })
   }
 }
 
 fn Network.arrive(edit self, arrival: Arrival, watch: fn(Event)) {
-  claim @spares_the_unreachable(old self)
+  proved require @cluster.in_flight.has(arrival.packet) and arrival.tick == @now + 1
+  proved require not (arrival.is_last and @is_scheduled(arrival.packet))
+  claim @is_later_in_tick(old self) and @spares_the_unreachable(old self)
 
   packet = @cluster.in_flight[arrival.packet]
   if @is_reachable(packet.receiver) {
     if arrival.is_repeat { @counts.repeated += 1 }
-    watch(Event {
-      tick: @now,
-      packet,
-      fate: if arrival.is_repeat { :repeated } else { :delivered },
-    })
-
+    fate: Fate = if arrival.is_repeat { :repeated } else { :delivered }
+    watch(Event { tick: arrival.tick, packet, fate })
     if @cluster.deliver(arrival.packet) is some(reply) { @transmit(reply, watch) }
   } else {
     @counts.lost += 1
-    watch(Event { tick: @now, packet, fate: :unreachable })
+    watch(Event { tick: arrival.tick, packet, fate: :unreachable })
   }
 
   if arrival.is_last { @cluster.drop(arrival.packet) }
