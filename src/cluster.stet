@@ -1,12 +1,12 @@
 // The nodes and the messages between them, with no rule about timing. The caller decides which
 // message arrives next, how often, and when a node restarts. So what holds here holds on any
 // network that loses, delays, reorders and repeats messages.
-part proofs/cluster, proofs/history
+part proofs/cluster, proofs/history, proofs/news
 
 import ./entry { NodeId, Quantity, Reading }
 import ./history {
   Entered, explains, explains_message, ids_are_unique, was_added, was_removed, was_measured,
-  was_replaced, has_nothing_made_up, has_nothing_wiped_out, has_successors,
+  was_replaced, has_nothing_made_up, has_nothing_wiped_out, has_successors, news_for,
 }
 import ./node { Message, Node, Saved }
 import ./takeoff { Item, Kind, Takeoff }
@@ -222,6 +222,8 @@ pub fn Cluster.deliver(edit self, id: PacketId) -> PacketId? {
     other == arrived.receiver or identical(node, (old @nodes)[other])
   }
 
+  claim @news_left() < (old self).news_left() or @has_no_news_since(old self)
+
   packet = @in_flight[id]
   reply = @nodes[packet.receiver].receive(packet.sender, packet.message)
   proof all_stay_gapless(old @nodes, @nodes, packet.receiver, packet.sender, packet.message)
@@ -232,6 +234,7 @@ pub fn Cluster.deliver(edit self, id: PacketId) -> PacketId? {
     packet.message,
     @nodes[packet.receiver].saved.takeoff,
   )
+  proof news_is_used_up(@history, old @nodes, @nodes, packet.receiver)
   @post(Packet { sender: packet.receiver, receiver: packet.sender, message: try reply })
 }
 
@@ -239,6 +242,25 @@ pub fn Cluster.drop(edit self, id: PacketId) {
   claim identical(@nodes, old @nodes) and @keeps_packets(old self, id)
 
   @in_flight.swap_remove(id)
+}
+
+// How many times the laptops can still learn something, unless there's another edit.
+pub spec fn Cluster.news_left(self) -> Int {
+  claim result >= 0
+
+  @nodes.sum(node => news_for(@history, node.saved.takeoff))
+}
+
+// Whether no laptop has numbered a change, or has more to wait for than it had.
+pub spec fn Cluster.has_no_news_since(self, earlier: Cluster) -> Bool {
+  @news_left() == earlier.news_left()
+    and @nodes.size == earlier.nodes.size
+    and every id, node in @nodes {
+      node.saved.latest_change == earlier.nodes[id].saved.latest_change
+        and every peer in 0..@nodes.size {
+          earlier.nodes[id].is_waiting_for(peer) or not node.is_waiting_for(peer)
+        }
+    }
 }
 
 // Whether the same packets are in flight, apart from the given one.

@@ -30,7 +30,9 @@ pub spec fn was_added(history: [Entered], item: Item) -> Bool {
 }
 
 pub spec fn was_removed(history: [Entered], item: Item) -> Bool {
-  any entered in history { entered.item == item and entered.change is :remove(_) }
+  any entered in history {
+    entered.item == item and entered.change is :remove(_) and entered.measurement is none
+  }
 }
 
 pub spec fn was_measured(history: [Entered], item: Item, author: NodeId, reading: Reading) -> Bool {
@@ -96,4 +98,19 @@ pub spec fn has_nothing_wiped_out(history: [Entered], takeoff: Takeoff) -> Bool 
 
 pub spec fn explains_message(history: [Entered], message: Message) -> Bool {
   if message.contents() is some(sent) { explains(history, sent) }
+}
+
+// How much of one edit the copy has yet to hear of: a removal, or a measurement and then its being
+// replaced.
+pub spec fn Entered.news_for(self, takeoff: Takeoff) -> Int {
+  reading = @measurement else return Int(not takeoff.has_removed(@item))
+  entry = takeoff.entries.get(@item) else return 2
+  Int(not entry.has_reached(@author, reading))
+    + Int(not entry.has_reached(@author, reading.as_replaced()))
+}
+
+pub spec fn news_for(history: [Entered], takeoff: Takeoff) -> Int {
+  claim 0 <= result <= 2 * history.size
+
+  history.sum(entered => entered.news_for(takeoff))
 }

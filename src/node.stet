@@ -261,9 +261,18 @@ pub fn Node.receive(edit self, sender: NodeId, message: Message) -> Message? {
     }
   }
 
+  // Only news gets a number, so no change circles the network forever.
+  claim @saved.latest_change == old @saved.latest_change
+    or not (old @saved.takeoff).includes(@saved.takeoff)
+
   // What the node already knows changes nothing when it arrives again.
   claim if message.contents() is some(sent) and (old @saved.takeoff).includes(sent) {
     identical(@saved.takeoff, old @saved.takeoff)
+  }
+
+  // An acknowledgment is noted, and ends the exchange.
+  claim if message is :acknowledgment(through) {
+    result is none and @acknowledged()[sender] >= through
   }
 
   // What the cluster's proof needs: the counters only move as the message allows.
@@ -328,6 +337,10 @@ fn Node.accept(edit self, sender: NodeId, through: Int, changes: Takeoff) -> Mes
   claim through <= (old @saved.received)[sender] or @saved.takeoff.includes(changes)
   claim through > (old @saved.received)[sender] or identical(self, old self)
   claim result == :acknowledgment(@saved.received[sender])
+  claim if (old @saved.takeoff).includes(changes) {
+    @saved.latest_change == old @saved.latest_change
+  }
+
   claim @saved.takeoff.only_gains(old @saved.takeoff, changes)
   claim if (old @saved.takeoff).includes(changes) { identical(@saved.takeoff, old @saved.takeoff) }
 

@@ -1,0 +1,53 @@
+// Why a laptop can only learn something so many times.
+part of cluster
+
+proof fn news_never_grows(entered: Entered, before: Takeoff, after: Takeoff) {
+  require after.includes(before)
+  claim entered.news_for(after) <= entered.news_for(before)
+}
+
+// Whatever the copy has gained was entered by someone, so it's one of the things that were left.
+proof fn gain_was_news(history: [Entered], before: Takeoff, after: Takeoff) {
+  require after.includes(before), not before.includes(after), has_nothing_made_up(history, after)
+  claim any entered in history { entered.news_for(after) < entered.news_for(before) }
+
+  spec is_found = any entered in history { entered.news_for(after) < entered.news_for(before) }
+  prove every item, entry in after.entries {
+    if not before.knows(item, entry) { is_found }
+  } by {
+    prove every author, reading in entry.readings {
+      if not (before.entries.get(item) is some(had) and had.has_reached(author, reading)) {
+        is_found
+      }
+    }
+
+    prove if entry.is_removed and not before.has_removed(item) { is_found }
+  }
+}
+
+proof fn news_shrinks(history: [Entered], before: Takeoff, after: Takeoff) {
+  require after.includes(before), has_nothing_made_up(history, after)
+  claim news_for(history, after) <= news_for(history, before)
+  claim before.includes(after) or news_for(history, after) < news_for(history, before)
+
+  prove every entered in history { entered.news_for(after) <= entered.news_for(before) } by {
+    news_never_grows(entered, before, after)
+  }
+
+  if not before.includes(after) { gain_was_news(history, before, after) }
+}
+
+proof fn news_is_used_up(history: [Entered], before: [Node], after: [Node], id: NodeId) {
+  require id < before.size, after.size == before.size
+  require every at in 0..before.size { at == id or identical(after[at], before[at]) }
+  require after[id].saved.takeoff.includes(before[id].saved.takeoff)
+  require has_nothing_made_up(history, after[id].saved.takeoff)
+
+  spec had = before.sum(node => news_for(history, node.saved.takeoff))
+  spec left = after.sum(node => news_for(history, node.saved.takeoff))
+  claim left <= had
+  claim left < had or before[id].saved.takeoff.includes(after[id].saved.takeoff)
+
+  news_shrinks(history, before[id].saved.takeoff, after[id].saved.takeoff)
+  prove identical(after, before.with_item_at(id, after[id]))
+}
