@@ -8,7 +8,7 @@ import ./history {
   Entered, explains, explains_message, ids_are_unique, was_added, was_removed, was_measured,
   was_replaced, has_nothing_made_up, has_nothing_wiped_out, has_successors, news_for,
 }
-import ./node { Message, Node, Saved }
+import ./node { FullCopy, Message, Node, Range, Saved }
 import ./takeoff { Item, Kind, Takeoff }
 
 pub type Edit = add(Text, Kind, Quantity) | correct(Item, Quantity) | remove(Item)
@@ -208,6 +208,10 @@ pub fn Cluster.restart(edit self, id: NodeId) { @nodes[id].restart() }
 // Sends the receiver a range, unless it has acknowledged everything.
 pub fn Cluster.send(edit self, sender: NodeId, receiver: NodeId) -> PacketId? {
   claim identical(@nodes, old @nodes) and @has_posted(old self, result)
+  claim (result is not none) == @nodes[sender].is_waiting_for(receiver)
+  claim if result is some(id) {
+    @in_flight[id].receiver == receiver and @catches_up(@in_flight[id], sender, receiver)
+  }
 
   range = try @nodes[sender].range_for(receiver)
   @post(Packet { sender, receiver, message: :range(range) })
@@ -223,6 +227,17 @@ pub fn Cluster.deliver(edit self, id: PacketId) -> PacketId? {
   }
 
   claim @news_left() < (old self).news_left() or @has_no_news_since(old self)
+  claim if result is some(reply) {
+    @in_flight[reply].message.replies_left() < arrived.message.replies_left()
+  }
+
+  // Unless there's news, an exchange goes on until the peer has acknowledged everything.
+  claim every origin in 0..@nodes.size, peer in 0..@nodes.size {
+    if @has_no_news_since(old self) and (old self).catches_up(arrived, origin, peer) {
+      not @nodes[origin].is_waiting_for(peer)
+        or (result is some(reply) and @catches_up(@in_flight[reply], origin, peer))
+    }
+  }
 
   packet = @in_flight[id]
   reply = @nodes[packet.receiver].receive(packet.sender, packet.message)
@@ -261,6 +276,19 @@ pub spec fn Cluster.has_no_news_since(self, earlier: Cluster) -> Bool {
           earlier.nodes[id].is_waiting_for(peer) or not node.is_waiting_for(peer)
         }
     }
+}
+
+// Whether the packet is part of an exchange that brings the peer up to the origin's latest change.
+pub spec fn Cluster.catches_up(self, packet: Packet, origin: Int, peer: Int) -> Bool {
+  node = @nodes.get(origin) else return false
+  is_outward = packet.sender == origin and packet.receiver == peer
+  is_back = packet.sender == peer and packet.receiver == origin
+  match packet.message {
+    :range(Range { through, .. }) | :full_copy(FullCopy { through, .. }) =>
+      is_outward and through >= node.saved.latest_change
+    :repair_request => is_back
+    :acknowledgment(through) => is_back and through >= node.saved.latest_change
+  }
 }
 
 // Whether the same packets are in flight, apart from the given one.

@@ -28,6 +28,16 @@ pub spec fn Message.contents(self) -> Takeoff? {
   }
 }
 
+// The most messages that can follow this one: a range, a request, a full copy, an acknowledgment.
+pub spec fn Message.replies_left(self) -> Int {
+  match self {
+    :range(_) => 3
+    :repair_request => 2
+    :full_copy(_) => 1
+    :acknowledgment(_) => 0
+  }
+}
+
 // What a node keeps on disk. Its caller saves this whole, before it sends what a call returned.
 pub type Saved {
   pub readonly takeoff: Takeoff,
@@ -270,7 +280,8 @@ pub fn Node.receive(edit self, sender: NodeId, message: Message) -> Message? {
     identical(@saved.takeoff, old @saved.takeoff)
   }
 
-  // An acknowledgment is noted, and ends the exchange.
+  // Every exchange comes to an end, with an acknowledgment that's noted.
+  claim if result is some(reply) { reply.replies_left() < message.replies_left() }
   claim if message is :acknowledgment(through) {
     result is none and @acknowledged()[sender] >= through
   }
