@@ -307,6 +307,7 @@ pub spec fn Cluster.has_posted(self, earlier: Cluster, id: PacketId?) -> Bool {
 // Whether two nodes have nothing left to send each other.
 pub fn Cluster.are_in_step(self, a: NodeId, b: NodeId) -> Bool {
   // Then they have the same measurements, and count the same quantity for every item.
+  claim result == not (@nodes[a].is_waiting_for(b) or @nodes[b].is_waiting_for(a))
   claim if result { @nodes[a].saved.takeoff.agrees_with(@nodes[b].saved.takeoff) }
 
   if @nodes[a].is_waiting_for(b) or @nodes[b].is_waiting_for(a) { return false }

@@ -1,5 +1,8 @@
 // A simulated network, which decides when the cluster's messages arrive, if they do. Time passes in
 // ticks, and a seed repeats a run exactly.
+part proofs/network
+
+import cost
 import random
 import ./cluster { Cluster, Edit, Packet, PacketId }
 import ./entry { NodeId }
@@ -7,6 +10,12 @@ import ./takeoff { Item }
 import ./timetable { Arrival, Timetable }
 
 const ticks_between_sends = 5
+
+// With no faults, a range, a request, a full copy and an acknowledgment take a tick each.
+const ticks_in_exchange = 4
+const ticks_in_round = ticks_between_sends + 2 * ticks_in_exchange
+
+spec data Tick { number: Int }
 
 pub type Percent = Int where 0 <= it <= 100
 pub type Delay = u32 where it >= 1, "has to be at least 1"
@@ -44,6 +53,7 @@ pub type Network {
   faults: Faults,
   rng: random.Rng,
   timetable: Timetable,
+  settles_by: ProofOnly<Tick> = proof_only(Tick { number: 0 }),  // only for the proof of `settle`
 }
   claim @now >= 0 and @laptops.size == @cluster.nodes.size
   // No arrival is overdue, and a packet is kept until it has arrived for the last time.
@@ -92,13 +102,25 @@ pub fn Network.restart(edit self, id: NodeId) {
 // Delivers what's due, and lets the laptops whose timers have run out send their ranges.
 pub fn Network.tick(edit self, watch: fn(Event)) {
   claim @spares_the_unreachable(old self)
+  claim @now == old @now + 1 and @settles_by == old @settles_by
+  claim if (old self).is_in_time() {
+    @is_on_schedule(@timetable.arrivals()) and @now <= @deadline()
+  }
 
   @deliver_due(watch)
   spec delivered = self
   for sender in @current_tick() % ticks_between_sends..@laptops.size by ticks_between_sends {
-    invariant @is_later_in_tick(delivered) and identical(@cluster.nodes, delivered.cluster.nodes)
+    invariant @has_only_sent_since(delivered)
+    invariant @next_send(sender) == @now + 1
+    invariant if delivered.is_in_time() {
+      every origin in 0..sender {
+        @next_send(origin) > @now + 1 or @has_served_peers(origin, @laptops.size)
+      }
+    }
 
+    spec before = self
     if @is_reachable(sender) { @send_ranges(sender, watch) }
+    proof peers_stay_served(before, self)
   }
 
   @now += 1
@@ -107,21 +129,39 @@ pub fn Network.tick(edit self, watch: fn(Event)) {
 fn Network.deliver_due(edit self, watch: fn(Event)) {
   claim @now == old @now and @spares_the_unreachable(old self)
   claim every arrival in @timetable.arrivals() { arrival.tick > @now + 1 }
+  claim @settles_by == old @settles_by and if (old self).is_in_time() { @is_in_time() }
 
   while @timetable.take_due(@current_tick()) is some(arrival) {
     invariant @now == old @now and @spares_the_unreachable(old self)
+    invariant @settles_by == old @settles_by and if (old self).is_in_time() { @is_in_time() }
+    decreases @timetable.count_due(@now + 1)
 
+    spec before = self
     @arrive(arrival, watch)
+    prove if (old self).is_in_time() { @is_in_time() } by {
+      prove before.is_on_schedule(before.timetable.arrivals() + [arrival])
+      arrival_keeps_schedule(before, arrival, self)
+    }
   }
 }
 
 fn Network.send_ranges(edit self, sender: NodeId, watch: fn(Event)) {
-  claim @is_later_in_tick(old self) and identical(@cluster.nodes, old @cluster.nodes)
+  proved require @can_be_reached(sender) and @next_send(sender) == @now + 1
+  claim @has_only_sent_since(old self)
+  claim if (old self).is_in_time() { @has_served_peers(sender, @laptops.size) }
 
   for receiver in 0..@laptops.size {
-    invariant @is_later_in_tick(old self) and identical(@cluster.nodes, old @cluster.nodes)
+    invariant @has_only_sent_since(old self)
+    invariant if (old self).is_in_time() { @has_served_peers(sender, receiver) }
 
+    spec before = self
     if @cluster.send(sender, receiver) is some(id) { @transmit(id, watch) }
+    prove @is_later_in_tick(before)
+    proof peers_stay_served(before, self)
+    prove if before.is_in_time() { @is_served(@timetable.arrivals(), sender, receiver) }
+    prove if before.is_in_time() {
+      every arrival in @timetable.arrivals() { @ends_by(arrival, @deadline()) }
+    }
   }
 }
 
@@ -138,16 +178,30 @@ pub spec fn Network.spares_the_unreachable(self, earlier: Network) -> Bool {
 // Runs with no new faults until nothing is in flight, and the laptops that can reach each other
 // have nothing more to say.
 pub fn Network.settle(edit self, watch: fn(Event)) {
-  claim @reachable_laptops_agree()
+  claim @reachable_laptops_agree() and @timetable.arrivals().is_empty()
+
+  // It ends, and not just because the clock overflows. After the last straggler, it takes at most
+  // a round for each thing that a laptop has yet to learn, and one more.
+  spec limit =
+    (old @timetable).last_tick(old @now) + ticks_in_round * ((old @cluster).news_left() + 1)
+  claim terminates
+  claim cost.wait_time() <= 0s  // `terminates` needs this, since `watch` may print.
+  claim @now <= limit
 
   faults = replace(edit @faults, no_faults)
+  @settles_by = proof_only(Tick { number: limit })
   loop {
+    invariant @settles_by.number == limit and @now <= @deadline()
+    invariant @is_on_schedule(@timetable.arrivals())
+    decreases limit - @now
+
     if @is_settled() {
       // Skip to the next straggler, which may still bring news from a laptop that's gone.
       next = @timetable.next_tick() else break
       @now = next - 1
     }
 
+    prove @is_in_time()
     @tick(watch)
   }
 
@@ -158,8 +212,18 @@ fn Network.is_reachable(self, id: NodeId) -> Bool {
   @laptops[id].is_running and @laptops[id].is_online
 }
 
+pub spec fn Network.can_be_reached(self, id: Int) -> Bool {
+  @laptops.get(id) == Laptop { is_running: true, is_online: true }
+}
+
+// Whether one reachable laptop has changes that another hasn't acknowledged.
+pub spec fn Network.has_more_to_say(self, origin: Int, peer: Int) -> Bool {
+  @can_be_reached(origin) and @can_be_reached(peer) and @cluster.nodes[origin].is_waiting_for(peer)
+}
+
 // Whether all the laptops that can reach each other are in step.
 pub fn Network.is_settled(self) -> Bool {
+  claim result == every a in 0..@laptops.size, b in 0..@laptops.size { not @has_more_to_say(a, b) }
   claim if result { @reachable_laptops_agree() }
 
   for a in 0..@laptops.size {
@@ -173,8 +237,7 @@ pub fn Network.is_settled(self) -> Bool {
 
 pub spec fn Network.reachable_laptops_agree(self) -> Bool {
   every a, first in @cluster.nodes, b, second in @cluster.nodes {
-    if @laptops.get(a) == Laptop { is_running: true, is_online: true }
-        and @laptops.get(b) == Laptop { is_running: true, is_online: true } {
+    if @can_be_reached(a) and @can_be_reached(b) {
       first.saved.takeoff.agrees_with(second.saved.takeoff)
     }
   }
@@ -185,7 +248,15 @@ spec fn Network.is_later_in_tick(self, earlier: Network) -> Bool {
   @now == earlier.now
     and @laptops == earlier.laptops
     and @faults == earlier.faults
-    and (every arrival in earlier.timetable.arrivals() { @timetable.arrivals().has(arrival) })
+    and @settles_by == earlier.settles_by
+    and @timetable.count_due(@now + 1) == earlier.timetable.count_due(@now + 1)
+    and (every arrival in earlier.timetable.arrivals() {
+      @timetable.arrivals().has(arrival)
+        and identical(
+          @cluster.in_flight.get(arrival.packet),
+          earlier.cluster.in_flight.get(arrival.packet),
+        )
+    })
     and every arrival in @timetable.arrivals() {
       earlier.timetable.arrivals().has(arrival) or arrival.tick > @now + 1
     }
@@ -198,9 +269,22 @@ spec fn Network.is_scheduled(self, id: PacketId) -> Bool {
 fn Network.transmit(edit self, id: PacketId, watch: fn(Event)) {
   proved require @cluster.in_flight.has(id) and not @is_scheduled(id)
   claim @is_later_in_tick(old self) and identical(@cluster.nodes, old @cluster.nodes)
-  claim @cluster.keeps_packets(old @cluster, id)
+  claim identical(@cluster.history, old @cluster.history)
+    and @cluster.keeps_packets(old @cluster, id)
   claim every arrival in @timetable.arrivals() {
     (old @timetable).arrivals().has(arrival) or arrival.packet == id
+  }
+
+  // With no faults, a packet to a reachable laptop arrives once, in the next tick.
+  spec is_sent = (old self).can_be_reached((old @cluster.in_flight)[id].receiver)
+  claim if @faults == no_faults {
+    @is_scheduled(id) == is_sent
+      and (if is_sent {
+        identical(@cluster.in_flight.get(id), (old @cluster.in_flight).get(id))
+      })
+      and every arrival in @timetable.arrivals() {
+        arrival.packet != id or arrival.tick == @now + 2
+      }
   }
 
   tick = @current_tick()
@@ -233,6 +317,9 @@ fn Network.arrive(edit self, arrival: Arrival, watch: fn(Event)) {
   proved require @cluster.in_flight.has(arrival.packet) and arrival.tick == @now + 1
   proved require not (arrival.is_last and @is_scheduled(arrival.packet))
   claim @is_later_in_tick(old self) and @spares_the_unreachable(old self)
+  claim if @faults == no_faults {
+    @has_passed_on(old self, (old @cluster.in_flight)[arrival.packet])
+  }
 
   packet = @cluster.in_flight[arrival.packet]
   if @is_reachable(packet.receiver) {

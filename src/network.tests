@@ -110,3 +110,17 @@ test "an offline laptop sends nothing" {
   network.run(20)
   expect network.lengths() == [10_000, 0, 0] and network.counts == Counts {}
 }
+
+test "settling waits for a straggler from a laptop that's gone, and spreads its news" {
+  var network = with_a_wall(Faults { ..no_faults, max_delay: 1_000_000 })
+  network.set_online(cy, false)
+  network.run(ticks_between_sends)
+  network.crash(ann)
+  network.set_online(cy, true)
+  expect network.is_settled() and network.lengths() == [10_000, 0, 0]
+
+  arrival = network.timetable.next_tick() else panic("a range is on its way to bob")
+  network.settle(_ => {})
+  expect network.lengths() == [10_000, 10_000, 10_000]
+  expect network.now <= arrival + 2 * ticks_in_round
+}

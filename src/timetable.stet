@@ -17,6 +17,13 @@ pub spec fn Timetable.count_due(self, tick: Int) -> Int {
   @arrivals().count(arrival => arrival.tick <= tick)
 }
 
+// The tick of the last arrival, or `now` if that's later.
+pub spec fn Timetable.last_tick(self, now: Int) -> Int {
+  claim result >= now and every arrival in @arrivals() { arrival.tick <= result }
+
+  max(now, @arrivals().map(arrival => arrival.tick).max() else now)
+}
+
 pub fn Timetable.new() -> Timetable {
   claim result.arrivals().is_empty()
 
