@@ -31,7 +31,7 @@ pub spec fn Takeoff.includes(self, other: Takeoff) -> Bool {
 }
 
 pub spec fn Takeoff.agrees_with(self, other: Takeoff) -> Bool {
-  every item: Item {
+  (every kind: Kind { @exact_total(kind) == other.exact_total(kind) }) and every item: Item {
     @counted(item) == other.counted(item)
       and every author: NodeId { @reading(item, author) == other.reading(item, author) }
   }
@@ -102,10 +102,14 @@ pub spec fn Takeoff.reading(self, item: Item, author: NodeId) -> Reading? {
 // The quantity that counts for the item, or none if it's unknown or removed.
 pub fn Takeoff.counted(self, item: Item) -> Quantity? { (try @entries.get(item)).counted() }
 
+pub spec fn Takeoff.exact_total(self, kind: Kind) -> Int {
+  @entries.entry_list()
+    .sum(it => if it.key.kind == kind { it.value.counted()?.units else 0 } else { 0 })
+}
+
 // The sum of the items of one kind, in thousandths. It may be too large for a Quantity.
 pub fn Takeoff.total(self, kind: Kind) -> i128 {
-  claim result == @entries.entry_list()
-    .sum(it => if it.key.kind == kind { it.value.counted()?.units else 0 } else { 0 })
+  claim result == @exact_total(kind)
 
   var total: i128 = 0
   for item, entry in @entries {

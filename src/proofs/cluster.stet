@@ -72,4 +72,41 @@ proof fn all_stay_gapless(
 proof fn mutual_inclusion_is_agreement(a: Takeoff, b: Takeoff) {
   require a.includes(b), b.includes(a)
   claim a.agrees_with(b)
+
+  prove every item: Item { a.counted(item) == b.counted(item) }
+  prove every kind: Kind { a.exact_total(kind) == b.exact_total(kind) } by {
+    totals_agree(a, b, kind)
+  }
+}
+
+// Two copies may list their items in different orders.
+proof fn totals_agree(a: Takeoff, b: Takeoff, kind: Kind) {
+  require every item: Item {
+    a.entries.has(item) == b.entries.has(item) and a.counted(item) == b.counted(item)
+  }
+
+  claim a.exact_total(kind) == b.exact_total(kind)
+
+  prove a.exact_total(kind) == a.entries.keys().sum(item => share(a, item, kind))
+  prove b.exact_total(kind) == b.entries.keys().sum(item => share(b, item, kind))
+  prove every item in a.entries.keys() + b.entries.keys() {
+    a.entries.keys().count_of(item) == b.entries.keys().count_of(item)
+  } by {
+    distinct_items_come_once(a.entries.keys(), item)
+    distinct_items_come_once(b.entries.keys(), item)
+  }
+
+  prove is_permutation(a.entries.keys(), b.entries.keys())
+
+  permutation_sum(a.entries.keys(), b.entries.keys(), item => share(a, item, kind))
+  sum_same(b.entries.keys(), item => share(a, item, kind), item => share(b, item, kind))
+}
+
+proof fn distinct_items_come_once(items: [Item], item: Item) {
+  require items.all_distinct(it => it)
+  claim items.count_of(item) == Int(items.has(item))
+}
+
+spec fn share(takeoff: Takeoff, item: Item, kind: Kind) -> Int {
+  if item.kind == kind { takeoff.counted(item)?.units else 0 } else { 0 }
 }
