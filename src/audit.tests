@@ -73,3 +73,18 @@ test "the audit doesn't take a revision from the laptop that it's checking" {
   expect audit.items[wall].entered.all(it => it.revision < 3)
   expect audit.check(network) fails :wrong_measurement
 }
+
+test "the audit looks at every laptop" {
+  var network = Network(3, 100, no_faults, 1), audit = Audit()
+  network.set_online(each(1, 2), false)
+  _ = audit.enter(edit network, 0, :add("wall", :length, 10))
+  network.settle(_ => {})
+  expect audit.check(network) fails :disagreement
+}
+
+test "the audit notices one item in place of another" {
+  var network = Network(1, 100, no_faults, 1), audit = Audit(), takeoff = Takeoff()
+  wall = audit.enter(edit network, 0, :add("wall", :length, 10))
+  _ = takeoff.merge(Item { ..wall, number: 2 }, Entry(0, 10))
+  expect audit.check_copy(takeoff) fails :wrong_items
+}

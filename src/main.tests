@@ -127,3 +127,38 @@ test "a failed audit exits with 1, and prints no totals or word of success" with
     }
   })
 }
+
+test "each option reaches the simulation" with scenarios {
+  var network = Network(3, 2, Faults { loss: 30, repeat: 5, max_delay: 4 }, 7)
+  _ = stress.run(edit network, Workload { edits: 200, crashes: 2, outages: 6 }, 7, _ => {})
+  traffic = report.traffic(network)
+  with_tool(() => {
+    options = "--seed 7 --loss 30 --repeat 5 --delay 4 --keep 2"
+    outcome = run_command("stress {options} --laptops 3 --edits 200 --crashes 2 --outages 6")
+    expect outcome.exit_code == 0 and outcome.stdout.starts_with("{traffic}\n")
+  })
+}
+
+test "run lets just that many ticks pass" with scenarios {
+  with_tool(() => {
+    // Ann's timer first runs out in tick 5, so her range arrives in tick 6.
+    script = "laptops ann bob\nann: add count x 1\nrun "
+    expect run_command("play - --trace --loss 0 --delay 1", input: script + "5").stdout == ""
+    expect run_command("play - --trace --loss 0 --delay 1", input: script + "6").stdout
+      == "tick 6: ann -> bob: range 1..1, 1 item (delivered)\n"
+  })
+}
+
+test "a laptop that restarts while it's offline stays offline" with scenarios {
+  with_tool(() => {
+    away = "ann: offline; ann: add count x 1; ann: crash; ann: restart; settle; show"
+    expect play_lines(away).stdout == """
+      ann (offline):
+        @ann.1  count  x  1
+        totals: length 0, area 0, count 1
+      bob:
+        totals: length 0, area 0, count 0
+
+      """
+  })
+}

@@ -124,3 +124,20 @@ test "settling waits for a straggler from a laptop that's gone, and spreads its 
   expect network.lengths() == [10_000, 10_000, 10_000]
   expect network.now <= arrival + 2 * ticks_in_round
 }
+
+test "each event has its tick and its fate, and the counts add up to the events" {
+  var network = with_a_wall(Faults { loss: 30, repeat: 30, max_delay: 6 }, each(1..4))
+  var fates = List<Fate>()
+  for tick in 1..=200 {
+    _ = network.enter(ann, :add("post", :count, 1))
+    network.set_online(bob, tick % 20 < 10)
+    network.tick(event => {
+      expect event.tick == tick
+      fates.push(event.fate)
+    })
+  }
+
+  expect Fate.all.all(fate => fates.has(fate))
+  expect network.counts.lost == fates.count(fate => fate is :lost | :unreachable)
+  expect network.counts.repeated == fates.count(fate => fate == :repeated)
+}

@@ -1,4 +1,4 @@
-import ./network { Faults }
+import ./network { Fate, Faults, no_faults }
 
 type LaptopCount = Int where 1 <= it <= 5
 
@@ -25,4 +25,15 @@ test "a run has repairs, conflicts and corrections of removed items" {
   entries = network.cluster.nodes[0].saved.takeoff.entries
   expect entries.any((_, entry) => not entry.is_removed and entry.standing().size > 1)
   expect entries.any((_, entry) => entry.is_removed and entry.standing().size > 0)
+}
+
+test "outages cut laptops off, and crash none" {
+  var network = Network(3, 100, no_faults, 1), fates = List<Fate>()
+  _ = run(
+    edit network,
+    Workload { edits: 100, crashes: 0, outages: 5 },
+    1,
+    it => fates.push(it.fate),
+  )
+  expect fates.has(:unreachable) and network.counts.crashes == 0
 }
