@@ -9,7 +9,7 @@ import ./history {
   was_replaced, has_nothing_made_up, has_nothing_wiped_out, has_successors, news_for,
 }
 import ./node { FullCopy, Message, Node, Range, Saved }
-import ./takeoff { Item, Kind, Takeoff }
+import ./takeoff { Item, Kind, Takeoff, suits }
 
 pub type Edit = add(Text, Kind, Quantity) | correct(Item, Quantity) | remove(Item)
 
@@ -134,7 +134,13 @@ pub fn Cluster.new(node_count: Size, log_limit: Size) -> Cluster {
 
 // Makes an estimator's edit on one node, and returns the item that it touched.
 pub fn Cluster.enter(edit self, id: NodeId, change: Edit) -> Item {
+  spec before = (old @nodes)[id].saved.takeoff
+  claim succeeds == is_valid(change, before)
   claim if fails { identical(self, old self) }
+  claim if succeeds {
+    is_made(change, result, id, before, @nodes[id].saved.takeoff)
+  }
+
   claim if succeeds {
     identical(@history, old @history + [record_of(change, result, (old @nodes)[id], @nodes[id])])
   }
@@ -152,6 +158,14 @@ pub fn Cluster.enter(edit self, id: NodeId, change: Edit) -> Item {
   proof edit_is_explained(old @history, entered, old @nodes, @nodes)
   proof all_stay_gapless(old @nodes, @nodes, id, id, :repair_request)
   item
+}
+
+spec fn is_valid(change: Edit, takeoff: Takeoff) -> Bool {
+  match change {
+    :add(_, kind, quantity) => suits(kind, quantity)
+    :correct(item, quantity) => takeoff.can_correct(item, quantity)
+    :remove(item) => takeoff.can_remove(item)
+  }
 }
 
 // Whether `after` is the takeoff with just this edit made.
@@ -180,6 +194,7 @@ pub spec fn record_of(change: Edit, item: Item, before: Node, after: Node) -> En
 
 fn make_edit(edit node: Node, change: Edit) -> Item {
   claim node.is_edit_of(old node)
+  claim succeeds == is_valid(change, old node.saved.takeoff)
   claim if fails { identical(node, old node) }
   claim if succeeds {
     is_made(change, result, node.id, old node.saved.takeoff, node.saved.takeoff)

@@ -87,6 +87,7 @@ pub fn Network.set_online(edit self, id: NodeId, is_online: Bool) {
 
 pub fn Network.crash(edit self, id: NodeId) {
   require @laptops[id].is_running
+  claim identical(@cluster, old @cluster)
 
   @laptops[id].is_running = false
   @counts.crashes += 1
@@ -94,6 +95,7 @@ pub fn Network.crash(edit self, id: NodeId) {
 
 pub fn Network.restart(edit self, id: NodeId) {
   require not @laptops[id].is_running
+  claim every at, node in old @cluster.nodes { identical(@cluster.nodes[at].saved, node.saved) }
 
   @cluster.restart(id)
   @laptops[id].is_running = true
