@@ -134,7 +134,6 @@ fn Network.deliver_due(edit self, watch: fn(Event)) {
   claim @settles_by == old @settles_by and if (old self).is_in_time() { @is_in_time() }
 
   while @timetable.take_due(@current_tick()) is some(arrival) {
-    invariant @now == old @now and @spares_the_unreachable(old self)
     invariant @settles_by == old @settles_by and if (old self).is_in_time() { @is_in_time() }
     decreases @timetable.count_due(@now + 1)
 
@@ -154,11 +153,12 @@ fn Network.send_ranges(edit self, sender: NodeId, watch: fn(Event)) {
 
   for receiver in 0..@laptops.size {
     invariant @has_only_sent_since(old self)
+
+    // Each peer so far is up to date, or has an exchange under way that will make it so.
     invariant if (old self).is_in_time() { @has_served_peers(sender, receiver) }
 
     spec before = self
     if @cluster.send(sender, receiver) is some(id) { @transmit(id, watch) }
-    prove @is_later_in_tick(before)
     proof peers_stay_served(before, self)
     prove if before.is_in_time() { @is_served(@timetable.arrivals(), sender, receiver) }
     prove if before.is_in_time() {

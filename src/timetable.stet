@@ -51,7 +51,6 @@ pub fn Timetable.next_tick(self) -> Int? {
       and every arrival in @arrivals() { tick <= arrival.tick }
   }
 
-  proof heap_root_is_minimum(@heap.items(), is_sooner)
   @heap.peek()?.tick
 }
 

@@ -71,21 +71,10 @@ proof fn message_is_explained(
   prove has_successors(after)
 }
 
-proof fn edit_stays_known(entered: Entered, before: Takeoff, after: Takeoff) {
-  require entered.is_known_to(before), after.includes(before)
-  claim entered.is_known_to(after)
-}
-
 proof fn edits_stay_known(history: [Entered], before: [Node], after: [Node]) {
   require authors_keep_edits(history, before), after.size == before.size
   require every id, node in before { after[id].saved.takeoff.includes(node.saved.takeoff) }
   claim authors_keep_edits(history, after)
 
-  prove every entered in history { entered.is_known_to(after[entered.author].saved.takeoff) } by {
-    edit_stays_known(
-      entered,
-      before[entered.author].saved.takeoff,
-      after[entered.author].saved.takeoff,
-    )
-  }
+  prove every entered in history { entered.is_known_to(after[entered.author].saved.takeoff) }
 }

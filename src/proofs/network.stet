@@ -78,7 +78,6 @@ proof fn arrival_keeps_schedule(before: Network, arrival: Arrival, after: Networ
   claim after.is_in_time()
 
   spec arrivals = after.timetable.arrivals()
-  prove before.ends_by(arrival, before.deadline())
   prove every other in arrivals { after.ends_by(other, after.deadline()) }
   if after.cluster.news_left() >= before.cluster.news_left() {
     prove every origin in 0..after.laptops.size, peer in 0..after.laptops.size {
@@ -87,9 +86,6 @@ proof fn arrival_keeps_schedule(before: Network, arrival: Arrival, after: Networ
       }
     } by {
       prove if before.serves(arrival, origin, peer) { after.is_served(arrivals, origin, peer) }
-      prove every other in before.timetable.arrivals() {
-        if before.serves(other, origin, peer) { after.serves(other, origin, peer) }
-      }
     }
   }
 }

@@ -1,11 +1,6 @@
 // Why a laptop can only learn something so many times.
 part of cluster
 
-proof fn news_never_grows(entered: Entered, before: Takeoff, after: Takeoff) {
-  require after.includes(before)
-  claim entered.news_for(after) <= entered.news_for(before)
-}
-
 // Whatever the copy has gained was entered by someone, so it's one of the things that were left.
 proof fn gain_was_news(history: [Entered], before: Takeoff, after: Takeoff) {
   require after.includes(before), not before.includes(after), has_nothing_made_up(history, after)
@@ -30,9 +25,7 @@ proof fn news_shrinks(history: [Entered], before: Takeoff, after: Takeoff) {
   claim news_for(history, after) <= news_for(history, before)
   claim before.includes(after) or news_for(history, after) < news_for(history, before)
 
-  prove every entered in history { entered.news_for(after) <= entered.news_for(before) } by {
-    news_never_grows(entered, before, after)
-  }
+  prove every entered in history { entered.news_for(after) <= entered.news_for(before) }
 
   if not before.includes(after) { gain_was_news(history, before, after) }
 }
@@ -49,5 +42,4 @@ proof fn news_is_used_up(history: [Entered], before: [Node], after: [Node], id: 
   claim left < had or before[id].saved.takeoff.includes(after[id].saved.takeoff)
 
   news_shrinks(history, before[id].saved.takeoff, after[id].saved.takeoff)
-  prove identical(after, before.with_item_at(id, after[id]))
 }
