@@ -20,6 +20,9 @@
 
 ## Other rules
 - The set of laptops is fixed for a run, and every laptop talks to every other.
+- An estimator is taken to have seen a measurement as soon as their laptop has it.
+- A laptop that has crashed or is offline sends nothing, and loses what arrives meanwhile. One that
+  was offline is still offline after a restart.
 - A quantity isn't negative, and has at most three decimals. A count is a whole number. Anything
   else is refused, and never rounded.
 - There are no units: everyone is taken to use the same ones.

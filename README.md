@@ -55,29 +55,55 @@ that can't be read.
   aside* until someone removes the item again.
 
 src/entry.stet, src/takeoff.stet and src/node.stet are the rules, and use no input or output.
-src/cluster.stet and src/network.stet are the simulation. The rest is the command.
+src/cluster.stet, src/network.stet and src/timetable.stet are the simulation. src/history.stet and
+src/proofs/ are only for proofs. The rest is the command.
 
 ## What's proved
 
-These hold for any number of laptops, and any order of edits, losses, repeats and restarts:
+These hold for any number of laptops, and any order of edits, losses, repeats and restarts. The
+numbers are those of the rules in NOTES.md.
 
-- A range that leaves a gap changes nothing, and is answered by a request for repair. That request
-  is answered by the whole takeoff. A laptop really has every change that it acknowledges.
-- A range or a repair leaves a measurement standing, unless it carries word that this measurement was
-  corrected or removed. That only someone who had seen it can send such word is only tested.
-- An item that a laptop knows to be removed is never counted there again.
-- When `settle` ends, the reachable laptops have the same measurements, and count the same quantity
-  for every item. That it does end is only tested.
-- A message with nothing new in it leaves the takeoff as it was, and a total adds one quantity for
-  each item. That each addition gets an id of its own is only tested.
-- A restart keeps the takeoff and its counters. The disk is simulated, and its saves are taken to be
-  whole and durable.
+1. A range that leaves a gap changes nothing, and is answered by a request for repair. That request
+   is answered by the whole takeoff. A laptop really has every change that it acknowledges.
+2. My measurement stands on my laptop, sent or not, until someone corrects or removes the item on a
+   laptop that has that measurement. No other laptop gives it up sooner. An item only stops
+   counting if someone removed it.
+3. An item that a laptop knows to be removed is never counted there again.
+4. `settle` ends, and then the reachable laptops have the same measurements, quantities and totals.
+   If that's every laptop, they count just the items that were added and not removed, and the
+   measurements that stand are just those that were entered and not replaced. The one that counts
+   is among them, and has the most revisions, and then the largest quantity.
+5. Each addition gets an id of its own, also after a restart, and no laptop has an item that nobody
+   added. A message with nothing new in it leaves the takeoff as it was, and a total adds one
+   quantity for each item.
+6. A crash and a restart keep the takeoff and its counters.
+
+Also proved: an edit is accepted exactly when it's valid, counts as it was entered, and leaves every
+other item alone. A refused one changes nothing, and neither does a message to a laptop that has
+crashed or is offline. `stress` exits with 0 only if its audit passed.
+
+### Where the proofs stop
+
+- The disk is simulated, and its saves are taken to be whole and durable.
+- Messages are lost, delayed and repeated, but never damaged or forged.
+- After the last message that was already in flight, `settle` takes at most 13 ticks for each thing
+  that a laptop has yet to learn, and 13 more. A removal is one such thing, and a measurement is two:
+  that it was made, and that it was replaced. That's far longer than real runs take. The proof takes
+  it that printing the trace returns.
+- No proof rules out a panic. Indexes, overflow and `require` lines are checked as the program runs
+  wherever the compiler can't prove them safe.
+- The proofs start at an edit and end at a laptop's takeoff. They don't cover reading a script,
+  finding the item that a name means, or printing.
 
 ## What's only tested
 
-Beyond those named above: that the right measurement wins over a whole history, that the log is
-discarded on time, the network's faults, the script language and all that's printed. The main test
-compares every laptop, after each random step, with a plain model that has no numbers or merging.
+That retries get through while the faults go on, that the log is discarded on time, that a restart
+loses the log, the network's faults, the audit, the options, the script language and all that's
+printed.
+
+The main test compares every laptop, after each random step, with a plain model that has no numbers
+or merging. The audit in `stress` works out its own revisions and totals. It does rely on a laptop
+to say which of the entered measurements it was showing at each edit.
 
 A takeoff of 100,000 items plays in under a second. Each repair copies the whole takeoff, so `stress`
 slows as it grows: 10,000 edits take under a second, and 80,000 about 45 seconds.
