@@ -88,8 +88,9 @@ crashed or is offline. `stress` exits with 0 only if its audit passed.
 - Messages are lost, delayed and repeated, but never damaged or forged.
 - After the last message that was already in flight, `settle` takes at most 13 ticks for each thing
   that a laptop has yet to learn, and 13 more. A removal is one such thing, and a measurement is two:
-  that it was made, and that it was replaced. That's far longer than real runs take. The proof takes
-  it that printing the trace returns.
+  that it was made, and that it was replaced. That's far longer than real runs take. That it ends is
+  proved for a run that prints no trace. With `--trace`, the same limit on its ticks is proved, but
+  not that printing returns.
 - No proof rules out a panic. Indexes, overflow and `require` lines are checked as the program runs
   wherever the compiler can't prove them safe.
 - The proofs start at an edit and end at a laptop's takeoff. They don't cover reading a script,

@@ -4,7 +4,7 @@ import ./network { no_faults }
 test "the audit notices each edit that a copy lacks" {
   var network = Network(2, 100, no_faults, 1), audit = Audit()
   wall = audit.enter(edit network, 0, :add("wall", :length, 10))
-  network.settle(_ => {})
+  network.settle_unwatched()
   expect audit.check(network) succeeds
 
   (change, violation) = each(
@@ -23,7 +23,7 @@ test "the audit notices each edit that a copy lacks" {
 
   expect found == violation
 
-  network.settle(_ => {})
+  network.settle_unwatched()
   expect audit.check(network) succeeds
 }
 
@@ -31,7 +31,7 @@ test "the audit notices an item that nobody entered" {
   var network = Network(2, 100, no_faults, 1), audit = Audit()
   _ = audit.enter(edit network, 0, :add("wall", :length, 10))
   _ = network.enter(0, :add("wall", :length, 10))
-  network.settle(_ => {})
+  network.settle_unwatched()
   expect audit.check(network) fails :wrong_items
 }
 
@@ -54,7 +54,7 @@ fn copy_with_conflict(wall: Item, corrections: [Size]) -> Takeoff {
 test "the audit notices a wrong revision, and a total that counts the wrong correction" {
   var network = Network(2, 100, no_faults, 1), audit = Audit()
   wall = audit.enter(edit network, 0, :add("wall", :length, 10))
-  network.settle(_ => {})
+  network.settle_unwatched()
   _ = audit.enter(edit network, 0, :correct(wall, 12))
   _ = audit.enter(edit network, 1, :correct(wall, 11))
 
@@ -78,7 +78,7 @@ test "the audit looks at every laptop" {
   var network = Network(3, 100, no_faults, 1), audit = Audit()
   network.set_online(each(1, 2), false)
   _ = audit.enter(edit network, 0, :add("wall", :length, 10))
-  network.settle(_ => {})
+  network.settle_unwatched()
   expect audit.check(network) fails :disagreement
 }
 

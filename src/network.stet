@@ -2,7 +2,6 @@
 // ticks, and a seed repeats a run exactly.
 part proofs/network
 
-import cost
 import random
 import ./cluster { Cluster, Edit, Packet, PacketId }
 import ./entry { NodeId }
@@ -182,12 +181,10 @@ pub spec fn Network.spares_the_unreachable(self, earlier: Network) -> Bool {
 pub fn Network.settle(edit self, watch: fn(Event)) {
   claim @reachable_laptops_agree() and @timetable.arrivals().is_empty()
 
-  // It ends, and not just because the clock overflows. After the last straggler, it takes at most
-  // a round for each thing that a laptop has yet to learn, and one more.
+  // After the last straggler, it takes at most a round for each thing that a laptop has yet to
+  // learn, and one more. So it doesn't just end because the clock overflows.
   spec limit =
     (old @timetable).last_tick(old @now) + ticks_in_round * ((old @cluster).news_left() + 1)
-  claim terminates
-  claim cost.wait_time() <= 0s  // `terminates` needs this, since `watch` may print.
   claim @now <= limit
 
   faults = replace(edit @faults, no_faults)
@@ -208,6 +205,13 @@ pub fn Network.settle(edit self, watch: fn(Event)) {
   }
 
   @faults = faults
+}
+
+// `settle` ends. That's claimed here, with nobody watching, since a `watch` that prints may block.
+pub fn Network.settle_unwatched(edit self) {
+  claim terminates
+
+  @settle(_ => {})
 }
 
 fn Network.is_reachable(self, id: NodeId) -> Bool {

@@ -24,7 +24,7 @@ test "whatever the faults, the network settles with the wall counted once" (
 ) {
   var network = with_a_wall(faults, seed)
   network.run(30)
-  network.settle(_ => {})
+  network.settle_unwatched()
   expect network.lengths() == [10_000, 10_000, 10_000]
   expect network.is_settled() and network.cluster.in_flight.is_empty()
   expect network.faults == faults
@@ -66,13 +66,13 @@ test "an offline or crashed laptop hears nothing, and catches up when it's back"
   var network = with_a_wall(no_faults)
   network.set_online(bob, false)
   network.crash(cy)
-  network.settle(_ => {})
+  network.settle_unwatched()
   network.run(20)
   expect network.lengths() == [10_000, 0, 0]
 
   network.set_online(bob, true)
   network.restart(cy)
-  network.settle(_ => {})
+  network.settle_unwatched()
   expect network.lengths() == [10_000, 10_000, 10_000] and network.counts.full_copies == 0
 }
 
@@ -83,7 +83,7 @@ test "a crash before sending loses the log, so the peers are repaired" {
   expect network.lengths() == [10_000, 0, 0]
 
   network.restart(ann)
-  network.settle(_ => {})
+  network.settle_unwatched()
   expect network.lengths() == [10_000, 10_000, 10_000] and network.counts.full_copies == 2
 }
 
@@ -120,7 +120,7 @@ test "settling waits for a straggler from a laptop that's gone, and spreads its 
   expect network.is_settled() and network.lengths() == [10_000, 0, 0]
 
   arrival = network.timetable.next_tick() else panic("a range is on its way to bob")
-  network.settle(_ => {})
+  network.settle_unwatched()
   expect network.lengths() == [10_000, 10_000, 10_000]
   expect network.now <= arrival + 2 * ticks_in_round
 }

@@ -14,7 +14,7 @@ test "laptops that agree share a listing" {
   network.set_online(1, false)
   _ = network.enter(0, :add("wall", :length, 12.5))
   _ = network.enter(2, :add("doors", :count, 4))
-  network.settle(_ => {})
+  network.settle_unwatched()
   network.crash(2)
   expect takeoffs(names, network) == """
     ann, cy (crashed):
@@ -31,7 +31,7 @@ test "what needs an estimator's attention is pointed out" {
   [wall, beam, slab, shed] = ["wall", "beam", "slab", "shed"].map(
     name => network.enter(0, :add(name, :area, 1))
   ) else panic("four were added")
-  network.settle(_ => {})
+  network.settle_unwatched()
   for id in 0..2 {
     _ = network.enter(id, :correct(wall, if id == 0 { 3 } else { 2 }))
     _ = network.enter(id, :correct(beam, 5))
@@ -40,7 +40,7 @@ test "what needs an estimator's attention is pointed out" {
     _ = network.enter(id, :add("doors", :count, 4))
   }
 
-  network.settle(_ => {})
+  network.settle_unwatched()
   expect takeoffs(names, network) == """
     ann, bob:
       @ann.1  area   wall         3  conflict: ann 3, bob 2
