@@ -62,3 +62,9 @@ test "an action needs all of its words, and no more" {
     each("", "add length wall", "remove", "crash now").words().list()
   ) fails Problem { .. }
 }
+
+test "a comment can't hide the edit on the line after it" {
+  line_break = each("\r", "\u{2028}")
+  expect mistake_in("laptops a\n# upstairs{line_break}a: add count doors 4\nshow")
+    == "2: the line has a line break that isn't LF or CR LF"
+}
