@@ -68,3 +68,34 @@ test "a comment can't hide the edit on the line after it" {
   expect mistake_in("laptops a\n# upstairs{line_break}a: add count doors 4\nshow")
     == "2: the line has a line break that isn't LF or CR LF"
 }
+
+// Everything that Unicode counts as the end of a line.
+table Ending | text: Str {
+  lf         | "\n"
+  cr_lf      | "\r\n"
+  cr         | "\r"
+  vertical   | "\u{b}"
+  form_feed  | "\u{c}"
+  next_line  | "\u{85}"
+  line       | "\u{2028}"
+  paragraph  | "\u{2029}"
+}
+
+table Line | text: Str             | is_step: Bool {
+  blank    | " "                   | false
+  comment  | " # \u{5d0}\u{200f}:" | false
+  addition | "a: add count x 1"    | true
+  show     | "show"                | true
+}
+
+test "however its lines end, a script keeps every step or is refused" (
+  lines: List<(Line, Ending)>,
+) {
+  text = "laptops a\n" + lines.map(((line, ending)) => "{line.text}{ending.text}").join("")
+  script = parse(text) catch _ {
+    expect lines.any(((_, ending)) => ending is not :lf | :cr_lf)
+    return
+  }
+
+  expect script.steps.size == lines.count(((line, _)) => line.is_step)
+}
