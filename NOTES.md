@@ -33,3 +33,5 @@
   leaves several, the line is refused and lists their ids.
 - Simultaneous corrections to the same quantity aren't shown as a conflict.
 - A script with a line that can't be read doesn't start. A step that can't be taken stops it there.
+- A script's lines end in LF or CR LF. Any other line break between two words is refused, even in a
+  comment.

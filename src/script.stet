@@ -1,5 +1,6 @@
 // Reads a script, which says what each estimator does and when time passes. README.md has the
 // language.
+import unicode
 import ./entry { NodeId, Quantity, Thousandths }
 import ./takeoff { Kind }
 
@@ -27,7 +28,7 @@ const expected_laptops = "a script starts by naming its laptops, as in `laptops 
 pub fn parse(text: Str) -> Script {
   var script = Script { names: [], steps: [] }
   for index, line in text.lines() {
-    if line.is_blank() or line.trim_start().starts_with("#") { continue }
+    if line.is_blank() { continue }
     script.read_line(index + 1, line) catch Problem { message } {
       fail Mistake { line_number: index + 1, message }
     }
@@ -38,6 +39,12 @@ pub fn parse(text: Str) -> Script {
 }
 
 fn Script.read_line(edit self, line_number: Int, line: Str) {
+  // An editor may show this as two lines, and a comment would then hide the second.
+  if unicode.trim(line).chars.any(c => is_line_break(c)) {
+    fail Problem { message: "the line has a line break that isn't LF or CR LF" }
+  }
+
+  if line.trim_start().starts_with("#") { return }
   if line.chars.any(c => c != '\t' and c.is_unsafe_to_print()) {
     fail Problem { message: "the line has a control character" }
   }
@@ -49,6 +56,8 @@ fn Script.read_line(edit self, line_number: Int, line: Str) {
     @steps.push(Step { line_number, command: parse_command(@names, words) })
   }
 }
+
+fn is_line_break(c: Char) -> Bool { c is '\n'..='\r' | '\u{85}' | '\u{2028}' | '\u{2029}' }
 
 fn parse_names(words: [Str]) -> List<Text> {
   ["laptops", _, ..] = words else fail Problem { message: expected_laptops }
