@@ -67,3 +67,17 @@ test "the trace of a repair" {
     tick 13: ann -> bob: acknowledges 1 (delivered)
     """
 }
+
+// How many rows are pointed out as namesakes, once two laptops have each added one item.
+fn namesake_count(first: Str, second: Str) -> Int {
+  var network = Network(2, 100, no_faults, 1)
+  _ = network.enter(0, :add(first, :area, 80))
+  _ = network.enter(1, :add(second, :area, 80))
+  network.settle_unwatched()
+  takeoffs(names, network).count("same name as another item")
+}
+
+test "a name that two estimators typed differently is pointed out too" {
+  expect namesake_count("fa\u{e7}ade", "fac\u{327}ade") == 2
+  expect namesake_count("north-wall", each("North-Wall", "north-wall\u{a0}")) == 2
+}
