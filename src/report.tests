@@ -81,3 +81,41 @@ test "a name that two estimators typed differently is pointed out too" {
   expect namesake_count("fa\u{e7}ade", "fac\u{327}ade") == 2
   expect namesake_count("north-wall", each("North-Wall", "north-wall\u{a0}")) == 2
 }
+
+// The same name can be written in all of these ways.
+data Spelling { is_upper: Bool, is_decomposed: Bool, is_padded: Bool, unseen: Unseen, at: u8 }
+
+table Unseen       | text: Str {
+  nothing          | ""
+  soft_hyphen      | "\u{ad}"
+  zero_width_space | "\u{200b}"
+  word_joiner      | "\u{2060}"
+}
+
+table Name | text: Str {
+  wall     | "wall"
+  walls    | "walls"
+  facade   | "facade"
+  cedilla  | "fa\u{e7}ade"
+  greek    | "\u{3c4}\u{3bf}\u{3af}\u{3c7}\u{3bf}\u{3c2}"
+}
+
+fn Spelling.of_name(self, name: Name) -> Text {
+  var text: Text = name.text
+  if @is_upper { text = unicode.upper(text) }
+  if @is_decomposed { text = unicode.nfd(text) }
+  if @is_padded { text.add("\u{a0}") }
+  text.insert(text.first_bytes(Int(@at) % (text.size + 1)).size, @unseen.text)
+  text
+}
+
+test "two items are namesakes exactly when they have one name, however it's written" (
+  name: Name,
+  first: Spelling,
+  second: Spelling,
+) {
+  for other in Name.all {
+    expect namesake_count(first.of_name(name), second.of_name(other))
+      == if other == name { 2 } else { 0 }
+  }
+}
