@@ -31,6 +31,8 @@
 - A removed item can't be corrected on a laptop that knows of the removal.
 - In a script, a name means the item that's counted on that laptop, or else a removed one. If that
   leaves several, the line is refused and lists their ids.
+- The report points out counted items of one kind whose names differ only in case, in how an accent
+  was typed, or in characters that can't be seen. A script has to spell a name just as it was added.
 - Simultaneous corrections to the same quantity aren't shown as a conflict.
 - A script with a line that can't be read doesn't start. A step that can't be taken stops it there.
 - A script's lines end in LF or CR LF. Any other line break between two words is refused, even in a

@@ -48,7 +48,7 @@ pub fn totals(takeoff: Takeoff) -> Text {
 fn listing(names: [Text], takeoff: Takeoff) -> Text {
   var namesakes = Map<(Text, Kind), Int>()
   for item, entry in takeoff.entries {
-    if not entry.is_removed { namesakes.increment((item.name, item.kind)) }
+    if not entry.is_removed { namesakes.increment(likeness(item)) }
   }
 
   var rows = List<List<Text>>()
@@ -59,7 +59,7 @@ fn listing(names: [Text], takeoff: Takeoff) -> Text {
     var row: List<Text> = [item_id(names, item), item.kind.name, item.name, amount]
     var remarks = List<Text>()
     if disagreement(names, entry) is some(remark) { remarks.push(remark) }
-    if not entry.is_removed and namesakes[(item.name, item.kind)] > 1 {
+    if not entry.is_removed and namesakes[likeness(item)] > 1 {
       remarks.push("same name as another item")
     }
 
@@ -68,6 +68,12 @@ fn listing(names: [Text], takeoff: Takeoff) -> Text {
   }
 
   unicode.format_table(rows, [:left, :left, :left, :right])
+}
+
+// What two items share if an estimator could take them for the same thing, however each was typed.
+fn likeness(item: Item) -> (Text, Kind) {
+  visible = unicode.split_where(item.name, c => unicode.is_default_ignorable(c)).join("")
+  (unicode.name_key(visible), item.kind)
 }
 
 // Lists the measurements that an estimator should look at, since not all of them count.
