@@ -1,0 +1,19 @@
+#!/bin/sh
+# Runs the built program, $PROGRAM, on long scripts that keep coming back to one name. Each takes
+# about a second, and would take minutes if a line's cost grew with the lines before it.
+set -e
+
+# Plays 100,000 rounds of the lines in $3, after those in $2, and expects the total length $1.
+# Lines are separated by ";", and & stands for the round's number.
+play_rounds() {
+  {
+    echo "laptops ann bob;$2"
+    seq 100000 | sed "s/.*/$3/"
+    echo "bob: online;settle;show"
+  } | tr ';' '\n' > script
+  timeout 30 "$PROGRAM" play script > out || { echo "exit code $? for: $3"; exit 1; }
+  test "$(head -n 1 out)" = "ann, bob:"
+  test "$(tail -n 1 out)" = "  totals: length $1, area 0, count 0"
+}
+
+play_rounds 0 "" "ann: add length wall 1;ann: remove wall"
