@@ -1,4 +1,5 @@
 // Plays a script on a simulated network.
+import ./catalog { Catalog }
 import ./entry { NodeId }
 import ./network { Event, Network }
 import ./node { Refusal }
@@ -6,11 +7,7 @@ import ./report
 import ./script { Action, Mistake, Problem, Script }
 import ./takeoff { Item }
 
-type Player {
-  network: Network,
-  names: [Text],
-  items: Map<Text, List<Item>> = Map(),  // every item that was added, under its name and its id
-}
+type Player { network: Network, names: [Text], catalogs: Map<NodeId, Catalog> = Map() }
 
 // Stops at the first step that can't be taken, and fails with its Mistake.
 pub fn play(script: Script, take network: Network, print: fn(Str), watch: fn(Event)) {
@@ -43,10 +40,7 @@ fn Player.act(edit self, id: NodeId, action: Action) {
     :restart => @network.restart(id)
     _ if not is_running => fail Problem { message: "{@names[id]} has crashed, and needs a restart" }
     :crash => @network.crash(id)
-    :add(name, kind, quantity) => {
-      item = @network.enter(id, :add(name, kind, quantity))
-      for word in [name, report.item_id(@names, item)] { @items.get_or_insert(word, []).push(item) }
-    }
+    :add(name, kind, quantity) => _ = @network.enter(id, :add(name, kind, quantity))
     :correct(word, quantity) => _ = @network.enter(id, :correct(@find(id, word), quantity))
     :remove(word) => _ = @network.enter(id, :remove(@find(id, word)))
   }
@@ -54,17 +48,15 @@ fn Player.act(edit self, id: NodeId, action: Action) {
 
 // The item that a name or an id means on one laptop. An item that's counted there comes before
 // removed ones with the same name.
-fn Player.find(self, id: NodeId, word: Str) -> Item {
+fn Player.find(edit self, id: NodeId, word: Str) -> Item {
   takeoff = @network.cluster.nodes[id].saved.takeoff
-  added = @items.get(word) else fail Refusal.unknown_item
-  known = added.filter(item => takeoff.entries.has(item))
-  counted = known.filter(item => takeoff.counted(item) is not none)
-  candidates = if counted.is_empty() { known } else { counted }
+  candidates = @catalogs.get_or_insert(id, Catalog()).find(@names, takeoff, word)
   match candidates {
     [] => fail Refusal.unknown_item
     [item] => item
     else => {
-      ids = candidates.map(item => report.item_id(@names, item)).join(", ")
+      listed = candidates.sorted_by(item => (item.author, item.number))
+      ids = listed.map(item => report.item_id(@names, item)).join(", ")
       fail Problem { message: "several items are called {word}, so use one of their ids: {ids}" }
     }
   }
