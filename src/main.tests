@@ -162,3 +162,14 @@ test "a laptop that restarts while it's offline stays offline" with scenarios {
       """
   })
 }
+
+test "a repeat isn't delivered again if the first copy never got there" with scenarios {
+  with_tool(() => {
+    script = "laptops ann bob\nann: add count x 1\nrun 5\nbob: offline\nrun 1\nbob: online\nrun 1"
+    outcome = run_command("play - --trace --loss 0 --repeat 100 --delay 1", input: script)
+    expect outcome.stdout.lines() == [
+      "tick 6: ann -> bob: range 1..1, 1 item (not reachable)",
+      "tick 7: ann -> bob: range 1..1, 1 item (delivered)",
+    ]
+  })
+}
