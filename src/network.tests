@@ -141,3 +141,31 @@ test "each event has its tick and its fate, and the counts add up to the events"
   expect network.counts.lost == fates.count(fate => fate is :lost | :unreachable)
   expect network.counts.repeated == fates.count(fate => fate == :repeated)
 }
+
+type Presence = here | offline | crashed
+
+test "whoever is away, a message is only delivered again after it was delivered" (
+  presences: List<Presence>,
+  seed: Int,
+) {
+  var network = with_a_wall(Faults { loss: 10, repeat: 80, max_delay: 3 }, seed)
+  var delivered = List<Packet>()
+  for presence in presences {
+    _ = network.enter(ann, :add("post", :count, 1))
+    network.set_online(bob, presence != :offline)
+    if presence == :crashed { network.crash(bob) }
+    for _ in 0..3 {
+      network.tick(event => match event.fate {
+        :delivered => delivered.push(event.packet)
+        :repeated => {
+          at = delivered.find(event.packet)
+          expect at is not none
+          if at is some(first) { delivered.remove(first) }
+        }
+        :lost | :unreachable => {}
+      })
+    }
+
+    if presence == :crashed { network.restart(bob) }
+  }
+}
