@@ -52,6 +52,7 @@ pub type Network {
   faults: Faults,
   rng: random.Rng,
   timetable: Timetable,
+  delivered: Set<PacketId> = Set(),  // the packets in flight that have reached their laptops
   settles_by: ProofOnly<Tick> = proof_only(Tick { number: 0 }),  // only for the proof of `settle`
 }
   claim @now >= 0 and @laptops.size == @cluster.nodes.size
@@ -312,10 +313,10 @@ fn Network.transmit(edit self, id: PacketId, watch: fn(Event)) {
 
   repeats = @rng.below(100) < @faults.repeat
   first = tick + 1 + @rng.below(@faults.max_delay)
-  @timetable.add(Arrival { tick: first, packet: id, is_repeat: false, is_last: not repeats })
+  @timetable.add(Arrival { tick: first, packet: id, is_last: not repeats })
   if repeats {
     second = first + 1 + @rng.below(@faults.max_delay)
-    @timetable.add(Arrival { tick: second, packet: id, is_repeat: true, is_last: true })
+    @timetable.add(Arrival { tick: second, packet: id, is_last: true })
   }
 }
 
@@ -329,8 +330,8 @@ fn Network.arrive(edit self, arrival: Arrival, watch: fn(Event)) {
 
   packet = @cluster.in_flight[arrival.packet]
   if @is_reachable(packet.receiver) {
-    if arrival.is_repeat { @counts.repeated += 1 }
-    fate: Fate = if arrival.is_repeat { :repeated } else { :delivered }
+    fate: Fate = if @delivered.add(arrival.packet) { :delivered } else { :repeated }
+    if fate == :repeated { @counts.repeated += 1 }
     watch(Event { tick: arrival.tick, packet, fate })
     if @cluster.deliver(arrival.packet) is some(reply) { @transmit(reply, watch) }
   } else {
@@ -338,5 +339,8 @@ fn Network.arrive(edit self, arrival: Arrival, watch: fn(Event)) {
     watch(Event { tick: arrival.tick, packet, fate: :unreachable })
   }
 
-  if arrival.is_last { @cluster.drop(arrival.packet) }
+  if arrival.is_last {
+    @cluster.drop(arrival.packet)
+    @delivered.swap_remove(arrival.packet)
+  }
 }

@@ -27,6 +27,7 @@ test "whatever the faults, the network settles with the wall counted once" (
   network.settle_unwatched()
   expect network.lengths() == [10_000, 10_000, 10_000]
   expect network.is_settled() and network.cluster.in_flight.is_empty()
+  expect network.delivered.is_empty()
   expect network.faults == faults
 }
 

@@ -1,11 +1,9 @@
 // When the packets that are in flight will arrive.
 import ./cluster { PacketId }
 
-pub data Arrival { tick: Int, packet: PacketId, is_repeat: Bool, is_last: Bool }
+pub data Arrival { tick: Int, packet: PacketId, is_last: Bool }
 
-fn is_sooner(a: Arrival, b: Arrival) -> Bool {
-  (a.tick, a.packet, a.is_repeat) < (b.tick, b.packet, b.is_repeat)
-}
+fn is_sooner(a: Arrival, b: Arrival) -> Bool { (a.tick, a.packet) < (b.tick, b.packet) }
 
 pub type Timetable { heap: Heap<Arrival> }
   claim is_heap(@heap.items(), is_sooner)
