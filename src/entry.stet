@@ -18,6 +18,9 @@ pub data Reading {
 // Every field takes part in this order, so two readings only tie if they're equal.
 pub fn Reading.is_after(self, other: Reading) -> Bool {
   claim if @revision != other.revision { result == (@revision > other.revision) }
+  claim if @revision == other.revision and @quantity != other.quantity {
+    result == (@quantity > other.quantity)
+  }
 
   // Being replaced can't be undone.
   claim if @revision == other.revision and @quantity == other.quantity {
@@ -77,7 +80,10 @@ pub fn Entry.counted(self) -> Quantity? {
   claim (result is none) == @is_removed
   claim if result is some(quantity) {
     any _, chosen in @readings {
-      chosen.quantity == quantity and every _, other in @readings { not other.is_after(chosen) }
+      chosen.quantity == quantity and every _, other in @readings {
+        other.revision < chosen.revision
+          or (other.revision == chosen.revision and other.quantity <= quantity)
+      }
     }
   }
 
