@@ -96,8 +96,13 @@ pub type Node {
     at = @saved.last_change_to(item) - 1 - (@saved.latest_change - @memory.log.size)
     at < 0 or @memory.log[at] == item
   }
+  // Each item in the log was last touched by that change, or by a later one.
+  claim every at, item in @memory.log {
+    @saved.last_change_to(item) > @saved.latest_change - @memory.log.size + at
+  }
 
 pub spec fn Node.acknowledged(self) -> [Int] { @memory.acknowledged }
+pub spec fn Node.log_size(self) -> Int { @memory.log.size }
 
 // Whether this is the same node after some edits, or none, and no messages.
 pub spec fn Node.is_edit_of(self, earlier: Node) -> Bool {
@@ -208,6 +213,13 @@ pub fn Node.range_for(self, peer: NodeId) -> Range? {
       and range.changes.is_part_of(@saved.takeoff)
   }
 
+  // It's compact: it repeats nothing that was acknowledged, and skips only what has left the log.
+  claim if result is some(range) {
+    range.after >= @acknowledged()[peer]
+      and (range.after == @acknowledged()[peer] or range.through - range.after == @log_size())
+      and every item, _ in range.changes.entries { @saved.last_change_to(item) > range.after }
+  }
+
   if not @is_waiting_for(peer) { return none }
 
   // If the log doesn't go back far enough, the range starts where the log does. Only the peer knows
@@ -217,6 +229,7 @@ pub fn Node.range_for(self, peer: NodeId) -> Range? {
   for at in after - @last_discarded()..@memory.log.size {
     invariant @saved.is_covered_by(changes, after, @last_discarded() + at)
     invariant changes.is_part_of(@saved.takeoff)
+    invariant every item, _ in changes.entries { @saved.last_change_to(item) > after }
 
     item = @memory.log[at]
     _ = changes.merge(item, @saved.takeoff.entries[item])
