@@ -160,7 +160,7 @@ pub fn Cluster.enter(edit self, id: NodeId, change: Edit) -> Item {
   item
 }
 
-spec fn is_valid(change: Edit, takeoff: Takeoff) -> Bool {
+pub spec fn is_valid(change: Edit, takeoff: Takeoff) -> Bool {
   match change {
     :add(_, kind, quantity) => suits(kind, quantity)
     :correct(item, quantity) => takeoff.can_correct(item, quantity)
@@ -169,10 +169,18 @@ spec fn is_valid(change: Edit, takeoff: Takeoff) -> Bool {
 }
 
 // Whether `after` is the takeoff with just this edit made.
-spec fn is_made(change: Edit, item: Item, author: NodeId, before: Takeoff, after: Takeoff) -> Bool {
+pub spec fn is_made(
+  change: Edit,
+  item: Item,
+  author: NodeId,
+  before: Takeoff,
+  after: Takeoff,
+) -> Bool {
   entry = after.entries.get(item) else return false
   after.differs_only_at(before, item) and match change {
-    :add(_, _, quantity) => before.entries.has(item) or entry.is_addition(author, quantity)
+    :add(name, kind, quantity) => item.name == name
+      and item.kind == kind
+      and (before.entries.has(item) or entry.is_addition(author, quantity))
     :correct(named, quantity) => named == item
       and before.entries.get(item) is some(earlier)
       and entry.is_correction_of(earlier, author, quantity)

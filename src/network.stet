@@ -3,7 +3,7 @@
 part proofs/network
 
 import random
-import ./cluster { Cluster, Edit, Packet, PacketId }
+import ./cluster { Cluster, Edit, Packet, PacketId, is_made, is_valid, record_of }
 import ./entry { NodeId }
 import ./takeoff { Item }
 import ./timetable { Arrival, Timetable }
@@ -77,6 +77,19 @@ pub fn Network.new(laptop_count: Size, log_limit: Size, faults: Faults, seed: In
 
 pub fn Network.enter(edit self, id: NodeId, change: Edit) -> Item {
   require @laptops[id].is_running
+  spec before = (old @cluster.nodes)[id]
+  claim succeeds == is_valid(change, before.saved.takeoff)
+  claim if fails { identical(self, old self) }
+  claim if succeeds {
+    after = @cluster.nodes[id]
+    is_made(change, result, id, before.saved.takeoff, after.saved.takeoff)
+      and identical(
+        @cluster.history,
+        old @cluster.history + [record_of(change, result, before, after)],
+      )
+  }
+
+  claim if succeeds and change is :add(_, _, _) { not before.saved.takeoff.entries.has(result) }
 
   @cluster.enter(id, change)
 }
