@@ -48,6 +48,15 @@ pub type Cluster {
     }
   }
 
+// Whether this is the same cluster after some messages and restarts, or none, and no edits.
+pub spec fn Cluster.has_only_learned_since(self, earlier: Cluster) -> Bool {
+  identical(@history, earlier.history)
+    and @nodes.size == earlier.nodes.size
+    and every id, before in earlier.nodes {
+      @nodes[id].saved.takeoff.includes(before.saved.takeoff)
+    }
+}
+
 spec fn authors_keep_edits(history: [Entered], nodes: [Node]) -> Bool {
   every entered in history {
     nodes.get(entered.author) is some(node) and entered.is_known_to(node.saved.takeoff)

@@ -63,6 +63,8 @@ pub type Network {
   claim every last in @timetable.arrivals(), other in @timetable.arrivals() {
     if last.is_last and other.packet == last.packet { other == last or other.tick < last.tick }
   }
+  // Whatever the network does, no edit is made up or struck out, and no laptop forgets anything.
+  claim every method except [enter] { @cluster.has_only_learned_since(old @cluster) }
 
 pub fn Network.new(laptop_count: Size, log_limit: Size, faults: Faults, seed: Int) -> Network {
   laptops = List.filled(laptop_count, Laptop {})
@@ -80,6 +82,10 @@ pub fn Network.enter(edit self, id: NodeId, change: Edit) -> Item {
   spec before = (old @cluster.nodes)[id]
   claim succeeds == is_valid(change, before.saved.takeoff)
   claim if fails { identical(self, old self) }
+  claim every other, node in old @cluster.nodes {
+    other == id or identical(@cluster.nodes[other], node)
+  }
+
   claim if succeeds {
     after = @cluster.nodes[id]
     is_made(change, result, id, before.saved.takeoff, after.saved.takeoff)
@@ -194,6 +200,7 @@ pub spec fn Network.spares_the_unreachable(self, earlier: Network) -> Bool {
 // have nothing more to say.
 pub fn Network.settle(edit self, watch: fn(Event)) {
   claim @reachable_laptops_agree() and @timetable.arrivals().is_empty()
+  claim @spares_the_unreachable(old self)
 
   // After the last straggler, it takes at most a round for each thing that a laptop has yet to
   // learn, and one more. So it doesn't just end because the clock overflows.
