@@ -382,6 +382,13 @@ fn Node.record(edit self, item: Item, entry: Entry) {
   claim @is_edit_of(old self) and @saved.takeoff.knows(item, entry)
   claim @saved.takeoff.differs_only_at(old @saved.takeoff, item)
 
+  // An edit's entry knows all that the old one did, so it's taken as it is.
+  claim if (old @saved.takeoff.entries).get(item) is some(before) and entry.includes(before) {
+    every author: NodeId {
+      @saved.takeoff.entries[item].readings.get(author) == entry.readings.get(author)
+    }
+  }
+
   if not @saved.takeoff.merge(item, entry) { return }
   @saved.latest_change += 1
   @saved.changed_at = proof_only(@saved.changed_at.with_entry(item, @saved.latest_change))

@@ -75,6 +75,4 @@ proof fn edits_stay_known(history: [Entered], before: [Node], after: [Node]) {
   require authors_keep_edits(history, before), after.size == before.size
   require every id, node in before { after[id].saved.takeoff.includes(node.saved.takeoff) }
   claim authors_keep_edits(history, after)
-
-  prove every entered in history { entered.is_known_to(after[entered.author].saved.takeoff) }
 }
