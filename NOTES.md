@@ -7,7 +7,17 @@
 - **Two estimators each add "north-wall". Is that counted twice?** A name doesn't say whether they
   measured the same thing, so these are two items and both count. The report points them out.
 - **Can a crash lose a laptop's disk?** It's taken to lose only memory. A laptop whose disk is lost,
-  or is restored from a backup, would reuse its numbers, and there's no rule for that.
+  or is restored from a backup, would reuse its numbers, and there's no rule for that. Its peers
+  would acknowledge its new measurements without taking them, and nobody would be warned. The
+  alternative is for such a laptop to rejoin under a new id.
+- **What should `remove wall` mean if one wall is set aside and a newer one is counted?** It removes
+  the counted one, for good, even if I meant to dismiss the other. An id says which. The alternative
+  is to refuse the line.
+- **Are "W1" and "w1" one name?** The report points them out as namesakes, but a script tells them
+  apart. The alternative is to match either, which could edit an item that I didn't mean.
+- **Does repair have to be cheap for a very large takeoff?** Each range that finds a gap costs a full
+  copy, even if one is already on its way. README.md has the figures. The alternatives are to save the
+  log, or to wait before sending another copy.
 
 ## Rules that must always hold
 1. My laptop never applies a range across changes that it hasn't seen. It asks for repair.
@@ -23,6 +33,7 @@
 - An estimator is taken to have seen a measurement as soon as their laptop has it.
 - A laptop that has crashed or is offline sends nothing, and loses what arrives meanwhile. One that
   was offline is still offline after a restart.
+- `--delay` limits a message's first copy. A repeat arrives up to that many ticks after it.
 - A quantity isn't negative, and has at most three decimals. A count is a whole number. Anything
   else is refused, and never rounded.
 - There are no units: everyone is taken to use the same ones.

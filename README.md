@@ -78,9 +78,14 @@ numbers are those of the rules in NOTES.md.
    quantity for each item.
 6. A crash and a restart keep the takeoff and its counters.
 
-Also proved: an edit is accepted exactly when it's valid, counts as it was entered, and leaves every
-other item alone. A refused one changes nothing, and neither does a message to a laptop that has
-crashed or is offline. `stress` exits with 0 only if its audit passed.
+Also proved:
+- An edit is accepted exactly when it's valid, and counts on its laptop with the name, kind and
+  quantity that were entered. It leaves every other item alone, and a refused one changes nothing.
+- A range starts just after what the peer has acknowledged, or where the log does if that's later. It
+  carries only the items that have changed since.
+- Nothing that the network does makes a laptop forget what it knew. A message changes nothing on a
+  laptop that has crashed or is offline, and `settle` takes no laptop offline.
+- `stress` exits with 0 only if its audit passed.
 
 ### Where the proofs stop
 
@@ -98,13 +103,14 @@ crashed or is offline. `stress` exits with 0 only if its audit passed.
 
 ## What's only tested
 
-That retries get through while the faults go on, that the log is discarded on time, that a restart
-loses the log, the network's faults, the audit, the options, the script language and all that's
-printed.
+That retries get through while the faults go on, that the log is discarded neither early nor late,
+that a restart loses the log, the network's faults, the audit, the options, the script language and
+all that's printed.
 
 The main test compares every laptop, after each random step, with a plain model that has no numbers
 or merging. The audit in `stress` works out its own revisions and totals. It does rely on a laptop
 to say which of the entered measurements it was showing at each edit.
 
 A takeoff of 100,000 items plays in under a second. Each repair copies the whole takeoff, so `stress`
-slows as it grows: 10,000 edits take under a second, and 80,000 about 45 seconds.
+slows as it grows: 10,000 edits take under a second, and 80,000 about 40 seconds. Each copy in flight
+takes memory too: 100,000 items need about 160 MB, or 780 MB with `--delay 300`.
