@@ -83,8 +83,8 @@ Also proved:
   quantity that were entered. It leaves every other item alone, and a refused one changes nothing.
 - A range starts just after what the peer has acknowledged, or where the log does if that's later. It
   carries only the items that have changed since.
-- Nothing that the network does makes a laptop forget what it knew. A message changes nothing on a
-  laptop that has crashed or is offline, and `settle` takes no laptop offline.
+- Nothing that the network does makes a laptop lose any of its takeoff. A message changes nothing on
+  a laptop that has crashed or is offline, and `settle` takes no laptop offline.
 - `stress` exits with 0 only if its audit passed.
 
 ### Where the proofs stop
