@@ -64,6 +64,79 @@ test "removing an item again dismisses what was set aside" with scenarios {
   })
 }
 
+// Ann removes a wall while Bob corrects it, so his 12 is set aside.
+const wall_set_aside =
+  "ann: add length wall 10; settle; ann: remove wall; bob: correct wall 12; settle"
+
+const several_walls = "several items are called wall, so use one of their ids"
+
+test "remove doesn't choose between a wall that's set aside and one that's counted" with scenarios {
+  with_tool(() => {
+    both = "{wall_set_aside}; ann: add length wall 14; settle"
+    expect play_lines("{both}; show; bob: remove wall; show") == CommandResult {
+      ..refused("line 10: {several_walls}: @ann.1, @ann.2"),
+      stdout: """
+        ann, bob:
+          @ann.1  length  wall  removed  set aside: bob 12
+          @ann.2  length  wall       14
+          totals: length 14, area 0, count 0
+
+        """,
+    }
+
+    dismissed = "{both}; bob: correct wall 15; bob: remove @ann.1; settle; show"
+    expect play_lines("{dismissed}; ann: remove wall; settle; show") == CommandResult {
+      stdout: """
+        ann, bob:
+          @ann.2  length  wall  15
+          totals: length 15, area 0, count 0
+        ann, bob:
+          totals: length 0, area 0, count 0
+
+        """,
+    }
+  })
+}
+
+test "a wall that's no longer listed isn't a choice" with scenarios {
+  with_tool(() => {
+    gone = "ann: add length wall 9; ann: remove wall"
+    expect play_lines("{gone}; {wall_set_aside}; show; bob: remove wall; settle; show")
+      == CommandResult {
+        stdout: """
+          ann, bob:
+            @ann.2  length  wall  removed  set aside: bob 12
+            totals: length 0, area 0, count 0
+          ann, bob:
+            totals: length 0, area 0, count 0
+
+          """,
+      }
+
+    expect play_lines("{gone}; {gone}; ann: " + each("remove wall", "correct wall 1"))
+      == refused("line 6: that item was removed")
+  })
+}
+
+test "a late correction makes a removed wall a choice again" with scenarios {
+  with_tool(() => {
+    away = "ann: add length wall 10; settle; bob: offline; bob: correct wall 12"
+    meanwhile =
+      "ann: remove wall; ann: add length wall 13; ann: remove wall; ann: add length wall 14"
+    expect play_lines("{away}; {meanwhile}; bob: online; settle; show; ann: remove wall")
+      == CommandResult {
+        ..refused("line 13: {several_walls}: @ann.1, @ann.3"),
+        stdout: """
+          ann, bob:
+            @ann.1  length  wall  removed  set aside: bob 12
+            @ann.3  length  wall       14
+            totals: length 14, area 0, count 0
+
+          """,
+      }
+  })
+}
+
 test "a step that can't be taken stops the script" with scenarios {
   with_tool(() => {
     expect play_lines("ann: add area x 1; bob: remove x; show")
