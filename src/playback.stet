@@ -4,7 +4,7 @@ import ./entry { NodeId }
 import ./network { Event, Network }
 import ./node { Refusal }
 import ./report
-import ./script { Action, Mistake, Problem, Script }
+import ./script { Action, Command, Mistake, Problem, Script }
 import ./takeoff { Item }
 
 type Player { network: Network, names: [Text], catalogs: Map<NodeId, Catalog> = Map() }
@@ -15,19 +15,23 @@ pub fn play(script: Script, take network: Network, print: fn(Str), watch: fn(Eve
 
   var player = Player { network, names: script.names }
   for step in script.steps {
-    match step.command {
-      :act(id, action) => player.act(id, action) catch e {
-        message = match e {
-          Problem(problem) => problem.message
-          Refusal(refusal) => refusal.message
-        }
-
-        fail Mistake { line_number: step.line_number, message }
+    player.obey(step.command, print, watch) catch e {
+      message = match e {
+        Problem(problem) => problem.message
+        Refusal(refusal) => refusal.message
       }
-      :run(ticks) => for _ in 0..ticks { player.network.tick(watch) }
-      :settle => player.network.settle(watch)
-      :show => print(report.takeoffs(script.names, player.network))
+
+      fail Mistake { line_number: step.line_number, message }
     }
+  }
+}
+
+fn Player.obey(edit self, command: Command, print: fn(Str), watch: fn(Event)) {
+  match command {
+    :act(id, action) => @act(id, action)
+    :run(ticks) => for _ in 0..ticks { @network.tick(watch) }
+    :settle => @network.settle(watch)
+    :show => print(report.takeoffs(@names, @network))
   }
 }
 

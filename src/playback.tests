@@ -1,56 +1,144 @@
-import ./network { no_faults }
+import ./cluster { Edit }
+import ./network { Faults }
 import ./takeoff { Takeoff }
 
-type Laptop = Int where 0 <= it <= 1
-type Word = wall | beam
-type Move = add(Laptop, Word) | remove(Laptop, Word) | remove_by_id(Laptop, u8) | settle | restart
+type Laptop = Int where 0 <= it <= 2
+type Word = wall | beam | capital_wall
+type Ticks = Int where 1 <= it <= 12
 
-const names: List<Text> = ["ann", "bob"]
+type Move =
+  | add(Laptop, Word)
+  | correct(Laptop, Word)
+  | remove(Laptop, Word)
+  | correct_by_id(Laptop, u8)
+  | remove_by_id(Laptop, u8)
+  | clash(Laptop, Word)  // it adds an item, and removes it while the next laptop corrects it
+  | offline(Laptop)
+  | online(Laptop)
+  | restart(Laptop)
+  | run(Ticks)
+  | settle
 
-// What a word means on a laptop, found by reading its whole takeoff.
-fn meanings(takeoff: Takeoff, word: Str) -> List<Item> {
-  known = takeoff.entries.keys().filter(it => it.name == word or report.item_id(names, it) == word)
-  counted = known.filter(item => not takeoff.entries[item].is_removed)
-  if counted.is_empty() { known } else { counted }
+const names: List<Text> = ["ann", "bob", "cy"]
+
+fn Word.spelling(self) -> Str {
+  if self == :capital_wall { "Wall" } else { @name }
 }
 
-fn Player.check_word(edit self, id: NodeId, word: Str) {
-  expected = meanings(@network.cluster.nodes[id].saved.takeoff, word)
-  item = @find(id, word) catch e {
-    match e {
-      Refusal(refusal) => expect refusal == :unknown_item and expected.is_empty()
-      Problem(problem) => {
-        expect expected.size > 1 and problem.message.count("@") == expected.size
-        expect expected.all(it => problem.message.contains(report.item_id(names, it)))
-      }
-    }
+// One item of what `show` prints.
+data Row { id: Text, name: Text, is_counted: Bool }
 
-    return
+fn Player.rows_shown(self, id: NodeId) -> List<Row> {
+  var rows = List<Row>(), is_mine = false
+  for line in report.takeoffs(names, @network).lines() {
+    words = line.words().list()
+    if not line.starts_with(" ") {
+      is_mine = line.contains(names[id])
+    } else if is_mine and words[0] != "totals:" {
+      rows.push(Row { id: words[0], name: words[2], is_counted: words[3] != "removed" })
+    }
   }
 
-  expect expected == [item]
+  rows
 }
 
-test "after any edits, a word means just what the laptop's takeoff says" (moves: List<Move>) {
-  var player = Player { network: Network(2, 2, no_faults, 1), names }, ids = List<Text>()
-  for move in moves {
-    // A step that's refused changes nothing, so the run goes on.
-    match move {
-      :add(id, word) => {
-        player.act(id, :add(word.name, :length, 1))
-        ids.push("@{names[id]}.{player.network.cluster.nodes[id].saved.items_added}")
-      }
-      :remove(id, word) => player.act(id, :remove(word.name)) catch _ {}
-      :remove_by_id(id, at) => if not ids.is_empty() {
-        player.act(id, :remove(ids[Int(at) % ids.size])) catch _ {}
-      }
-      :settle => player.network.settle_unwatched()
-      :restart => for action in [Action.crash, :restart] { player.act(0, action) }
+// Plays one line, and returns the message if it's refused.
+fn Player.attempt(edit self, command: Command) -> Text? {
+  @obey(command, _ => {}, _ => {}) catch e {
+    return match e {
+      Problem(problem) => problem.message
+      Refusal(refusal) => refusal.message
+    }
+  }
+
+  none
+}
+
+fn saved_state(network: Network) -> List<(Takeoff, Int, Int)> {
+  network.cluster.nodes.map(it => (it.saved.takeoff, it.saved.items_added, it.saved.latest_change))
+}
+
+// The action has to do just what the edit does when it's given straight to the laptop.
+fn Player.expect_edit(self, id: NodeId, action: Action, change: Edit) {
+  var trial = copy self, direct = copy @network, expected: Text? = none
+  _ = direct.enter(id, change) catch refusal { expected = refusal.message }
+  expect trial.attempt(:act(id, action)) == expected
+  expect saved_state(trial.network) == saved_state(direct)
+}
+
+fn Player.expect_refusal(self, id: NodeId, action: Action, message: Str) {
+  var trial = copy self
+  expect trial.attempt(:act(id, action)) == message
+  expect saved_state(trial.network) == saved_state(@network)
+}
+
+// Tries removing and correcting by the word, each on a copy of the player.
+fn Player.check_word(self, id: NodeId, word: Str, rows: [Row]) {
+  known = @network.cluster.nodes[id].saved.takeoff.entries.keys()
+  for is_removal in [true, false] {
+    action: Action = if is_removal { :remove(word) } else { :correct(word, 3) }
+    choices = if word.starts_with("@") {
+      known.map(item => report.item_id(names, item)).filter(it => it == word)
+    } else {
+      rows.filter(row => row.name == word and (is_removal or row.is_counted)).map(row => row.id)
     }
 
-    for id in 0..2 {
-      for word in Word.all { player.check_word(id, word.name) }
-      for word in ids { player.check_word(id, word) }
+    match choices {
+      [] if known.any(item => item.name == word) =>
+        @expect_refusal(id, action, "that item was removed")
+      [] => @expect_refusal(id, action, "this laptop doesn't have that item")
+      [only] => {
+        item = known.first_where(it => report.item_id(names, it) == only) else panic("it's listed")
+        @expect_edit(id, action, if is_removal { :remove(item) } else { :correct(item, 3) })
+      }
+      else => {
+        message = "several items are called {word}, so use one of their ids: {choices.join(", ")}"
+        @expect_refusal(id, action, message)
+      }
+    }
+  }
+}
+
+// The lines that make a move. `ids` has the id of every item that has been added.
+fn Move.lines(self, edit ids: List<Text>) -> List<Command> {
+  if self is :add(id, _) | :clash(id, _) {
+    prefix = "@{names[id]}."
+    ids.push("{prefix}{ids.count(it => it.starts_with(prefix)) + 1}")
+  }
+
+  match self {
+    :add(id, word) => [:act(id, :add(word.spelling(), :length, 1))]
+    :correct(id, word) => [:act(id, :correct(word.spelling(), 2))]
+    :remove(id, word) => [:act(id, :remove(word.spelling()))]
+    :correct_by_id(_, _) | :remove_by_id(_, _) if ids.is_empty() => []
+    :correct_by_id(id, at) => [:act(id, :correct(ids[Int(at) % ids.size], 2))]
+    :remove_by_id(id, at) => [:act(id, :remove(ids[Int(at) % ids.size]))]
+    :clash(id, word) => [
+      :act(id, :add(word.spelling(), :area, 1)),
+      :settle,
+      :act(id, :remove(ids[ids.size - 1])),
+      :act((id + 1) % names.size, :correct(ids[ids.size - 1], 2)),
+    ]
+    :offline(id) => [:act(id, :offline)]
+    :online(id) => [:act(id, :online)]
+    :restart(id) => [:act(id, :crash), :act(id, :restart)]
+    :run(ticks) => [:run(u32(ticks))]
+    :settle => [:settle]
+  }
+}
+
+test "after any edits, a name means just what the laptop lists, and a refusal changes nothing" (
+  moves: List<Move>,
+  seed: Int,
+) {
+  network = Network(names.size, 2, Faults { loss: 20, repeat: 20, max_delay: 6 }, seed)
+  var player = Player { network, names }, ids = List<Text>()
+  for move in moves {
+    for line in move.lines(edit ids) { _ = player.attempt(line) }
+    for id in 0..names.size {
+      rows = player.rows_shown(id)
+      for word in Word.all { player.check_word(id, word.spelling(), rows) }
+      for word in ids { player.check_word(id, word, rows) }
     }
   }
 }

@@ -24,3 +24,7 @@ play_rounds 100000 "ann: add length wall 1" "ann: correct wall &"
 play_rounds 0 "" "ann: add length wall 1;settle;bob: correct wall 2;ann: remove wall"
 play_rounds 100000 "bob: offline;bob: add length wall 1" \
   "ann: add length wall 1;ann: remove @ann.&;bob: correct wall 1;bob: correct wall 2;bob: correct wall &"
+
+# Each item is removed, is listed again when a late correction arrives, and is then dismissed.
+play_rounds 0 "" \
+  "ann: add length wall 1;settle;bob: correct wall 2;ann: remove wall;ann: add length wall 3;ann: remove wall;settle;ann: remove wall"
