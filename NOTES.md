@@ -10,9 +10,6 @@
   or is restored from a backup, would reuse its numbers, and there's no rule for that. Its peers
   would acknowledge its new measurements without taking them, and nobody would be warned. The
   alternative is for such a laptop to rejoin under a new id.
-- **What should `remove wall` mean if one wall is set aside and a newer one is counted?** It removes
-  the counted one, for good, even if I meant to dismiss the other. An id says which. The alternative
-  is to refuse the line.
 - **Are "W1" and "w1" one name?** The report points them out as namesakes, but a script tells them
   apart. The alternative is to match either, which could edit an item that I didn't mean.
 - **Does repair have to be cheap for a very large takeoff?** Each range that finds a gap costs a full
@@ -27,6 +24,9 @@
 4. Once the network settles, everyone has the same quantities.
 5. Nothing is counted twice, however often a message arrives.
 6. A crash loses nothing that I entered, or that my laptop acknowledged.
+7. Removing by name never touches an item while my laptop lists another with that name.
+8. A refused line changes nothing.
+9. A script that keeps reusing one name doesn't slow down as it grows.
 
 ## Other rules
 - The set of laptops is fixed for a run, and every laptop talks to every other.
@@ -40,8 +40,8 @@
 - A correction changes only the quantity. To rename an item or change its kind, remove it and add
   another. An item that's added again after its removal is a new item.
 - A removed item can't be corrected on a laptop that knows of the removal.
-- In a script, a name means the item that's counted on that laptop, or else a removed one. If that
-  leaves several, the line is refused and lists their ids.
+- If a name leaves no item to choose, the refusal is "that item was removed" if the laptop knows of a
+  removed item with that name, and otherwise "this laptop doesn't have that item".
 - The report points out counted items of one kind whose names differ only in case, in how an accent
   was typed, or in characters that can't be seen. A script has to spell a name just as it was added.
 - Simultaneous corrections to the same quantity aren't shown as a conflict.

@@ -30,13 +30,17 @@ that can't be read.
 | `laptops ann bob cy` | Names the laptops. It comes first |
 | `ann: add length north-wall 12.5` | Adds a `length`, an `area` or a `count`. A name is one word |
 | `ann: correct north-wall 13` | Corrects an item, given by its name or by an id such as `@ann.1` |
-| `ann: remove north-wall` | Removes an item |
+| `ann: remove north-wall` | Removes an item, or dismisses what's set aside on it |
 | `ann: offline`, `ann: online` | An offline laptop still takes edits |
 | `ann: crash`, `ann: restart` | A crashed one doesn't, and loses what was only in memory |
 | `run 30` | Lets 30 ticks pass, with faults. Edits take no time |
 | `settle` | Runs with no new faults until the reachable laptops are in step |
 | `show` | Prints each laptop's takeoff |
 | `# a comment` | Is skipped |
+
+`remove NAME` chooses among the items with exactly that name that `show` would list for that laptop,
+whether they're counted or set aside. `correct NAME` chooses among the counted ones alone. If there
+are several, the line is refused and gives their ids, in the report's order.
 
 ## The rules
 

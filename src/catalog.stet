@@ -2,20 +2,48 @@
 import ./report
 import ./takeoff { Item, Takeoff }
 
-// The items that go by one word. One stays in `counted` until a lookup finds that it was removed.
+// The items with one name that may still be listed. An item stays in `counted` until a lookup finds
+// that it was removed, and then in `removed` until one finds that nothing is set aside on it.
 data Namesakes { counted: List<Item> = [], removed: List<Item> = [] }
 
-// A takeoff keeps its items for good, in the order that they came. So the catalog only has to read
-// those after the first `items_read`.
-pub type Catalog { items_read: Size, by_word: Map<Text, Namesakes> }
+// Each call has to pass the same laptop's takeoff.
+pub type Catalog {
+  items_read: Size = 0,
+  by_id: Map<Text, Item> = Map(),
+  by_name: Map<Text, Namesakes> = Map(),
+  unlisted: Set<Item> = Set(),  // the items that have been dropped from `by_name`
+}
 
-pub fn Catalog.new() -> Catalog { Catalog { items_read: 0, by_word: Map() } }
+pub fn Catalog.new() -> Catalog { Catalog {} }
 
-// The counted items that the word means, or if there are none, the removed ones. Each call has to
-// pass the same laptop's takeoff.
-pub fn Catalog.find(edit self, names: [Text], takeoff: Takeoff, word: Str) -> List<Item> {
-  @read_new_items(names, takeoff)
-  edit namesakes = @by_word.get(word) else return []
+// Call this before a lookup. A takeoff keeps its items for good, in the order that they came, so
+// only those after the first `items_read` are new.
+pub fn Catalog.read_new_items(edit self, names: [Text], takeoff: Takeoff) {
+  for at in @items_read..takeoff.entries.size {
+    item = takeoff.entries.key_at(at)
+    @by_id[report.item_id(names, item)] = item
+    @by_name.get_or_insert(item.name, Namesakes {}).counted.push(item)
+  }
+
+  @items_read = takeoff.entries.size
+}
+
+// Call this with whatever the laptop is sent. A late correction can put a removed item back on the
+// list, so the next lookup has to look at it again.
+pub fn Catalog.notice(edit self, sent: Takeoff) {
+  for item, _ in sent.entries {
+    if @unlisted.swap_remove(item) { @by_name[item.name].removed.push(item) }
+  }
+}
+
+pub fn Catalog.with_id(self, id: Str) -> Item? { @by_id.get(id) }
+
+// Whether any item has the name, even one that was removed.
+pub fn Catalog.has_name(self, name: Str) -> Bool { @by_name.has(name) }
+
+// The items with this name that are counted.
+pub fn Catalog.counted(edit self, takeoff: Takeoff, name: Str) -> List<Item> {
+  edit namesakes = @by_name.get(name) else return []
   for item in replace(edit namesakes.counted, []) {
     if takeoff.entries[item].is_removed {
       namesakes.removed.push(item)
@@ -24,16 +52,20 @@ pub fn Catalog.find(edit self, names: [Text], takeoff: Takeoff, word: Str) -> Li
     }
   }
 
-  if namesakes.counted.is_empty() { namesakes.removed } else { namesakes.counted }
+  namesakes.counted
 }
 
-fn Catalog.read_new_items(edit self, names: [Text], takeoff: Takeoff) {
-  for at in @items_read..takeoff.entries.size {
-    item = takeoff.entries.key_at(at)
-    for word in [item.name, report.item_id(names, item)] {
-      @by_word.get_or_insert(word, Namesakes {}).counted.push(item)
+// The items with this name that the report lists, whether they're counted or set aside.
+pub fn Catalog.listed(edit self, takeoff: Takeoff, name: Str) -> List<Item> {
+  counted = @counted(takeoff, name)
+  edit namesakes = @by_name.get(name) else return []
+  for item in replace(edit namesakes.removed, []) {
+    if report.is_listed(takeoff.entries[item]) {
+      namesakes.removed.push(item)
+    } else {
+      @unlisted.add(item)
     }
   }
 
-  @items_read = takeoff.entries.size
+  counted + namesakes.removed
 }

@@ -44,7 +44,8 @@ test "a seed repeats a run, and the trace shows the repair" with scenarios {
   })
 }
 
-test "a name means the item that's counted, and an id tells namesakes apart" with scenarios {
+test "a correction goes to the item that's counted, and an id tells namesakes apart"
+    with scenarios {
   with_tool(() => {
     again = "ann: add count x 1; ann: remove x; ann: add count x 2; ann: correct x 3; settle; show"
     expect play_lines(again).stdout.ends_with("count 3\n")
@@ -134,6 +135,17 @@ test "a late correction makes a removed wall a choice again" with scenarios {
 
           """,
       }
+  })
+}
+
+test "a late correction can also come in a full copy, while the faults go on" with scenarios {
+  with_tool(() => {
+    // With no log, every change takes a full copy.
+    unsent = "laptops ann bob; ann: add length wall 10; settle; bob: correct wall 12"
+    meanwhile = "ann: remove wall; ann: add length wall 13; ann: remove wall"
+    lines = "{unsent}; {meanwhile}; run 200; ann: add length wall 14; ann: remove wall"
+    expect run_command("play - --keep 0", input: lines.replace("; ", "\n"))
+      == refused("line 10: {several_walls}: @ann.1, @ann.3")
   })
 }
 

@@ -29,10 +29,26 @@ pub fn play(script: Script, take network: Network, print: fn(Str), watch: fn(Eve
 fn Player.obey(edit self, command: Command, print: fn(Str), watch: fn(Event)) {
   match command {
     :act(id, action) => @act(id, action)
-    :run(ticks) => for _ in 0..ticks { @network.tick(watch) }
-    :settle => @network.settle(watch)
+    :run(ticks) => for _ in 0..ticks {
+      @network.tick(event => observe(edit @catalogs, event, watch))
+    }
+    :settle => @network.settle(event => observe(edit @catalogs, event, watch))
     :show => print(report.takeoffs(@names, @network))
   }
+}
+
+// Tells a laptop's catalog what's delivered to it, and passes the event on.
+fn observe(edit catalogs: Map<NodeId, Catalog>, event: Event, watch: fn(Event)) {
+  if event.fate is :delivered | :repeated
+      and edit catalogs.get(event.packet.receiver) is some(catalog) {
+    match event.packet.message {
+      :range(range) => catalog.notice(range.changes)
+      :full_copy(full) => catalog.notice(full.takeoff)
+      :acknowledgment(_) | :repair_request => {}
+    }
+  }
+
+  watch(event)
 }
 
 fn Player.act(edit self, id: NodeId, action: Action) {
@@ -45,17 +61,29 @@ fn Player.act(edit self, id: NodeId, action: Action) {
     _ if not is_running => fail Problem { message: "{@names[id]} has crashed, and needs a restart" }
     :crash => @network.crash(id)
     :add(name, kind, quantity) => _ = @network.enter(id, :add(name, kind, quantity))
-    :correct(word, quantity) => _ = @network.enter(id, :correct(@find(id, word), quantity))
-    :remove(word) => _ = @network.enter(id, :remove(@find(id, word)))
+    :correct(word, quantity) =>
+      _ = @network.enter(id, :correct(@find(id, word, :counted), quantity))
+    :remove(word) => _ = @network.enter(id, :remove(@find(id, word, :listed)))
   }
 }
 
-// The item that a name or an id means on one laptop. An item that's counted there comes before
-// removed ones with the same name.
-fn Player.find(edit self, id: NodeId, word: Str) -> Item {
+// The items that a name chooses among.
+type Among = counted | listed
+
+// The item that a name or an id means on one laptop.
+fn Player.find(edit self, id: NodeId, word: Str, among: Among) -> Item {
   takeoff = @network.cluster.nodes[id].saved.takeoff
-  candidates = @catalogs.get_or_insert(id, Catalog()).find(@names, takeoff, word)
+  edit catalog = @catalogs.get_or_insert(id, Catalog())
+  catalog.read_new_items(@names, takeoff)
+  if catalog.with_id(word) is some(item) { return item }
+
+  candidates = match among {
+    :counted => catalog.counted(takeoff, word)
+    :listed => catalog.listed(takeoff, word)
+  }
+
   match candidates {
+    [] if catalog.has_name(word) => fail Refusal.removed_item
     [] => fail Refusal.unknown_item
     [item] => item
     else => {

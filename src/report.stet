@@ -45,6 +45,9 @@ pub fn totals(takeoff: Takeoff) -> Text {
   "totals: " + Kind.all.map(kind => "{kind.name} {thousandths(takeoff.total(kind))}").join(", ")
 }
 
+// A removed item is only listed while something is set aside on it.
+pub fn is_listed(entry: Entry) -> Bool { not entry.is_removed or not entry.standing().is_empty() }
+
 fn listing(names: [Text], takeoff: Takeoff) -> Text {
   var namesakes = Map<(Text, Kind), Int>()
   for item, entry in takeoff.entries {
@@ -54,7 +57,7 @@ fn listing(names: [Text], takeoff: Takeoff) -> Text {
   var rows = List<List<Text>>()
   for item in takeoff.entries.keys().sorted_by(item => (item.author, item.number)) {
     entry = takeoff.entries[item]
-    if entry.is_removed and entry.standing().is_empty() { continue }
+    if not is_listed(entry) { continue }
     amount = entry.counted().map(it => quantity(it)) else "removed"
     var row: List<Text> = [item_id(names, item), item.kind.name, item.name, amount]
     var remarks = List<Text>()

@@ -21,7 +21,8 @@ play_rounds 100000 "" "ann: add length wall 2;ann: correct @ann.& 1"
 play_rounds 100000 "ann: add length wall 1" "ann: correct wall &"
 
 # The name's other items are ones that the laptop has heard were removed, or has never heard of.
-play_rounds 0 "" "ann: add length wall 1;settle;bob: correct wall 2;ann: remove wall"
+play_rounds 0 "" "ann: add length wall 1;settle;bob: correct wall 2;ann: remove @ann.&"
+play_rounds 0 "" "ann: add length wall 1;ann: remove wall;ann: add length wall 2;settle;bob: remove wall;settle"
 play_rounds 100000 "bob: offline;bob: add length wall 1" \
   "ann: add length wall 1;ann: remove @ann.&;bob: correct wall 1;bob: correct wall 2;bob: correct wall &"
 
