@@ -191,6 +191,36 @@ test "a stress run reports its traffic and its audit" with scenarios {
   })
 }
 
+fn laptop_names(count: Size) -> List<Text> { List.filled_by(count, at => "p{at + 1}") }
+
+test "stress refuses a 101st laptop" with scenarios {
+  with_tool(() => {
+    expect run_command("stress --laptops 101 --edits 0") == CommandResult {
+      exit_code: 2,
+      stderr: "takeoff: --laptops must be at most 100 (see --help)\n",
+    }
+  })
+}
+
+test "a script can name 100 laptops, and no more" with scenarios {
+  with_tool(() => {
+    names = laptop_names(100)
+    line = "laptops {names.join(" ")}"
+    expect run_command("play -", input: "{line}\np100: add count doors 4\nsettle\nshow\n")
+      == CommandResult {
+        stdout: """
+          {names.join(", ")}:
+            @p100.1  count  doors  4
+            totals: length 0, area 0, count 4
+
+          """,
+      }
+
+    expect run_command("play -", input: "{line} p101\nshow\n")
+      == refused("line 1: a takeoff has at most 100 laptops")
+  })
+}
+
 // Correct laptops never fail the audit, so this one is given an item behind the audit's back.
 fn fail_an_audit() -> u8 {
   var network = Network(1, 100, Faults { loss: 0, repeat: 0, max_delay: 1 }, 1)
