@@ -3,7 +3,7 @@ import cli
 import io
 import system
 import ./audit { Audit }
-import ./network { Delay, Event, Faults, Network, Percent }
+import ./network { Delay, Event, Faults, Network, Percent, max_laptops }
 import ./playback
 import ./report
 import ./script { Mistake }
@@ -39,6 +39,8 @@ const exit_failed = 1
 const exit_unreadable = 2
 
 fn Options.network(self, laptop_count: Size) -> Network {
+  proved require laptop_count <= max_laptops
+
   faults = Faults { loss: @loss, repeat: @repeat, max_delay: @delay }
   Network(laptop_count, @keep, faults, @seed)
 }

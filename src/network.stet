@@ -8,6 +8,9 @@ import ./entry { NodeId }
 import ./takeoff { Item }
 import ./timetable { Arrival, Timetable }
 
+// Every laptop keeps counters for every other, so memory grows with the square of their number.
+pub const max_laptops = 100
+
 const ticks_between_sends = 5
 
 // With no faults, a range, a request, a full copy and an acknowledgment take a tick each.
@@ -67,6 +70,8 @@ pub type Network {
   claim every method except [enter] { @cluster.has_only_learned_since(old @cluster) }
 
 pub fn Network.new(laptop_count: Size, log_limit: Size, faults: Faults, seed: Int) -> Network {
+  proved require laptop_count <= max_laptops
+
   laptops = List.filled(laptop_count, Laptop {})
   Network {
     cluster: Cluster(laptop_count, log_limit),
