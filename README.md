@@ -25,9 +25,12 @@ checks every laptop against a record of what was entered. `--help` lists the fau
 exit code is 1 for a mistake in a script or a failed check, and 2 for a wrong option or a script
 that can't be read.
 
+A takeoff has at most 100 laptops. More in `--laptops` is a wrong option, and more in a script is a
+mistake on its `laptops` line.
+
 | A script's line | What it does |
 |-|-|
-| `laptops ann bob cy` | Names the laptops. It comes first |
+| `laptops ann bob cy` | Names the laptops, at most 100. It comes first |
 | `ann: add length north-wall 12.5` | Adds a `length`, an `area` or a `count`. A name is one word |
 | `ann: correct north-wall 13` | Corrects an item, given by its name or by an id such as `@ann.1` |
 | `ann: remove north-wall` | Removes an item, or dismisses what's set aside on it |
@@ -89,6 +92,7 @@ Also proved:
   carries only the items that have changed since.
 - Nothing that the network does makes a laptop lose any of its takeoff. A message changes nothing on
   a laptop that has crashed or is offline, and `settle` takes no laptop offline.
+- No run starts with more than 100 laptops. That 100 are accepted is only tested.
 - `stress` exits with 0 only if its audit passed.
 
 ### Where the proofs stop

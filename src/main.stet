@@ -9,7 +9,7 @@ import ./report
 import ./script { Mistake }
 import ./stress { Workload }
 
-// Simulates estimators' laptops that keep one takeoff in step over a bad network.
+// Simulates up to 100 estimators' laptops that keep one takeoff in step over a bad network.
 data Options {
   seed: Int = 1,         // the same seed repeats a run
   loss: Percent = 20,    // the percentage of messages that are lost
@@ -24,7 +24,7 @@ type Command =
   | play(script: cli.FileOrDash)  // play a script, from a file or from - for standard input
   | stress(Stress)                // make random edits, and check what every laptop ends with
 
-type LaptopCount = u32 where it >= 1, "has to be at least 1"
+type LaptopCount = Int where it >= 1, "has to be at least 1", it <= max_laptops
 
 data Stress {
   laptops: LaptopCount = 4,  // how many laptops there are

@@ -221,6 +221,17 @@ test "a script can name 100 laptops, and no more" with scenarios {
   })
 }
 
+test "the help gives the limit, as does a refusal of far too many laptops" with scenarios {
+  with_tool(() => {
+    for count in [60_000, 99_999_999_999] {
+      expect run_command("stress --laptops {count}") == run_command("stress --laptops 101")
+    }
+
+    expect run_command("--help").stdout.contains("up to {max_laptops} estimators' laptops")
+    expect run_command("stress --help").stdout.contains("laptops there are (1 to 100)")
+  })
+}
+
 // Correct laptops never fail the audit, so this one is given an item behind the audit's back.
 fn fail_an_audit() -> u8 {
   var network = Network(1, 100, Faults { loss: 0, repeat: 0, max_delay: 1 }, 1)

@@ -2,6 +2,7 @@
 // language.
 import unicode
 import ./entry { NodeId, Quantity, Thousandths }
+import ./network { max_laptops }
 import ./takeoff { Kind }
 
 // An item is given by its name or its id.
@@ -17,7 +18,8 @@ pub type Action =
 pub type Command = act(NodeId, Action) | run(u32) | settle | show
 
 pub data Step { line_number: Int, command: Command }
-pub data Script { names: List<Text>, steps: List<Step> }
+pub type Names = List<Text> where it.size <= max_laptops
+pub data Script { names: Names, steps: List<Step> }
 
 // What's wrong with a line, and the same with the line's number.
 pub data Problem { message: Text }
@@ -59,8 +61,12 @@ fn Script.read_line(edit self, line_number: Int, line: Str) {
 
 fn is_line_break(c: Char) -> Bool { c is '\n'..='\r' | '\u{85}' | '\u{2028}' | '\u{2029}' }
 
-fn parse_names(words: [Str]) -> List<Text> {
+fn parse_names(words: [Str]) -> Names {
   ["laptops", _, ..] = words else fail Problem { message: expected_laptops }
+  if words.size - 1 > max_laptops {
+    fail Problem { message: "a takeoff has at most {max_laptops} laptops" }
+  }
+
   var names = List<Text>()
   for name in words[1..] {
     if names.has(name) { fail Problem { message: "two laptops are called {name}" } }

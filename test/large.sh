@@ -24,3 +24,11 @@ test "$(wc -l < out)" -eq 50003
 
 "$PROGRAM" stress --edits 10000
 "$PROGRAM" stress --laptops 20 --loss 50 --repeat 50 --delay 30 --keep 5
+"$PROGRAM" stress --laptops 100 --edits 100
+
+# A script with far too many laptops is refused before they take any memory.
+echo "laptops $(seq -s ' ' 60000)" > script
+code=0
+"$PROGRAM" play script 2> err || code=$?
+test "$code" = 1
+test "$(cat err)" = "takeoff: line 1: a takeoff has at most 100 laptops"
