@@ -1,20 +1,9 @@
 # Notes
 
 ## Open questions about the spec
-- **I correct an item while someone else deletes it. Which promise wins?** The spec says that a
-  repair can neither wipe out my measurement nor bring back their deleted item. Both are kept: the
-  item stays deleted and isn't counted, and my measurement is listed as set aside on every laptop.
-- **Two estimators each add "north-wall". Is that counted twice?** A name doesn't say whether they
-  measured the same thing, so these are two items and both count. The report points them out.
-- **Can a crash lose a laptop's disk?** It's taken to lose only memory. A laptop whose disk is lost,
-  or is restored from a backup, would reuse its numbers, and there's no rule for that. Its peers
-  would acknowledge its new measurements without taking them, and nobody would be warned. The
-  alternative is for such a laptop to rejoin under a new id.
-- **Are "W1" and "w1" one name?** The report points them out as namesakes, but a script tells them
-  apart. The alternative is to match either, which could edit an item that I didn't mean.
-- **Does repair have to be cheap for a very large takeoff?** Each range that finds a gap costs a full
-  copy, even if one is already on its way. README.md has the figures. The alternatives are to save the
-  log, or to wait before sending another copy.
+- **Does rule 9 cover `show`?** It's taken to be about edits. Each `show`, like each full copy, goes
+  through every item that was ever added, whatever their names. So a script that shows after every
+  edit does slow down.
 
 ## Rules that must always hold
 1. My laptop never applies a range across changes that it hasn't seen. It asks for repair.
@@ -29,6 +18,10 @@
 9. A script that keeps reusing one name doesn't slow down as it grows.
 
 ## Other rules
+- A correction made during a removal is set aside, and the item stays removed.
+- Two additions of one name are two items. Both count, and the report points them out.
+- Each gap may cost a full copy, even if one is already on its way.
+- A crash loses only memory, and never the disk.
 - The set of laptops is fixed for a run, and every laptop talks to every other.
 - An estimator is taken to have seen a measurement as soon as their laptop has it.
 - A laptop that has crashed or is offline sends nothing, and loses what arrives meanwhile. One that
@@ -43,7 +36,8 @@
 - If a name leaves no item to choose, the refusal is "that item was removed" if the laptop knows of a
   removed item with that name, and otherwise "this laptop doesn't have that item".
 - The report points out counted items of one kind whose names differ only in case, in how an accent
-  was typed, or in characters that can't be seen. A script has to spell a name just as it was added.
+  was typed, or in characters that can't be seen.
+- A script has to spell a name just as it was added, so it tells `W1` from `w1`.
 - Simultaneous corrections to the same quantity aren't shown as a conflict.
 - A script with a line that can't be read doesn't start. A step that can't be taken stops it there.
 - A script's lines end in LF or CR LF. Any other line break between two words is refused, even in a

@@ -61,6 +61,11 @@ are several, the line is refused and gives their ids, in the report's order.
 - **A correction and a removal at once.** The item stays removed. The correction is listed as *set
   aside* until someone removes the item again.
 
+**A laptop whose disk is lost, or restored from a backup, can't carry on as the same laptop.** It
+would give its new changes numbers that it has already used. The others would take them for repeats,
+and acknowledge them without taking them in. The laptops could then show different quantities with
+nothing left to send, and nobody would be warned. A new item could also get an old one's id.
+
 src/entry.stet, src/takeoff.stet and src/node.stet are the rules, and use no input or output.
 src/cluster.stet, src/network.stet and src/timetable.stet are the simulation. src/history.stet and
 src/proofs/ are only for proofs. The rest is the command.
@@ -115,10 +120,14 @@ That retries get through while the faults go on, that the log is discarded neith
 that a restart loses the log, the network's faults, the audit, the options, the script language and
 all that's printed.
 
+Which item a name means is tested against what `show` prints, after random edits, and so is that a
+line refused for its name changes nothing. test/long.sh times scripts that keep reusing a name.
+
 The main test compares every laptop, after each random step, with a plain model that has no numbers
 or merging. The audit in `stress` works out its own revisions and totals. It does rely on a laptop
 to say which of the entered measurements it was showing at each edit.
 
 A takeoff of 100,000 items plays in under a second. Each repair copies the whole takeoff, so `stress`
 slows as it grows: 10,000 edits take under a second, and 80,000 about 40 seconds. Each copy in flight
-takes memory too: 100,000 items need about 160 MB, or 780 MB with `--delay 300`.
+takes memory too: 100,000 items need about 160 MB, or 780 MB with `--delay 300`. With 100 laptops,
+1,000 edits take about 20 seconds and 150 MB.
