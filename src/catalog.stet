@@ -31,7 +31,8 @@ pub fn Catalog.read_new_items(edit self, names: [Text], takeoff: Takeoff) {
 // Call this with whatever the laptop is sent. A late correction can put a removed item back on the
 // list, so the next lookup has to look at it again.
 pub fn Catalog.notice(edit self, sent: Takeoff) {
-  for item, _ in sent.entries {
+  for item, entry in sent.entries {
+    if not report.is_listed(entry) { continue }  // It has no measurement to set aside.
     if @unlisted.swap_remove(item) { @by_name[item.name].removed.push(item) }
   }
 }
