@@ -131,6 +131,7 @@ test "after any edits, a name means just what the laptop lists, and a refusal ch
   moves: List<Move>,
   seed: Int,
 ) {
+  set_time_limit(120s)
   network = Network(names.size, 2, Faults { loss: 20, repeat: 20, max_delay: 6 }, seed)
   var player = Player { network, names }, ids = List<Text>()
   for move in moves {
