@@ -1,9 +1,7 @@
 # Notes
 
 ## Open questions about the spec
-- **Does rule 9 cover `show`?** It's taken to be about edits. Each `show`, like each full copy, goes
-  through every item that was ever added, whatever their names. So a script that shows after every
-  edit does slow down.
+None.
 
 ## Rules that must always hold
 1. My laptop never applies a range across changes that it hasn't seen. It asks for repair.
@@ -13,13 +11,22 @@
 4. Once the network settles, everyone has the same quantities.
 5. Nothing is counted twice, however often a message arrives.
 6. A crash loses nothing that I entered, or that my laptop acknowledged.
-7. Removing by name never touches an item while my laptop lists another with that name.
+7. Removing by name never touches an item while my laptop lists another with that name. A combined
+   item is one item, with all of its parts' names.
 8. A refused line changes nothing.
-9. A script that keeps reusing one name doesn't slow down as it grows.
+9. The edits of a script that keeps reusing one name don't slow down as it grows. This doesn't cover
+   `show` or full copies. An edit of a combined item may take longer the more has been tied to it,
+   but not the larger the takeoff is.
+10. A combined item counts exactly once while any of it isn't removed, whoever combined what, in
+    whatever order.
+11. Combining and separating never lose a measurement, or bring back an item that I deleted.
+12. Two items count as one only through ties that someone made, and that nobody who had seen them
+    has undone.
 
 ## Other rules
 - A correction made during a removal is set aside, and the item stays removed.
-- Two additions of one name are two items. Both count, and the report points them out.
+- Two additions of one name are two items. Until they're combined, both count, and the report points
+  them out.
 - Each gap may cost a full copy, even if one is already on its way.
 - A crash loses only memory, and never the disk.
 - The set of laptops is fixed for a run, and every laptop talks to every other.
@@ -35,6 +42,15 @@
 - A removed item can't be corrected on a laptop that knows of the removal.
 - If a name leaves no item to choose, the refusal is "that item was removed" if the laptop knows of a
   removed item with that name, and otherwise "this laptop doesn't have that item".
+- A removed item isn't a part, so its id or name never means the item that it's tied to.
+- If both of the items in a `combine` would be refused, the refusal is the first one's.
+- An item with one part left can't be separated, so its ties to removed items stay. It's combined
+  again if a tie to one of those arrives later.
+- A combined item is marked "same name as another item" if any part's name is like that of a counted
+  item outside it. Its remarks' order is conflict, combined with, same name.
+- A combined item's conflict lists the measurements by laptop and then smallest first, with no laptop
+  and quantity repeated.
+- Laptops share a listing only if they also know of the same ties, even undone ones.
 - The report points out counted items of one kind whose names differ only in case, in how an accent
   was typed, or in characters that can't be seen.
 - A script has to spell a name just as it was added, so it tells `W1` from `w1`.
