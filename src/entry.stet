@@ -90,7 +90,7 @@ pub fn Entry.counted(self) -> Quantity? {
   if @is_removed { none } else { @latest().quantity }
 }
 
-fn Entry.latest(self) -> Reading {
+pub fn Entry.latest(self) -> Reading {
   claim any _, reading in @readings { reading == result }
   claim every _, reading in @readings { not reading.is_after(result) }
 

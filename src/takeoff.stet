@@ -1,6 +1,7 @@
-// One copy of the takeoff. A range of changes is a takeoff too, with only the items that changed,
-// so ranges and full copies are merged by the same rule.
+// One copy of the takeoff. A range of changes is a takeoff too, with only the items and ties that
+// changed, so ranges and full copies are merged by the same rule.
 import ./entry { Entry, NodeId, Quantity, Reading }
+import ./ties { Status, Tie, Ties }
 
 pub type Kind = length | area | count
 
@@ -12,13 +13,16 @@ pub spec fn Item.has_id_of(self, other: Item) -> Bool {
   @author == other.author and @number == other.number
 }
 
+// Where the item comes in the report's order.
+pub fn Item.place(self) -> (NodeId, Int) { (@author, @number) }
+
 // A removed item keeps its entry for good, so that no old copy can bring it back.
-pub type Takeoff { pub readonly entries: Map<Item, Entry> }
+pub type Takeoff { pub readonly entries: Map<Item, Entry>, pub readonly ties: Ties }
 
 pub fn Takeoff.new() -> Takeoff {
   claim result.entries.is_empty()
 
-  Takeoff { entries: Map() }
+  Takeoff { entries: Map(), ties: Ties() }
 }
 
 // Whether this copy knows all that `entry` says about the item.
@@ -99,28 +103,82 @@ pub spec fn Takeoff.reading(self, item: Item, author: NodeId) -> Reading? {
   entry.readings.get(author)
 }
 
-// The quantity that counts for the item, or none if it's unknown or removed.
+// The quantity that counts for the item by itself, or none if it's unknown or removed.
 pub fn Takeoff.counted(self, item: Item) -> Quantity? { (try @entries.get(item)).counted() }
+
+// Whether this copy has the item, and hasn't heard that it was removed.
+pub fn Takeoff.is_present(self, item: Item) -> Bool {
+  @entries.get(item) is some(entry) and not entry.is_removed
+}
+
+// The parts of the item's combined item, in the report's order. An ordinary item is its only part.
+// A removed item isn't a part, but still ties the others together.
+pub fn Takeoff.parts(self, item: Item) -> List<Item> {
+  if not @ties.is_tied(item) {
+    return if @is_present(item) { [item] } else { [] }
+  }
+
+  @ties.group(item).keys().filter(member => @is_present(member)).sorted_by(part => part.place())
+}
+
+// The part whose measurement counts for them all.
+pub fn Takeoff.counting_part(self, parts: [Item]) -> Item {
+  require not parts.is_empty()
+
+  var best = 0
+  for at, part in parts {
+    if @outranks(part, parts[best]) { best = at }
+  }
+
+  parts[best]
+}
+
+// The most revisions win, and then the larger quantity. Ids only decide between equal measurements.
+fn Takeoff.outranks(self, part: Item, other: Item) -> Bool {
+  mine = @entries[part].latest()
+  theirs = @entries[other].latest()
+  if mine.revision != theirs.revision { return mine.revision > theirs.revision }
+  if mine.quantity != theirs.quantity { return mine.quantity > theirs.quantity }
+  part.place() < other.place()
+}
+
+// The parts that a total leaves out, since another part counts for them.
+fn Takeoff.outranked_parts(self) -> Set<Item> {
+  var seen = Set<Item>(), outranked = Set<Item>()
+  for item in @ties.tied_items() {
+    if seen.has(item) or not @is_present(item) { continue }
+    parts = @parts(item)
+    best = @counting_part(parts)
+    seen.extend(parts)
+    outranked.extend(parts.filter(part => @outranks(best, part)))
+  }
+
+  outranked
+}
 
 pub spec fn Takeoff.exact_total(self, kind: Kind) -> Int {
   @entries.entry_list()
     .sum(it => if it.key.kind == kind { it.value.counted()?.units else 0 } else { 0 })
 }
 
-// The sum of the items of one kind, in thousandths. It may be too large for a Quantity.
+// The sum of the items of one kind, in thousandths, with each combined item once. It may be too
+// large for a Quantity.
 pub fn Takeoff.total(self, kind: Kind) -> i128 {
   claim result == @exact_total(kind)
 
+  outranked = @outranked_parts()
   var total: i128 = 0
   for item, entry in @entries {
-    if item.kind == kind and entry.counted() is some(quantity) { total += quantity.units }
+    if item.kind == kind and not outranked.has(item) and entry.counted() is some(quantity) {
+      total += quantity.units
+    }
   }
 
   total
 }
 
 // Takes in what `entry` says about the item, and returns whether any of it was new. Every change
-// to a takeoff comes through here.
+// to an entry comes through here.
 pub fn Takeoff.merge(edit self, item: Item, entry: Entry) -> Bool {
   claim @includes(old self) and @knows(item, entry)
   claim result == not (old self).knows(item, entry)
@@ -142,3 +200,7 @@ pub fn Takeoff.merge(edit self, item: Item, entry: Entry) -> Bool {
   @entries[item] = entry
   true
 }
+
+// Takes in a tie's status, and returns whether it was new. Every change to a tie comes through
+// here.
+pub fn Takeoff.merge_tie(edit self, tie: Tie, status: Status) -> Bool { @ties.merge(tie, status) }

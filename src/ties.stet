@@ -54,6 +54,11 @@ fn detach(edit holding: Map<Item, Set<Tie>>, item: Item, tie: Tie) {
   if ties.is_empty() { holding.swap_remove(item) }
 }
 
+// Whether a tie holds at the item.
+pub fn Ties.is_tied(self, item: Item) -> Bool { @holding.has(item) }
+
+pub fn Ties.tied_items(self) -> List<Item> { @holding.keys() }
+
 // The item, and all that it's tied to, directly or through others. It looks at no other ties.
 pub fn Ties.group(self, item: Item) -> Set<Item> {
   var group = Set<Item>(), visited = 0
