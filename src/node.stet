@@ -5,9 +5,13 @@
 // on. So a measurement reaches everyone even if its author goes offline after telling one peer.
 import ./entry { Entry, NodeId, Quantity, Reading }
 import ./takeoff { Item, Kind, Takeoff, suits }
+import ./ties { Status, Tie }
 
-// The sender's changes from `after + 1` to `through`. Each item that they touched is in `changes`
-// once, as the sender has it now.
+// What one numbered change is about.
+pub type Subject = item(Item) | tie(Tie)
+
+// The sender's changes from `after + 1` to `through`. Each item or tie that they touched is in
+// `changes` once, as the sender has it now.
 pub data Range { after: Int, through: Int, changes: Takeoff }
 
 // The sender's whole takeoff, as it was after its change `through`.
@@ -45,16 +49,16 @@ pub type Saved {
   pub readonly latest_change: Int,
   // For each peer, the number up to which the takeoff has all of that peer's changes.
   pub readonly received: List<Int>,
-  // For each item, the number of the last change that touched it.
-  changed_at: ProofOnly<SpecMap<Item, Int>> = proof_only(SpecMap<Item, Int>()),
+  // For each item and tie, the number of the last change that touched it.
+  changed_at: ProofOnly<SpecMap<Subject, Int>> = proof_only(SpecMap<Subject, Int>()),
 }
 
-pub spec fn Saved.last_change_to(self, item: Item) -> Int { @changed_at.get(item) else 0 }
+pub spec fn Saved.last_change_to(self, subject: Subject) -> Int { @changed_at.get(subject) else 0 }
 
 // Whether `other` has each item that was last touched by a change from `after + 1` to `through`.
 pub spec fn Saved.is_covered_by(self, other: Takeoff, after: Int, through: Int) -> Bool {
   every item, entry in @takeoff.entries {
-    if after < @last_change_to(item) <= through { other.knows(item, entry) }
+    if after < @last_change_to(:item(item)) <= through { other.knows(item, entry) }
   }
 }
 
@@ -64,15 +68,15 @@ pub spec fn Saved.follows(self, earlier: Saved) -> Bool {
     and @items_added >= earlier.items_added
     and @takeoff.includes(earlier.takeoff)
     and every item, entry in @takeoff.entries {
-      @last_change_to(item) > earlier.latest_change
-        or (@last_change_to(item) == earlier.last_change_to(item)
+      @last_change_to(:item(item)) > earlier.latest_change
+        or (@last_change_to(:item(item)) == earlier.last_change_to(:item(item))
           and identical(earlier.takeoff.entries.get(item), some(entry)))
     }
 }
 
 // What a node keeps only in memory.
 type Memory {
-  log: Deque<Item>,         // the item that each recent change touched, ending with the latest
+  log: Deque<Subject>,      // what each recent change touched, ending with the latest
   acknowledged: List<Int>,  // for each peer, how far it has acknowledged
 }
 
@@ -90,15 +94,15 @@ pub type Node {
   claim @memory.log.size <= @saved.latest_change
   // Every item has a number, and is in the log at that number unless the change was discarded.
   claim every item, _ in @saved.takeoff.entries {
-    1 <= @saved.last_change_to(item) <= @saved.latest_change
+    1 <= @saved.last_change_to(:item(item)) <= @saved.latest_change
   }
   claim every item, _ in @saved.takeoff.entries {
-    at = @saved.last_change_to(item) - 1 - (@saved.latest_change - @memory.log.size)
-    at < 0 or @memory.log[at] == item
+    at = @saved.last_change_to(:item(item)) - 1 - (@saved.latest_change - @memory.log.size)
+    at < 0 or @memory.log[at] == :item(item)
   }
-  // Each item in the log was last touched by that change, or by a later one.
-  claim every at, item in @memory.log {
-    @saved.last_change_to(item) > @saved.latest_change - @memory.log.size + at
+  // Each subject in the log was last touched by that change, or by a later one.
+  claim every at, subject in @memory.log {
+    @saved.last_change_to(subject) > @saved.latest_change - @memory.log.size + at
   }
 
 pub spec fn Node.acknowledged(self) -> [Int] { @memory.acknowledged }
@@ -117,6 +121,9 @@ pub table Refusal  | message: Str {
   unknown_item     | "this laptop doesn't have that item"
   removed_item     | "that item was removed"
   fractional_count | "a count has to be a whole number"
+  different_kinds  | "those items are of different kinds"
+  already_combined | "those are already one item"
+  not_combined     | "that item isn't combined"
 }
 
 // The nodes of a takeoff have the ids from 0 to `node_count - 1`. A node keeps at most `log_limit`
@@ -194,6 +201,27 @@ pub fn Node.remove(edit self, item: Item) {
   @record(item, entry)
 }
 
+// Ties two items. The tie takes the number of the change that makes it, which is never used again.
+pub fn Node.combine(edit self, first: Item, second: Item) {
+  check_present(@saved.takeoff, first)
+  check_present(@saved.takeoff, second)
+  if first.kind != second.kind { fail Refusal.different_kinds }
+  if @saved.takeoff.ties.group(first).has(second) { fail Refusal.already_combined }
+  @record_tie(Tie { author: @id, number: @saved.latest_change + 1, first, second }, :holds)
+}
+
+// Undoes every tie in the combined item that this node knows of, including those of removed items.
+pub fn Node.separate(edit self, item: Item) {
+  check_present(@saved.takeoff, item)
+  if @saved.takeoff.parts(item).size < 2 { fail Refusal.not_combined }
+  for tie in @saved.takeoff.ties.in_group(item) { @record_tie(tie, :undone) }
+}
+
+pub fn check_present(takeoff: Takeoff, item: Item) {
+  entry = takeoff.entries.get(item) else fail Refusal.unknown_item
+  if entry.is_removed { fail Refusal.removed_item }
+}
+
 fn check_quantity(kind: Kind, quantity: Quantity) {
   if kind == :count and quantity.units % 1000 != 0 { fail Refusal.fractional_count }
 }
@@ -217,7 +245,9 @@ pub fn Node.range_for(self, peer: NodeId) -> Range? {
   claim if result is some(range) {
     range.after >= @acknowledged()[peer]
       and (range.after == @acknowledged()[peer] or range.through - range.after == @log_size())
-      and every item, _ in range.changes.entries { @saved.last_change_to(item) > range.after }
+      and every item, _ in range.changes.entries {
+        @saved.last_change_to(:item(item)) > range.after
+      }
   }
 
   if not @is_waiting_for(peer) { return none }
@@ -229,10 +259,12 @@ pub fn Node.range_for(self, peer: NodeId) -> Range? {
   for at in after - @last_discarded()..@memory.log.size {
     invariant @saved.is_covered_by(changes, after, @last_discarded() + at)
     invariant changes.is_part_of(@saved.takeoff)
-    invariant every item, _ in changes.entries { @saved.last_change_to(item) > after }
+    invariant every item, _ in changes.entries { @saved.last_change_to(:item(item)) > after }
 
-    item = @memory.log[at]
-    _ = changes.merge(item, @saved.takeoff.entries[item])
+    _ = match @memory.log[at] {
+      :item(item) => changes.merge(item, @saved.takeoff.entries[item])
+      :tie(tie) => changes.merge_tie(tie, @saved.takeoff.ties.statuses[tie])
+    }
   }
 
   Range { after, through: @saved.latest_change, changes }
@@ -370,6 +402,7 @@ fn Node.accept(edit self, sender: NodeId, through: Int, changes: Takeoff) -> Mes
 
   if through > @saved.received[sender] {
     for item, entry in changes.entries { @record(item, entry) }
+    for tie, status in changes.ties.statuses { @record_tie(tie, status) }
     @saved.received[sender] = through
   }
 
@@ -391,8 +424,17 @@ fn Node.record(edit self, item: Item, entry: Entry) {
 
   if not @saved.takeoff.merge(item, entry) { return }
   @saved.latest_change += 1
-  @saved.changed_at = proof_only(@saved.changed_at.with_entry(item, @saved.latest_change))
-  @memory.log.push_back(item)
+  @saved.changed_at = proof_only(@saved.changed_at.with_entry(:item(item), @saved.latest_change))
+  @memory.log.push_back(:item(item))
+  @discard_old_changes()
+}
+
+// The same for a tie.
+fn Node.record_tie(edit self, tie: Tie, status: Status) {
+  if not @saved.takeoff.merge_tie(tie, status) { return }
+  @saved.latest_change += 1
+  @saved.changed_at = proof_only(@saved.changed_at.with_entry(:tie(tie), @saved.latest_change))
+  @memory.log.push_back(:tie(tie))
   @discard_old_changes()
 }
 

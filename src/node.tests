@@ -170,3 +170,69 @@ test "a restart doesn't reuse a number" {
   expect b.receive(ann, :range(range_to(a, bob))) == :acknowledgment(2)
   expect b.saved.takeoff.total(:length) == 15_000
 }
+
+test "a tie travels in a range without its items, and so does its undoing" {
+  var a = new_node(ann), b = new_node(bob)
+  wall = a.add("wall", :length, 12.5)
+  twin = a.add("twin", :length, 12.4)
+  sync(edit a, edit b)
+  a.combine(wall, twin)
+  expect range_to(a, bob).changes.entries.is_empty()
+  sync(edit a, edit b)
+  expect b.saved.takeoff.total(:length) == 12_500
+
+  b.separate(twin)
+  sync(edit b, edit a)
+  expect a.saved.takeoff.total(:length) == 24_900 and a.saved.takeoff == b.saved.takeoff
+}
+
+test "a tie survives a restart, and isn't mistaken for one that was undone before it" {
+  var a = new_node(ann), b = new_node(bob)
+  wall = a.add("wall", :length, 12.5)
+  twin = a.add("twin", :length, 12.4)
+  a.combine(wall, twin)
+  a.separate(wall)
+  sync(edit a, edit b)
+  a.restart()
+  a.combine(wall, twin)
+  a.restart()
+  expect b.receive(ann, :range(range_to(a, bob))) == :repair_request
+  sync(edit a, edit b)
+  expect b.saved.takeoff.parts(twin) == [wall, twin]
+  expect a.add("beam", :length, 4).number == 3
+}
+
+test "separating leaves a tie that I hadn't heard of, even of the same two items" {
+  var a = new_node(ann), b = new_node(bob)
+  wall = a.add("wall", :length, 12.5)
+  twin = a.add("twin", :length, 12.4)
+  sync(edit a, edit b)
+  a.combine(wall, twin)
+  b.combine(wall, twin)
+  a.separate(wall)
+  sync(edit b, edit a)
+  expect a.saved.takeoff.parts(wall) == [wall, twin]
+}
+
+test "a refused combining or separating changes nothing" {
+  var node = new_node(ann)
+  [wall, twin, third, gone] = ["wall", "twin", "third", "gone"].map(
+    name => node.add(name, :length, 1)
+  ) else panic("four were added")
+  slab = node.add("slab", :area, 80)
+  unknown = Item { ..wall, number: 9 }
+  node.combine(wall, twin)
+  node.combine(twin, third)
+  node.remove(gone)
+  before = copy node
+  expect node.combine(wall, slab) fails :different_kinds
+  expect node.combine(wall, each(wall, twin, third)) fails :already_combined
+  expect node.combine(slab, slab) fails :already_combined
+  expect node.combine(gone, unknown) fails :removed_item
+  expect node.combine(wall, gone) fails :removed_item
+  expect node.combine(wall, unknown) fails :unknown_item
+  expect node.separate(slab) fails :not_combined
+  expect node.separate(gone) fails :removed_item
+  expect node.separate(unknown) fails :unknown_item
+  expect node.state() == before.state()
+}
