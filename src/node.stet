@@ -168,6 +168,7 @@ pub fn Node.add(edit self, name: Str, kind: Kind, quantity: Quantity) -> Item {
   item
 }
 
+// Corrects each part of the item, as if by itself.
 pub fn Node.correct(edit self, item: Item, quantity: Quantity) {
   claim @is_edit_of(old self)
   claim succeeds == (old @saved.takeoff).can_correct(item, quantity)
@@ -178,14 +179,19 @@ pub fn Node.correct(edit self, item: Item, quantity: Quantity) {
     @saved.takeoff.entries[item].is_correction_of((old @saved.takeoff.entries)[item], @id, quantity)
   }
 
-  var entry = copy (@saved.takeoff.entries.get(item) else fail Refusal.unknown_item)
-  if entry.is_removed { fail Refusal.removed_item }
+  check_present(@saved.takeoff, item)
   check_quantity(item.kind, quantity)
-  entry.correct(@id, quantity)
-  @record(item, entry)
+  for part in @saved.takeoff.parts(item) { @correct_part(part, quantity) }
 }
 
-// Removing an item again dismisses any measurements that its first removal had set aside.
+fn Node.correct_part(edit self, part: Item, quantity: Quantity) {
+  var entry = copy @saved.takeoff.entries[part]
+  entry.correct(@id, quantity)
+  @record(part, entry)
+}
+
+// Removes each part of the item. Removing an item again dismisses any measurements that its first
+// removal had set aside, and leaves alone whatever it's tied to.
 pub fn Node.remove(edit self, item: Item) {
   claim @is_edit_of(old self)
   claim succeeds == (old @saved.takeoff).can_remove(item)
@@ -195,10 +201,20 @@ pub fn Node.remove(edit self, item: Item) {
     @saved.takeoff.entries[item].is_removal_of((old @saved.takeoff.entries)[item])
   }
 
-  var entry = copy (@saved.takeoff.entries.get(item) else fail Refusal.unknown_item)
-  if entry.is_removed and entry.standing().is_empty() { fail Refusal.removed_item }
+  entry = @saved.takeoff.entries.get(item) else fail Refusal.unknown_item
+  if not entry.is_removed {
+    for part in @saved.takeoff.parts(item) { @remove_part(part) }
+  } else if entry.standing().is_empty() {
+    fail Refusal.removed_item
+  } else {
+    @remove_part(item)
+  }
+}
+
+fn Node.remove_part(edit self, part: Item) {
+  var entry = copy @saved.takeoff.entries[part]
   entry.remove()
-  @record(item, entry)
+  @record(part, entry)
 }
 
 // Ties two items. The tie takes the number of the change that makes it, which is never used again.

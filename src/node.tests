@@ -236,3 +236,48 @@ test "a refused combining or separating changes nothing" {
   expect node.separate(unknown) fails :unknown_item
   expect node.state() == before.state()
 }
+
+test "a correction goes to every part, each with its own revision, and stays once they're separate" {
+  var node = new_node(ann)
+  wall = node.add("wall", :length, 12.5)
+  twin = node.add("twin", :length, 12.4)
+  node.correct(wall, 13)
+  node.combine(wall, twin)
+  node.correct(twin, 12)
+  expect [wall, twin].map(item => node.saved.takeoff.entries[item].latest().revision) == [3, 2]
+  expect node.saved.takeoff.total(:length) == 12_000
+
+  node.separate(wall)
+  expect node.saved.takeoff.total(:length) == 24_000
+}
+
+test "a removal takes every part that I know of, and no other" {
+  var a = new_node(ann), b = new_node(bob)
+  wall = a.add("wall", :length, 12.5)
+  twin = a.add("twin", :length, 12.4)
+  a.combine(wall, twin)
+  sync(edit a, edit b)
+  third = b.add("third", :length, 12)
+  b.combine(third, wall)
+  a.remove(twin)
+  sync(edit b, edit a)
+  expect [wall, twin, third].map(item => a.saved.takeoff.counted(item)) == [none, none, 12]
+  expect a.separate(third) fails :not_combined
+}
+
+test "what's set aside on a removed part is dismissed by itself" {
+  var a = new_node(ann), b = new_node(bob)
+  wall = a.add("wall", :length, 12.5)
+  twin = a.add("twin", :length, 12.4)
+  sync(edit a, edit b)
+  a.combine(wall, twin)
+  a.correct(wall, 13)
+  b.remove(twin)
+  sync(edit b, edit a)
+  sync(edit a, edit b)
+
+  a.remove(wall)
+  expect a.saved.takeoff.entries[twin].standing() == [(ann, 13)]
+  b.remove(twin)
+  expect b.saved.takeoff.entries[twin].standing() == [] and b.saved.takeoff.counted(wall) == 13
+}
