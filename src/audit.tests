@@ -88,3 +88,36 @@ test "the audit notices one item in place of another" {
   _ = takeoff.merge(Item { ..wall, number: 2 }, Entry(0, 10))
   expect audit.check_copy(takeoff) fails :wrong_items
 }
+
+test "the audit notices a combining or a separating that a copy lacks, or that nobody entered" {
+  var network = Network(1, 100, no_faults, 1), audit = Audit()
+  wall = audit.enter(edit network, 0, :add("wall", :length, 10))
+  twin = audit.enter(edit network, 0, :add("twin", :length, 11))
+  for change in [Edit.combine(wall, twin), :separate(twin), :combine(wall, twin)] {
+    before = copy network
+    _ = audit.enter(edit network, 0, change)
+    expect audit.check(before) fails :wrong_tie
+    expect audit.check(network) succeeds
+  }
+
+  _ = network.enter(0, :separate(wall))
+  expect audit.check(network) fails :wrong_tie
+}
+
+test "the audit expects a combined item to count once, and an edit to reach the parts it knew of" {
+  var network = Network(2, 100, no_faults, 1), audit = Audit()
+  [wall, twin, third] = ["wall", "twin", "third"].map(
+    name => audit.enter(edit network, 0, :add(name, :length, 10))
+  ) else panic("three were added")
+  network.settle_unwatched()
+  _ = audit.enter(edit network, 0, :combine(wall, twin))
+  _ = audit.enter(edit network, 1, :combine(twin, third))
+  _ = audit.enter(edit network, 0, :correct(wall, 7))
+  expect [wall, twin, third].map(item => audit.items[item].standing[0].quantity) == [7, 7, 10]
+  expect audit.totals() == [7000, 0, 0]
+
+  _ = audit.enter(edit network, 0, :remove(twin))
+  expect audit.totals() == [10_000, 0, 0]
+  network.settle_unwatched()
+  expect audit.check(network) succeeds
+}

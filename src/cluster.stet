@@ -11,7 +11,12 @@ import ./history {
 import ./node { FullCopy, Message, Node, Range, Saved }
 import ./takeoff { Item, Kind, Takeoff, suits }
 
-pub type Edit = add(Text, Kind, Quantity) | correct(Item, Quantity) | remove(Item)
+pub type Edit =
+  | add(Text, Kind, Quantity)
+  | correct(Item, Quantity)
+  | remove(Item)
+  | combine(Item, Item)
+  | separate(Item)
 
 pub type PacketId = Int
 pub data Packet { sender: NodeId, receiver: NodeId, message: Message }
@@ -141,7 +146,7 @@ pub fn Cluster.new(node_count: Size, log_limit: Size) -> Cluster {
   Cluster { nodes, in_flight: Map(), packets_sent: 0 }
 }
 
-// Makes an estimator's edit on one node, and returns the item that it touched.
+// Makes an estimator's edit on one node, and returns the item that it added or first named.
 pub fn Cluster.enter(edit self, id: NodeId, change: Edit) -> Item {
   spec before = (old @nodes)[id].saved.takeoff
   claim succeeds == is_valid(change, before)
@@ -174,6 +179,8 @@ pub spec fn is_valid(change: Edit, takeoff: Takeoff) -> Bool {
     :add(_, kind, quantity) => suits(kind, quantity)
     :correct(item, quantity) => takeoff.can_correct(item, quantity)
     :remove(item) => takeoff.can_remove(item)
+    :combine(first, second) => takeoff.can_combine(first, second)
+    :separate(item) => takeoff.can_separate(item)
   }
 }
 
@@ -195,6 +202,7 @@ pub spec fn is_made(
       and entry.is_correction_of(earlier, author, quantity)
     :remove(named) =>
       named == item and before.entries.get(item) is some(earlier) and entry.is_removal_of(earlier)
+    :combine(_, _) | :separate(_) => identical(after.entries, before.entries)
   }
 }
 
@@ -230,6 +238,14 @@ fn make_edit(edit node: Node, change: Edit) -> Item {
     }
     :remove(item) => {
       node.remove(item)
+      item
+    }
+    :combine(first, second) => {
+      node.combine(first, second)
+      first
+    }
+    :separate(item) => {
+      node.separate(item)
       item
     }
   }

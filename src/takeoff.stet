@@ -72,6 +72,17 @@ pub spec fn Takeoff.can_remove(self, item: Item) -> Bool {
     and (not entry.is_removed or any _, reading in entry.readings { not reading.is_replaced })
 }
 
+pub spec fn Takeoff.can_combine(self, first: Item, second: Item) -> Bool {
+  @is_present(first)
+    and @is_present(second)
+    and first.kind == second.kind
+    and not @ties.group(first).has(second)
+}
+
+pub spec fn Takeoff.can_separate(self, item: Item) -> Bool {
+  @is_present(item) and @parts(item).size > 1
+}
+
 // Whether this is the author's measurement of the item, and nobody has replaced it.
 pub spec fn Takeoff.stands(self, item: Item, author: NodeId, reading: Reading) -> Bool {
   @entries.get(item) is some(entry)
