@@ -4,12 +4,12 @@ import ./audit { Audit }
 import ./cluster { Edit }
 import ./entry { NodeId, Quantity }
 import ./network { Event, Network, Percent }
-import ./takeoff { Item, Kind }
+import ./takeoff { Item, Kind, Takeoff }
 
 // The chance in each tick that a laptop restarts, or comes back online.
 const recovery: Percent = 5
 
-// Corrections and removals go to the newest few items, so that they often clash.
+// Edits go to the newest few items, so that they often clash.
 const items_in_play = 8
 
 pub data Workload { edits: Size, crashes: Percent, outages: Percent }
@@ -47,15 +47,20 @@ fn choose_edit(edit rng: random.Rng, network: Network, id: NodeId, added: [Item]
   takeoff = network.cluster.nodes[id].saved.takeoff
   editable = added.last_items(items_in_play).filter(item => takeoff.counted(item) is not none)
   if happens(edit rng, 70) and rng.choice(editable) is some(item) {
-    return if happens(edit rng, 15) {
-      :remove(item)
-    } else {
-      :correct(item, measure(edit rng, item.kind))
-    }
+    return choose_edit_of(edit rng, takeoff, item, editable)
   }
 
   kind = Kind.all[rng.below(Kind.all.size)]
   :add("item-{added.size + 1}", kind, measure(edit rng, kind))
+}
+
+fn choose_edit_of(edit rng: random.Rng, takeoff: Takeoff, item: Item, editable: [Item]) -> Edit {
+  if happens(edit rng, 15) { return :remove(item) }
+  parts = takeoff.parts(item)
+  if parts.size > 1 and happens(edit rng, 30) { return :separate(item) }
+  others = editable.filter(other => other.kind == item.kind and not parts.has(other))
+  if happens(edit rng, 25) and rng.choice(others) is some(other) { return :combine(item, other) }
+  :correct(item, measure(edit rng, item.kind))
 }
 
 fn measure(edit rng: random.Rng, kind: Kind) -> Quantity {

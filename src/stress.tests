@@ -27,6 +27,19 @@ test "a run has repairs, conflicts and corrections of removed items" {
   expect entries.any((_, entry) => entry.is_removed and entry.standing().size > 0)
 }
 
+test "a run has combined items, undone ties, and ties to removed items" {
+  var network = Network(4, 100, Faults { loss: 20, repeat: 10, max_delay: 8 }, 1)
+  audit = run(edit network, Workload { edits: 1000, crashes: 1, outages: 1 }, 1, _ => {})
+  expect audit.check(network) succeeds
+
+  takeoff = network.cluster.nodes[0].saved.takeoff
+  expect takeoff.entries.any((item, _) => takeoff.parts(item).size > 2)
+  expect takeoff.ties.statuses.any((_, status) => status == :undone)
+  expect takeoff.ties.statuses.any((tie, status) => {
+    status == :holds and takeoff.is_present(tie.first) and not takeoff.is_present(tie.second)
+  })
+}
+
 test "outages cut laptops off, and crash none" {
   var network = Network(3, 100, no_faults, 1), fates = List<Fate>()
   _ = run(
