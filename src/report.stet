@@ -48,29 +48,57 @@ pub fn totals(takeoff: Takeoff) -> Text {
 // A removed item is only listed while something is set aside on it.
 pub fn is_listed(entry: Entry) -> Bool { not entry.is_removed or not entry.standing().is_empty() }
 
-fn listing(names: [Text], takeoff: Takeoff) -> Text {
-  var namesakes = Map<(Text, Kind), Int>()
-  for item, entry in takeoff.entries {
-    if not entry.is_removed { namesakes.increment(likeness(item)) }
-  }
+// The parts of a counted item, in the report's order, or one removed item. Only a counted item has
+// likenesses, and it has each just once.
+data Row { items: List<Item>, likenesses: List<(Text, Kind)> }
 
-  var rows = List<List<Text>>()
-  for item in takeoff.entries.keys().sorted_by(item => (item.author, item.number)) {
+fn rows(takeoff: Takeoff) -> List<Row> {
+  var found = List<Row>(), later_parts = Set<Item>()
+  for item in takeoff.entries.keys().sorted_by(item => item.place()) {
     entry = takeoff.entries[item]
-    if not is_listed(entry) { continue }
-    amount = entry.counted().map(it => quantity(it)) else "removed"
-    var row: List<Text> = [item_id(names, item), item.kind.name, item.name, amount]
-    var remarks = List<Text>()
-    if disagreement(names, entry) is some(remark) { remarks.push(remark) }
-    if not entry.is_removed and namesakes[likeness(item)] > 1 {
-      remarks.push("same name as another item")
+    if not is_listed(entry) or later_parts.has(item) { continue }
+    if entry.is_removed {
+      found.push(Row { items: [item], likenesses: [] })
+      continue
     }
 
-    if not remarks.is_empty() { row.push(remarks.join("; ")) }
-    rows.push(row)
+    parts = takeoff.parts(item)
+    later_parts.extend(parts[1..])
+    var likenesses = parts.map(part => likeness(part))
+    likenesses.sort_by(((name, _)) => name[..])
+    likenesses.dedup()
+    found.push(Row { items: parts, likenesses })
   }
 
-  unicode.format_table(rows, [:left, :left, :left, :right])
+  found
+}
+
+fn listing(names: [Text], takeoff: Takeoff) -> Text {
+  listed = rows(takeoff)
+  var namesakes = Map<(Text, Kind), Int>()
+  for row in listed {
+    for key in row.likenesses { namesakes.increment(key) }
+  }
+
+  var lines = List<List<Text>>()
+  for row in take listed {
+    first = row.items[0]
+    counted = takeoff.counted(takeoff.counting_part(row.items))
+    amount = counted.map(it => quantity(it)) else "removed"
+    var cells: List<Text> = [item_id(names, first), first.kind.name, first.name, amount]
+    var remarks = List<Text>()
+    if disagreement(names, takeoff, row.items, counted) is some(remark) { remarks.push(remark) }
+    if row.items.size > 1 {
+      others = row.items[1..].map(part => "{item_id(names, part)} {part.name}")
+      remarks.push("combined with {others.join(", ")}")
+    }
+
+    if row.likenesses.any(key => namesakes[key] > 1) { remarks.push("same name as another item") }
+    if not remarks.is_empty() { cells.push(remarks.join("; ")) }
+    lines.push(cells)
+  }
+
+  unicode.format_table(lines, [:left, :left, :left, :right])
 }
 
 // What two items share if an estimator could take them for the same thing, however each was typed.
@@ -80,11 +108,13 @@ fn likeness(item: Item) -> (Text, Kind) {
 }
 
 // Lists the measurements that an estimator should look at, since not all of them count.
-fn disagreement(names: [Text], entry: Entry) -> Text? {
-  standing = entry.standing()
-  if standing.all(((_, measured)) => measured == entry.counted()) { return none }
+fn disagreement(names: [Text], takeoff: Takeoff, items: [Item], counted: Quantity?) -> Text? {
+  var standing = items.flat_map(item => takeoff.entries[item].standing())
+  if standing.all(((_, measured)) => measured == counted) { return none }
+  standing.sort()
+  standing.dedup()
   measurements = standing.map(((author, measured)) => "{names[author]} {quantity(measured)}")
-  (if entry.is_removed { "set aside: " } else { "conflict: " }) + measurements.join(", ")
+  (if counted is none { "set aside: " } else { "conflict: " }) + measurements.join(", ")
 }
 
 fn quantity(value: Quantity) -> Text { thousandths(value.units) }
@@ -98,16 +128,20 @@ pub fn event(names: [Text], happened: Event) -> Text {
   packet = happened.packet
   message = match packet.message {
     :range(range) if range.after == range.through => "empty range at {range.through}"
-    :range(range) => "range {range.after + 1}..{range.through}, {item_count(range.changes)}"
+    :range(range) => "range {range.after + 1}..{range.through}, {contents(range.changes)}"
     :acknowledgment(through) => "acknowledges {through}"
     :repair_request => "found a gap, asks for repair"
-    :full_copy(full) => "full copy at {full.through}, {item_count(full.takeoff)}"
+    :full_copy(full) => "full copy at {full.through}, {contents(full.takeoff)}"
   }
 
   "tick {happened.tick}: {names[packet.sender]} -> {names[packet.receiver]}: {message} ({happened.fate.text})"
 }
 
-fn item_count(takeoff: Takeoff) -> Text { takeoff.entries.size.with_noun("item", "items") }
+fn contents(takeoff: Takeoff) -> Text {
+  items = takeoff.entries.size.with_noun("item", "items")
+  ties = takeoff.ties.statuses.size
+  if ties == 0 { items } else { "{items}, {ties.with_noun("tie", "ties")}" }
+}
 
 // What happened on the network in a whole run.
 pub fn traffic(network: Network) -> Text {

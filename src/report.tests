@@ -52,6 +52,54 @@ test "what needs an estimator's attention is pointed out" {
     """
 }
 
+test "a combined item has one row, whose conflict is in order and has no repeats" {
+  var network = Network(2, 100, no_faults, 1)
+  first = network.enter(0, :add("wall", :length, 12))
+  _ = network.enter(0, :add("beam", :length, 4))
+  others = [(1, "Wall", 11), (0, "north", 9), (0, "wall", 12), (1, "side", 9)].map(
+    ((id, name, measured)) => network.enter(
+      id,
+      :add(name, :length, Quantity.units(measured * 1000)),
+    )
+  )
+  network.settle_unwatched()
+  for other in others { _ = network.enter(1, :combine(other, first)) }
+  network.settle_unwatched()
+  expect takeoffs(names, network).lines() == [
+    "ann, bob:",
+    "  @ann.1  length  wall  12  conflict: ann 9, ann 12, bob 9, bob 11; "
+      + "combined with @ann.3 north, @ann.4 wall, @bob.1 Wall, @bob.2 side",
+    "  @ann.2  length  beam   4",
+    "  totals: length 16, area 0, count 0",
+  ]
+}
+
+test "any part's name makes a namesake of a counted item outside it" {
+  var network = Network(1, 100, no_faults, 1)
+  [north, wall, _, gone] = ["north", "wall", "WALL", "north"].map(
+    name => network.enter(0, :add(name, :length, 5))
+  ) else panic("four were added")
+  _ = network.enter(0, :add("north", :area, 5))
+  _ = network.enter(0, :combine(north, wall))
+  _ = network.enter(0, :remove(gone))
+  expect takeoffs(names, network) == """
+    ann:
+      @ann.1  length  north  5  combined with @ann.2 wall; same name as another item
+      @ann.3  length  WALL   5  same name as another item
+      @ann.5  area    north  5
+      totals: length 10, area 5, count 0
+    """
+}
+
+test "the trace counts the ties in a message" {
+  var network = Network(2, 100, no_faults, 1), lines = List<Text>()
+  wall = network.enter(0, :add("wall", :length, 10))
+  twin = network.enter(0, :add("twin", :length, 10))
+  _ = network.enter(0, :combine(wall, twin))
+  network.settle(happened => lines.push(event(names, happened)))
+  expect lines[0] == "tick 6: ann -> bob: range 1..3, 2 items, 1 tie (delivered)"
+}
+
 test "the trace of a repair" {
   var network = Network(2, 100, no_faults, 1), lines = List<Text>()
   _ = network.enter(0, :add("wall", :length, 10))

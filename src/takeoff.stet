@@ -137,8 +137,8 @@ pub fn Takeoff.counting_part(self, parts: [Item]) -> Item {
   require not parts.is_empty()
 
   var best = 0
-  for at, part in parts {
-    if @outranks(part, parts[best]) { best = at }
+  for at in 1..parts.size {
+    if @outranks(parts[at], parts[best]) { best = at }
   }
 
   parts[best]
