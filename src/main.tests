@@ -149,6 +149,276 @@ test "a late correction can also come in a full copy, while the faults go on" wi
   })
 }
 
+test "two walls are combined, and a correction settles their conflict" with scenarios {
+  script = """
+    laptops ann bob
+    ann: add length north-wall 12.5
+    bob: add length wall-N 12.4
+    settle
+    bob: combine wall-N north-wall
+    settle
+    show
+    ann: correct wall-N 12.45
+    settle
+    show
+    bob: combine @ann.1 @bob.1
+    """
+
+  stdout = """
+    ann, bob:
+      @ann.1  length  north-wall  12.5  conflict: ann 12.5, bob 12.4; combined with @bob.1 wall-N
+      totals: length 12.5, area 0, count 0
+    ann, bob:
+      @ann.1  length  north-wall  12.45  combined with @bob.1 wall-N
+      totals: length 12.45, area 0, count 0
+
+    """
+
+  with_tool(() => {
+    expect run_command("play -", input: script)
+      == CommandResult { ..refused("line 11: those are already one item"), stdout }
+  })
+}
+
+test "ties that were made at once, offline and before a crash make one item" with scenarios {
+  script = """
+    laptops ann bob cy
+    ann: add area slab 80
+    bob: add area slab 82
+    cy: add area slab 90
+    settle
+    ann: offline
+    ann: combine @ann.1 @bob.1
+    ann: crash
+    bob: combine @bob.1 @cy.1
+    cy: correct @cy.1 79
+    cy: combine @cy.1 @ann.1
+    settle
+    ann: restart
+    ann: online
+    settle
+    show
+    """
+
+  stdout = """
+    ann, bob, cy:
+      @ann.1  area  slab  79  conflict: ann 80, bob 82, cy 79; combined with @bob.1 slab, @cy.1 slab
+      totals: length 0, area 79, count 0
+
+    """
+
+  with_tool(() => {
+    expect run_command("play - --keep 0", input: script) == CommandResult { stdout }
+  })
+}
+
+test "two walls that are tied to a removed one are one item" with scenarios {
+  script = """
+    laptops ann bob cy
+    ann: add length wall 15
+    bob: add length wall 12
+    cy: add length wall 11
+    settle
+    bob: combine @bob.1 @ann.1
+    cy: combine @cy.1 @ann.1
+    ann: remove @ann.1
+    settle
+    show
+    ann: remove wall
+    settle
+    show
+    """
+
+  stdout = """
+    ann, bob, cy:
+      @bob.1  length  wall  12  conflict: bob 12, cy 11; combined with @cy.1 wall
+      totals: length 12, area 0, count 0
+    ann, bob, cy:
+      totals: length 0, area 0, count 0
+
+    """
+
+  with_tool(() => {
+    expect run_command("play -", input: script) == CommandResult { stdout }
+  })
+}
+
+test "what's set aside on a removed part is listed and dismissed by itself" with scenarios {
+  script = """
+    laptops ann bob
+    ann: add count doors 6
+    bob: add count doors 7
+    settle
+    ann: combine @ann.1 @bob.1
+    ann: correct doors 8
+    bob: remove @bob.1
+    settle
+    show
+    bob: remove @bob.1
+    settle
+    show
+    ann: separate doors
+    """
+
+  stdout = """
+    ann, bob:
+      @ann.1  count  doors        8
+      @bob.1  count  doors  removed  set aside: ann 8
+      totals: length 0, area 0, count 8
+    ann, bob:
+      @ann.1  count  doors  8
+      totals: length 0, area 0, count 8
+
+    """
+
+  with_tool(() => {
+    expect run_command("play -", input: script)
+      == CommandResult { ..refused("line 13: that item isn't combined"), stdout }
+  })
+}
+
+test "separated parts count by themselves, and keep a correction that was made meanwhile"
+    with scenarios {
+  script = """
+    laptops ann bob
+    ann: add area roof 95
+    bob: add area canopy 20
+    settle
+    ann: combine roof canopy
+    settle
+    bob: separate canopy
+    settle
+    show
+    ann: combine roof canopy
+    ann: correct canopy 96
+    settle
+    bob: separate roof
+    settle
+    show
+    """
+
+  stdout = """
+    ann, bob:
+      @ann.1  area  roof    95
+      @bob.1  area  canopy  20
+      totals: length 0, area 115, count 0
+    ann, bob:
+      @ann.1  area  roof    96
+      @bob.1  area  canopy  96
+      totals: length 0, area 192, count 0
+
+    """
+
+  with_tool(() => {
+    expect run_command("play -", input: script) == CommandResult { stdout }
+  })
+}
+
+test "separating leaves the ties that the laptop hadn't heard of" with scenarios {
+  script = """
+    laptops ann bob
+    ann: add length wall 10
+    bob: add length wall 10
+    settle
+    bob: offline
+    bob: combine @bob.1 @ann.1
+    ann: combine @ann.1 @bob.1
+    ann: separate wall
+    bob: online
+    settle
+    show
+    bob: add length kerb 9
+    bob: combine kerb @bob.1
+    ann: separate wall
+    settle
+    show
+    """
+
+  stdout = """
+    ann, bob:
+      @ann.1  length  wall  10  combined with @bob.1 wall
+      totals: length 10, area 0, count 0
+    ann, bob:
+      @ann.1  length  wall  10  same name as another item
+      @bob.1  length  wall  10  conflict: bob 9, bob 10; combined with @bob.2 kerb; same name as another item
+      totals: length 20, area 0, count 0
+
+    """
+
+  with_tool(() => {
+    expect run_command("play -", input: script) == CommandResult { stdout }
+  })
+}
+
+test "a name that a combined item shares with another is refused with the rows' ids"
+    with scenarios {
+  script = """
+    laptops ann bob
+    ann: add length north-wall 12
+    bob: add length wall 12
+    settle
+    ann: combine north-wall wall
+    bob: add length wall 30
+    settle
+    show
+    ann: remove wall
+    """
+
+  stdout = """
+    ann, bob:
+      @ann.1  length  north-wall  12  combined with @bob.1 wall; same name as another item
+      @bob.2  length  wall        30  same name as another item
+      totals: length 42, area 0, count 0
+
+    """
+
+  with_tool(() => {
+    expect run_command("play -", input: script)
+      == CommandResult { ..refused("line 9: {several_walls}: @ann.1, @bob.2"), stdout }
+  })
+}
+
+test "items of different kinds can't be combined" with scenarios {
+  script = """
+    laptops ann
+    ann: add length wall 12
+    ann: add area wall 36
+    ann: combine @ann.1 @ann.2
+    show
+    """
+
+  with_tool(() => {
+    expect run_command("play -", input: script)
+      == refused("line 4: those items are of different kinds")
+  })
+}
+
+test "combine and separate choose an item as correct does, from left to right" with scenarios {
+  with_tool(() => {
+    items = "{wall_set_aside}; ann: add length beam 1; ann: add length post 1; ann: add area post 1"
+    (word, message) = each(
+      ("wall", "that item was removed"),
+      ("@ann.1", "that item was removed"),
+      ("@bob.1", "this laptop doesn't have that item"),
+      ("post", "several items are called post, so use one of their ids: @ann.3, @ann.4"),
+    )
+    line = each("separate {word}", "combine beam {word}", "combine {word} nothing")
+    expect play_lines("{items}; ann: {line}") == refused("line 10: {message}")
+  })
+}
+
+test "a new tie goes to the first part with the name" with scenarios {
+  with_tool(() => {
+    // Bob's laptop got his own wall first, but Ann's comes first in the report.
+    walls = "ann: add length north 1; ann: add length wall 2; bob: add length wall 4; settle"
+    combined = "ann: combine north @bob.1; ann: combine north @ann.2; settle"
+    at_once = "bob: add length kerb 8; bob: combine kerb wall; ann: separate wall; settle"
+    expect play_lines("{walls}; {combined}; {at_once}; show").stdout.lines()[2]
+      == "  @ann.2  length  wall   8  conflict: ann 2, bob 8; combined with @bob.2 kerb; "
+        + "same name as another item"
+  })
+}
+
 test "a step that can't be taken stops the script" with scenarios {
   with_tool(() => {
     expect play_lines("ann: add area x 1; bob: remove x; show")

@@ -202,13 +202,8 @@ pub fn Node.remove(edit self, item: Item) {
   }
 
   entry = @saved.takeoff.entries.get(item) else fail Refusal.unknown_item
-  if not entry.is_removed {
-    for part in @saved.takeoff.parts(item) { @remove_part(part) }
-  } else if entry.standing().is_empty() {
-    fail Refusal.removed_item
-  } else {
-    @remove_part(item)
-  }
+  if entry.is_removed and entry.standing().is_empty() { fail Refusal.removed_item }
+  for part in @saved.takeoff.whole(item) { @remove_part(part) }
 }
 
 fn Node.remove_part(edit self, part: Item) {

@@ -2,10 +2,10 @@
 import ./catalog { Catalog }
 import ./entry { NodeId }
 import ./network { Event, Network }
-import ./node { Refusal }
+import ./node { Refusal, check_present }
 import ./report
 import ./script { Action, Command, Mistake, Problem, Script }
-import ./takeoff { Item }
+import ./takeoff { Item, Takeoff }
 
 type Player { network: Network, names: [Text], catalogs: Map<NodeId, Catalog> = Map() }
 
@@ -64,18 +64,28 @@ fn Player.act(edit self, id: NodeId, action: Action) {
     :correct(word, quantity) =>
       _ = @network.enter(id, :correct(@find(id, word, :counted), quantity))
     :remove(word) => _ = @network.enter(id, :remove(@find(id, word, :listed)))
+    :combine(first_word, second_word) => {
+      first = @find(id, first_word, :counted)
+      second = @find(id, second_word, :counted)
+      _ = @network.enter(id, :combine(first, second))
+    }
+    :separate(word) => _ = @network.enter(id, :separate(@find(id, word, :counted)))
   }
 }
 
 // The items that a name chooses among.
 type Among = counted | listed
 
-// The item that a name or an id means on one laptop.
+// The item that a name or an id means on one laptop. Of a combined item, that's the part with the
+// id, or the first part with the name.
 fn Player.find(edit self, id: NodeId, word: Str, among: Among) -> Item {
   takeoff = @network.cluster.nodes[id].saved.takeoff
   edit catalog = @catalogs.get_or_insert(id, Catalog())
   catalog.read_new_items(@names, takeoff)
-  if catalog.with_id(word) is some(item) { return item }
+  if catalog.with_id(word) is some(item) {
+    if among == :counted { check_present(takeoff, item) }
+    return item
+  }
 
   candidates = match among {
     :counted => catalog.counted(takeoff, word)
@@ -87,9 +97,23 @@ fn Player.find(edit self, id: NodeId, word: Str, among: Among) -> Item {
     [] => fail Refusal.unknown_item
     [item] => item
     else => {
-      listed = candidates.sorted_by(item => (item.author, item.number))
-      ids = listed.map(item => report.item_id(@names, item)).join(", ")
+      rows = row_heads(takeoff, candidates)
+      if rows.size == 1 { return candidates.sorted_by(item => item.place())[0] }
+      ids = rows.map(item => report.item_id(@names, item)).join(", ")
       fail Problem { message: "several items are called {word}, so use one of their ids: {ids}" }
     }
   }
+}
+
+// The items whose ids head the rows that the candidates are in, in the report's order.
+fn row_heads(takeoff: Takeoff, candidates: [Item]) -> List<Item> {
+  var heads = List<Item>(), seen = Set<Item>()
+  for item in candidates {
+    if seen.has(item) { continue }
+    row = takeoff.whole(item)
+    seen.extend(row)
+    heads.push(row[0])
+  }
+
+  heads.sorted_by(item => item.place())
 }

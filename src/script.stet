@@ -10,6 +10,8 @@ pub type Action =
   | add(Text, Kind, Quantity)
   | correct(Text, Quantity)
   | remove(Text)
+  | combine(Text, Text)
+  | separate(Text)
   | offline
   | online
   | crash
@@ -101,13 +103,15 @@ fn parse_action(words: [Str]) -> Action {
     ["add", kind, name, quantity] => :add(name, parse_kind(kind), parse_quantity(quantity))
     ["correct", item, quantity] => :correct(item, parse_quantity(quantity))
     ["remove", item] => :remove(item)
+    ["combine", first, second] => :combine(first, second)
+    ["separate", item] => :separate(item)
     ["offline"] => :offline
     ["online"] => :online
     ["crash"] => :crash
     ["restart"] => :restart
     else => fail Problem {
       message: "expected `add KIND NAME QUANTITY`, `correct ITEM QUANTITY`, `remove ITEM`, "
-        + "`offline`, `online`, `crash` or `restart`",
+        + "`combine ITEM ITEM`, `separate ITEM`, `offline`, `online`, `crash` or `restart`",
     }
   }
 }

@@ -6,6 +6,8 @@ test "a script with every kind of line" {
     ann: add length rebar#4 12.5
       bob:\tcorrect @ann.1 13
     bob: remove rebar#4
+    ann: combine wall @bob.1
+    bob: separate wall
     ann: offline
     ann: online
     bob: crash
@@ -20,6 +22,8 @@ test "a script with every kind of line" {
     :act(0, :add("rebar#4", :length, 12.5)),
     :act(1, :correct("@ann.1", 13)),
     :act(1, :remove("rebar#4")),
+    :act(0, :combine("wall", "@bob.1")),
+    :act(1, :separate("wall")),
     :act(0, :offline),
     :act(0, :online),
     :act(1, :crash),
@@ -59,8 +63,16 @@ test "a quantity is never rounded or wrapped" {
 
 test "an action needs all of its words, and no more" {
   expect parse_action(
-    each("", "add length wall", "remove", "crash now").words().list()
+    each("", "add length wall", "remove", "crash now", "combine a", "combine a b c", "separate")
+      .words()
+      .list()
   ) fails Problem { .. }
+}
+
+test "the message for an unknown action names them all" {
+  expect mistake_in("laptops a\na: merge x y")
+    == "2: expected `add KIND NAME QUANTITY`, `correct ITEM QUANTITY`, `remove ITEM`, "
+      + "`combine ITEM ITEM`, `separate ITEM`, `offline`, `online`, `crash` or `restart`"
 }
 
 test "a comment can't hide the edit on the line after it" {

@@ -132,6 +132,11 @@ pub fn Takeoff.parts(self, item: Item) -> List<Item> {
   @ties.group(item).keys().filter(member => @is_present(member)).sorted_by(part => part.place())
 }
 
+// What's listed and edited as one with the item: all of its parts, or a removed item by itself.
+pub fn Takeoff.whole(self, item: Item) -> List<Item> {
+  if @is_present(item) { @parts(item) } else { [item] }
+}
+
 // The part whose measurement counts for them all.
 pub fn Takeoff.counting_part(self, parts: [Item]) -> Item {
   require not parts.is_empty()
