@@ -12,12 +12,19 @@ type Move =
   | remove(Laptop, Word)
   | correct_by_id(Laptop, u8)
   | remove_by_id(Laptop, u8)
-  | clash(Laptop, Word)  // it adds an item, and removes it while the next laptop corrects it
+  | combine(Laptop, Word, Word)
+  | combine_by_id(Laptop, u8, u8)
+  | separate(Laptop, Word)
+  | duplicate(Laptop, Word)  // it adds an item, and combines it with the one that was added before
+  | clash(Laptop, Word)      // it adds an item, and removes it while the next laptop corrects it
   | offline(Laptop)
   | online(Laptop)
   | restart(Laptop)
   | run(Ticks)
   | settle
+
+// Every id is tried after every move, on a copy, so a run's time grows with the cube of its length.
+type Moves = List<Move> where it.size <= 100
 
 const names: List<Text> = ["ann", "bob", "cy"]
 
@@ -25,8 +32,11 @@ fn Word.spelling(self) -> Str {
   if self == :capital_wall { "Wall" } else { @name }
 }
 
-// One item of what `show` prints.
-data Row { id: Text, name: Text, is_counted: Bool }
+// One item of what `show` prints, with the id and the name of each of its parts.
+data Row { parts: List<(Text, Text)>, is_counted: Bool }
+
+// The id of the first part with the name.
+fn Row.id_for(self, name: Str) -> Text? { @parts.first_where(part => part.1 == name)?.0 }
 
 fn Player.rows_shown(self, id: NodeId) -> List<Row> {
   var rows = List<Row>(), is_mine = false
@@ -35,7 +45,14 @@ fn Player.rows_shown(self, id: NodeId) -> List<Row> {
     if not line.starts_with(" ") {
       is_mine = line.contains(names[id])
     } else if is_mine and words[0] != "totals:" {
-      rows.push(Row { id: words[0], name: words[2], is_counted: words[3] != "removed" })
+      var parts: List<(Text, Text)> = [(words[0], words[2])]
+      for at in 4..words.size {
+        if words[at].starts_with("@") {
+          parts.push((words[at], words[at + 1].trim_suffix(",").trim_suffix(";")))
+        }
+      }
+
+      rows.push(Row { parts, is_counted: words[3] != "removed" })
     }
   }
 
@@ -72,15 +89,25 @@ fn Player.expect_refusal(self, id: NodeId, action: Action, message: Str) {
   expect saved_state(trial.network) == saved_state(@network)
 }
 
-// Tries removing and correcting by the word, each on a copy of the player.
+type Verb = remove | correct | combine | separate
+
+// Tries each edit by the word, on a copy of the player. It's combined with the last counted row.
 fn Player.check_word(self, id: NodeId, word: Str, rows: [Row]) {
   known = @network.cluster.nodes[id].saved.takeoff.entries.keys()
-  for is_removal in [true, false] {
-    action: Action = if is_removal { :remove(word) } else { :correct(word, 3) }
+  partner = rows.last_where(row => row.is_counted).map(row => row.parts[0].0)
+  for verb in Verb.all {
+    action: Action = match verb {
+      :remove => :remove(word)
+      :correct => :correct(word, 3)
+      :combine => :combine(partner else continue, word)
+      :separate => :separate(word)
+    }
+
+    named = rows.filter(row => row.id_for(word) is not none and (verb == :remove or row.is_counted))
     choices = if word.starts_with("@") {
       known.map(item => report.item_id(names, item)).filter(it => it == word)
     } else {
-      rows.filter(row => row.name == word and (is_removal or row.is_counted)).map(row => row.id)
+      named.filter_map(row => row.id_for(word))
     }
 
     match choices {
@@ -88,20 +115,33 @@ fn Player.check_word(self, id: NodeId, word: Str, rows: [Row]) {
         @expect_refusal(id, action, "that item was removed")
       [] => @expect_refusal(id, action, "this laptop doesn't have that item")
       [only] => {
-        item = known.first_where(it => report.item_id(names, it) == only) else panic("it's listed")
-        @expect_edit(id, action, if is_removal { :remove(item) } else { :correct(item, 3) })
+        item = with_id(known, only)
+        @expect_edit(id, action, match verb {
+          :remove => :remove(item)
+          :correct => :correct(item, 3)
+          :combine => :combine(with_id(known, partner else panic("it was skipped")), item)
+          :separate => :separate(item)
+        })
       }
       else => {
-        message = "several items are called {word}, so use one of their ids: {choices.join(", ")}"
-        @expect_refusal(id, action, message)
+        ids = named.map(row => row.parts[0].0).join(", ")
+        @expect_refusal(
+          id,
+          action,
+          "several items are called {word}, so use one of their ids: {ids}",
+        )
       }
     }
   }
 }
 
+fn with_id(known: [Item], id: Str) -> Item {
+  known.first_where(item => report.item_id(names, item) == id) else panic("it's listed")
+}
+
 // The lines that make a move. `ids` has the id of every item that has been added.
 fn Move.lines(self, edit ids: List<Text>) -> List<Command> {
-  if self is :add(id, _) | :clash(id, _) {
+  if self is :add(id, _) | :clash(id, _) | :duplicate(id, _) {
     prefix = "@{names[id]}."
     ids.push("{prefix}{ids.count(it => it.starts_with(prefix)) + 1}")
   }
@@ -110,9 +150,19 @@ fn Move.lines(self, edit ids: List<Text>) -> List<Command> {
     :add(id, word) => [:act(id, :add(word.spelling(), :length, 1))]
     :correct(id, word) => [:act(id, :correct(word.spelling(), 2))]
     :remove(id, word) => [:act(id, :remove(word.spelling()))]
-    :correct_by_id(_, _) | :remove_by_id(_, _) if ids.is_empty() => []
+    :correct_by_id(_, _) | :remove_by_id(_, _) | :combine_by_id(_, _, _) if ids.is_empty() => []
     :correct_by_id(id, at) => [:act(id, :correct(ids[Int(at) % ids.size], 2))]
     :remove_by_id(id, at) => [:act(id, :remove(ids[Int(at) % ids.size]))]
+    :combine(id, first, second) => [:act(id, :combine(first.spelling(), second.spelling()))]
+    :combine_by_id(id, first, second) => [
+      :act(id, :combine(ids[Int(first) % ids.size], ids[Int(second) % ids.size])),
+    ]
+    :separate(id, word) => [:act(id, :separate(word.spelling()))]
+    :duplicate(id, word) => [
+      :act(id, :add(word.spelling(), :length, 1)),
+      :settle,
+      :act(id, :combine(ids[ids.size - 1], ids[max(ids.size - 2, 0)])),
+    ]
     :clash(id, word) => [
       :act(id, :add(word.spelling(), :area, 1)),
       :settle,
@@ -128,10 +178,10 @@ fn Move.lines(self, edit ids: List<Text>) -> List<Command> {
 }
 
 test "after any edits, a name means just what the laptop lists, and a refusal changes nothing" (
-  moves: List<Move>,
+  moves: Moves,
   seed: Int,
 ) {
-  set_time_limit(120s)
+  set_time_limit(480s)
   network = Network(names.size, 2, Faults { loss: 20, repeat: 20, max_delay: 6 }, seed)
   var player = Player { network, names }, ids = List<Text>()
   for move in moves {
