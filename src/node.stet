@@ -181,7 +181,11 @@ pub fn Node.correct(edit self, item: Item, quantity: Quantity) {
 
   check_present(@saved.takeoff, item)
   check_quantity(item.kind, quantity)
-  for part in @saved.takeoff.parts(item) { @correct_part(part, quantity) }
+  if @saved.takeoff.ties.is_tied(item) {
+    for part in @saved.takeoff.parts(item) { @correct_part(part, quantity) }
+  } else {
+    @correct_part(item, quantity)  // Most items have no ties, and this saves making a list.
+  }
 }
 
 fn Node.correct_part(edit self, part: Item, quantity: Quantity) {
@@ -203,7 +207,11 @@ pub fn Node.remove(edit self, item: Item) {
 
   entry = @saved.takeoff.entries.get(item) else fail Refusal.unknown_item
   if entry.is_removed and entry.standing().is_empty() { fail Refusal.removed_item }
-  for part in @saved.takeoff.whole(item) { @remove_part(part) }
+  if @saved.takeoff.ties.is_tied(item) {
+    for part in @saved.takeoff.whole(item) { @remove_part(part) }
+  } else {
+    @remove_part(item)
+  }
 }
 
 fn Node.remove_part(edit self, part: Item) {
