@@ -29,3 +29,15 @@ play_rounds 100000 "bob: offline;bob: add length wall 1" \
 # Each item is removed, is listed again when a late correction arrives, and is then dismissed.
 play_rounds 0 "" \
   "ann: add length wall 1;settle;bob: correct wall 2;ann: remove wall;ann: add length wall 3;ann: remove wall;settle;ann: remove wall"
+
+# An edit of a combined item doesn't slow down as the takeoff gains items, or ties to other items.
+play_rounds 0 "" \
+  "ann: add length wall 1;bob: add length wall 2;settle;ann: combine @ann.& @bob.&;ann: correct wall 3;ann: remove wall"
+play_rounds 100000 "" \
+  "ann: add length a& 5;ann: add length b& 2;ann: combine a& b&;ann: separate b&;ann: combine b& a&;ann: correct a& 1"
+
+# Nor does it slow down as undone ties pile up on it.
+play_rounds 200000 "ann: add length wall 1;ann: add length twin 1" \
+  "ann: combine wall twin;settle;bob: correct twin &;bob: separate wall;settle"
+play_rounds 1 "ann: add length north 1" \
+  "ann: add length wall 2;ann: combine north wall;ann: separate north;ann: remove wall"
