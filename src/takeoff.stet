@@ -1,7 +1,9 @@
 // One copy of the takeoff. A range of changes is a takeoff too, with only the items and ties that
 // changed, so ranges and full copies are merged by the same rule.
+part proofs/takeoff
+
 import ./entry { Entry, NodeId, Quantity, Reading }
-import ./ties { Status, Tie, Ties }
+import ./ties { Status, Tie, Ties, connects_to_itself, group_is_shared }
 
 pub type Kind = length | area | count
 
@@ -20,7 +22,7 @@ pub fn Item.place(self) -> (NodeId, Int) { (@author, @number) }
 pub type Takeoff { pub readonly entries: Map<Item, Entry>, pub readonly ties: Ties }
 
 pub fn Takeoff.new() -> Takeoff {
-  claim result.entries.is_empty()
+  claim result.entries.is_empty() and result.ties.statuses.is_empty()
 
   Takeoff { entries: Map(), ties: Ties() }
 }
@@ -31,24 +33,27 @@ pub spec fn Takeoff.knows(self, item: Item, entry: Entry) -> Bool {
 }
 
 pub spec fn Takeoff.includes(self, other: Takeoff) -> Bool {
-  every item, entry in other.entries { @knows(item, entry) }
+  @ties.includes(other.ties) and every item, entry in other.entries { @knows(item, entry) }
 }
 
 pub spec fn Takeoff.agrees_with(self, other: Takeoff) -> Bool {
-  (every kind: Kind { @exact_total(kind) == other.exact_total(kind) }) and every item: Item {
-    @counted(item) == other.counted(item)
-      and every author: NodeId { @reading(item, author) == other.reading(item, author) }
-  }
+  (every kind: Kind { @exact_total(kind) == other.exact_total(kind) })
+    and (every tie: Tie { @ties.statuses.get(tie) == other.ties.statuses.get(tie) })
+    and every item: Item {
+      @counted(item) == other.counted(item)
+        and every author: NodeId { @reading(item, author) == other.reading(item, author) }
+    }
 }
 
-// Whether each item here is just as the larger copy has it.
+// Whether each item and tie here is just as the larger copy has it.
 pub spec fn Takeoff.is_part_of(self, whole: Takeoff) -> Bool {
-  every item, entry in @entries { identical(whole.entries.get(item), some(entry)) }
+  (every item, entry in @entries { identical(whole.entries.get(item), some(entry)) })
+    and every tie, status in @ties.statuses { whole.ties.statuses.get(tie) == status }
 }
 
 // Whether the two copies are the same, apart from one item.
 pub spec fn Takeoff.differs_only_at(self, earlier: Takeoff, item: Item) -> Bool {
-  every other: Item {
+  identical(@ties, earlier.ties) and every other: Item {
     other == item or identical(@entries.get(other), earlier.entries.get(other))
   }
 }
@@ -76,11 +81,21 @@ pub spec fn Takeoff.can_combine(self, first: Item, second: Item) -> Bool {
   @is_present(first)
     and @is_present(second)
     and first.kind == second.kind
-    and not @ties.group(first).has(second)
+    and not @ties.connects(first, second)
 }
 
 pub spec fn Takeoff.can_separate(self, item: Item) -> Bool {
-  @is_present(item) and @parts(item).size > 1
+  @is_present(item) and any other, _ in @entries { other != item and @is_part(other, item) }
+}
+
+// Whether it's one of the parts of the item's combined item.
+pub spec fn Takeoff.is_part(self, part: Item, item: Item) -> Bool {
+  @is_present(part) and @ties.connects(item, part)
+}
+
+// Whether a correction or a removal of the item acts on the other.
+pub spec fn Takeoff.reaches(self, item: Item, other: Item) -> Bool {
+  if @is_present(item) { @is_part(other, item) } else { other == item }
 }
 
 // Whether this is the author's measurement of the item, and nobody has replaced it.
@@ -97,10 +112,10 @@ pub spec fn Takeoff.is_past(self, item: Item, author: NodeId, reading: Reading) 
     and later.is_after(reading)
 }
 
-// Whether every reading and removal here comes from one of the two copies, and the items that
+// Whether every reading, removal and tie here comes from one of the two copies, and the items that
 // `other` lacks are just as they were.
 pub spec fn Takeoff.only_gains(self, earlier: Takeoff, other: Takeoff) -> Bool {
-  every item, entry in @entries {
+  @ties.only_gains(earlier.ties, other.ties) and every item, entry in @entries {
     (other.entries.has(item) or identical(earlier.entries.get(item), some(entry)))
       and (not entry.is_removed or earlier.has_removed(item) or other.has_removed(item))
       and every author, reading in entry.readings {
@@ -125,6 +140,9 @@ pub fn Takeoff.is_present(self, item: Item) -> Bool {
 // The parts of the item's combined item, in the report's order. An ordinary item is its only part.
 // A removed item isn't a part, but still ties the others together.
 pub fn Takeoff.parts(self, item: Item) -> List<Item> {
+  claim every part: Item { result.has(part) == @is_part(part, item) }
+  claim result.all_distinct(part => part)
+
   if not @ties.is_tied(item) {
     return if @is_present(item) { [item] } else { [] }
   }
@@ -134,15 +152,22 @@ pub fn Takeoff.parts(self, item: Item) -> List<Item> {
 
 // What's listed and edited as one with the item: all of its parts, or a removed item by itself.
 pub fn Takeoff.whole(self, item: Item) -> List<Item> {
+  claim every other: Item { result.has(other) == @reaches(item, other) }
+  claim result.all_distinct(other => other)
+
   if @is_present(item) { @parts(item) } else { [item] }
 }
 
 // The part whose measurement counts for them all.
 pub fn Takeoff.counting_part(self, parts: [Item]) -> Item {
   require not parts.is_empty()
+  claim parts.has(result) and every part in parts { not @ranks_above(part, result) }
 
   var best = 0
   for at in 1..parts.size {
+    invariant 0 <= best < at
+      and every earlier in 0..at { not @ranks_above(parts[earlier], parts[best]) }
+
     if @outranks(parts[at], parts[best]) { best = at }
   }
 
@@ -151,6 +176,8 @@ pub fn Takeoff.counting_part(self, parts: [Item]) -> Item {
 
 // The most revisions win, and then the larger quantity. Ids only decide between equal measurements.
 fn Takeoff.outranks(self, part: Item, other: Item) -> Bool {
+  claim result == @ranks_above(part, other)
+
   mine = @entries[part].latest()
   theirs = @entries[other].latest()
   if mine.revision != theirs.revision { return mine.revision > theirs.revision }
@@ -158,23 +185,58 @@ fn Takeoff.outranks(self, part: Item, other: Item) -> Bool {
   part.place() < other.place()
 }
 
-// The parts that a total leaves out, since another part counts for them.
+pub spec fn Takeoff.ranks_above(self, part: Item, other: Item) -> Bool {
+  mine = @entries.get(part)?.latest() else return false
+  theirs = @entries.get(other)?.latest() else return false
+  (mine.revision, mine.quantity.units, other.author, other.number)
+    > (theirs.revision, theirs.quantity.units, part.author, part.number)
+}
+
+// Whether another part counts for this one.
+pub spec fn Takeoff.is_outranked(self, item: Item) -> Bool {
+  @is_present(item)
+    and any part, _ in @entries { @is_part(part, item) and @ranks_above(part, item) }
+}
+
+// The parts that a total leaves out.
 fn Takeoff.outranked_parts(self) -> Set<Item> {
+  claim every item: Item { result.has(item) == @is_outranked(item) }
+
   var seen = Set<Item>(), outranked = Set<Item>()
-  for item in @ties.tied_items() {
+  tied = @ties.tied_items()
+  for at, item in tied {
+    invariant every other: Item {
+      outranked.has(other) == (seen.has(other) and @is_outranked(other))
+    }
+
+    invariant every done in tied[..at] { seen.has(done) or not @is_present(done) }
+
     if seen.has(item) or not @is_present(item) { continue }
     parts = @parts(item)
     best = @counting_part(parts)
+    proof connects_to_itself(@ties, item)
+    proof best_outranks_the_rest(self, item, best)
     seen.extend(parts)
     outranked.extend(parts.filter(part => @outranks(best, part)))
+  }
+
+  prove every item: Item {
+    if @is_outranked(item) { tied.has(item) }
+  } by {
+    _ = @ties.is_tied(item)
   }
 
   outranked
 }
 
 pub spec fn Takeoff.exact_total(self, kind: Kind) -> Int {
-  @entries.entry_list()
-    .sum(it => if it.key.kind == kind { it.value.counted()?.units else 0 } else { 0 })
+  @entries.entry_list().sum(it => {
+    if it.key.kind == kind and not @is_outranked(it.key) {
+      it.value.counted()?.units else 0
+    } else {
+      0
+    }
+  })
 }
 
 // The sum of the items of one kind, in thousandths, with each combined item once. It may be too
@@ -191,6 +253,35 @@ pub fn Takeoff.total(self, kind: Kind) -> i128 {
   }
 
   total
+}
+
+pub spec fn Takeoff.has_unique_ids(self) -> Bool {
+  every a, _ in @entries, b, _ in @entries { a == b or not a.has_id_of(b) }
+}
+
+// The total of its kind has exactly one part of a combined item, which is the one that the report
+// takes its quantity from. No part has a measurement with more revisions, or as many and larger.
+pub proof fn one_part_counts(takeoff: Takeoff, item: Item, best: Item) {
+  require takeoff.is_present(item), takeoff.has_unique_ids()
+  require best == takeoff.counting_part(takeoff.parts(item))
+  claim takeoff.is_part(best, item) and best.kind == item.kind
+  claim every part: Item {
+    if takeoff.is_part(part, item) { takeoff.is_outranked(part) == (part != best) }
+  }
+
+  claim any _, chosen in takeoff.entries[best].readings {
+    takeoff.counted(best) == chosen.quantity and every part, entry in takeoff.entries {
+      if takeoff.is_part(part, item) {
+        every _, other in entry.readings {
+          other.revision < chosen.revision
+            or (other.revision == chosen.revision and other.quantity <= chosen.quantity)
+        }
+      }
+    }
+  }
+
+  group_is_shared(takeoff.ties, item, best)
+  best_outranks_the_rest(takeoff, item, best)
 }
 
 // Takes in what `entry` says about the item, and returns whether any of it was new. Every change
@@ -219,4 +310,10 @@ pub fn Takeoff.merge(edit self, item: Item, entry: Entry) -> Bool {
 
 // Takes in a tie's status, and returns whether it was new. Every change to a tie comes through
 // here.
-pub fn Takeoff.merge_tie(edit self, tie: Tie, status: Status) -> Bool { @ties.merge(tie, status) }
+pub fn Takeoff.merge_tie(edit self, tie: Tie, status: Status) -> Bool {
+  claim identical(@entries, old @entries)
+  claim result == not (old @ties).has_reached(tie, status)
+  claim if result { @ties.has_set(old @ties, tie, status) } else { identical(self, old self) }
+
+  @ties.merge(tie, status)
+}
