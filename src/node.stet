@@ -5,7 +5,7 @@
 // on. So a measurement reaches everyone even if its author goes offline after telling one peer.
 import ./entry { Entry, NodeId, Quantity, Reading }
 import ./takeoff { Item, Kind, Takeoff, suits }
-import ./ties { Status, Tie }
+import ./ties { Status, Tie, connects_to_itself }
 
 // What one numbered change is about.
 pub type Subject = item(Item) | tie(Tie)
@@ -55,11 +55,20 @@ pub type Saved {
 
 pub spec fn Saved.last_change_to(self, subject: Subject) -> Int { @changed_at.get(subject) else 0 }
 
-// Whether `other` has each item that was last touched by a change from `after + 1` to `through`.
+// Whether `other` has all that was last touched by a change from `after + 1` to `through`.
 pub spec fn Saved.is_covered_by(self, other: Takeoff, after: Int, through: Int) -> Bool {
-  every item, entry in @takeoff.entries {
+  (every item, entry in @takeoff.entries {
     if after < @last_change_to(:item(item)) <= through { other.knows(item, entry) }
-  }
+  })
+    and every tie, status in @takeoff.ties.statuses {
+      if after < @last_change_to(:tie(tie)) <= through { other.ties.has_reached(tie, status) }
+    }
+}
+
+// Whether each item and tie in `changes` has been touched since the change with that number.
+pub spec fn Saved.has_changed_all(self, changes: Takeoff, after: Int) -> Bool {
+  (every item, _ in changes.entries { @last_change_to(:item(item)) > after })
+    and every tie, _ in changes.ties.statuses { @last_change_to(:tie(tie)) > after }
 }
 
 // Whether this is a later state of the same node, in which whatever differs has a new number.
@@ -67,10 +76,15 @@ pub spec fn Saved.follows(self, earlier: Saved) -> Bool {
   @latest_change >= earlier.latest_change
     and @items_added >= earlier.items_added
     and @takeoff.includes(earlier.takeoff)
-    and every item, entry in @takeoff.entries {
+    and (every item, entry in @takeoff.entries {
       @last_change_to(:item(item)) > earlier.latest_change
         or (@last_change_to(:item(item)) == earlier.last_change_to(:item(item))
           and identical(earlier.takeoff.entries.get(item), some(entry)))
+    })
+    and every tie, status in @takeoff.ties.statuses {
+      @last_change_to(:tie(tie)) > earlier.latest_change
+        or (@last_change_to(:tie(tie)) == earlier.last_change_to(:tie(tie))
+          and earlier.takeoff.ties.statuses.get(tie) == status)
     }
 }
 
@@ -92,18 +106,19 @@ pub type Node {
 }
   claim @id < @saved.received.size == @memory.acknowledged.size
   claim @memory.log.size <= @saved.latest_change
-  // Every item has a number, and is in the log at that number unless the change was discarded.
-  claim every item, _ in @saved.takeoff.entries {
-    1 <= @saved.last_change_to(:item(item)) <= @saved.latest_change
-  }
-  claim every item, _ in @saved.takeoff.entries {
-    at = @saved.last_change_to(:item(item)) - 1 - (@saved.latest_change - @memory.log.size)
-    at < 0 or @memory.log[at] == :item(item)
-  }
+  claim every item, _ in @saved.takeoff.entries { is_numbered(@saved, @memory, :item(item)) }
+  claim every tie, _ in @saved.takeoff.ties.statuses { is_numbered(@saved, @memory, :tie(tie)) }
   // Each subject in the log was last touched by that change, or by a later one.
   claim every at, subject in @memory.log {
     @saved.last_change_to(subject) > @saved.latest_change - @memory.log.size + at
   }
+
+// Whether it has a number, and is in the log at that number unless the change was discarded.
+spec fn is_numbered(saved: Saved, memory: Memory, subject: Subject) -> Bool {
+  number = saved.last_change_to(subject)
+  at = number - 1 - (saved.latest_change - memory.log.size)
+  1 <= number <= saved.latest_change and (at < 0 or memory.log[at] == subject)
+}
 
 pub spec fn Node.acknowledged(self) -> [Int] { @memory.acknowledged }
 pub spec fn Node.log_size(self) -> Int { @memory.log.size }
@@ -114,6 +129,21 @@ pub spec fn Node.is_edit_of(self, earlier: Node) -> Bool {
     and @saved.follows(earlier.saved)
     and @saved.received == earlier.saved.received
     and @acknowledged() == earlier.acknowledged()
+}
+
+// Whether none of the node's own ties has a number that it has yet to give out.
+pub spec fn Node.is_past_its_ties(self) -> Bool {
+  every tie, _ in @saved.takeoff.ties.statuses {
+    tie.author != @id or tie.number <= @saved.latest_change
+  }
+}
+
+// Whether this is the earlier node with a tie of its own between the two items.
+pub spec fn Node.has_combined(self, earlier: Node, first: Item, second: Item) -> Bool {
+  any tie, _ in @saved.takeoff.ties.statuses {
+    (tie.author, tie.number, tie.first, tie.second) == (@id, @saved.latest_change, first, second)
+      and @saved.takeoff.is_combining_of(earlier.saved.takeoff, tie)
+  }
 }
 
 // The reasons that an estimator's edit is refused.
@@ -173,22 +203,49 @@ pub fn Node.correct(edit self, item: Item, quantity: Quantity) {
   claim @is_edit_of(old self)
   claim succeeds == (old @saved.takeoff).can_correct(item, quantity)
   claim if fails { identical(self, old self) }
-  claim @saved.takeoff.differs_only_at(old @saved.takeoff, item)
-  claim if succeeds { @saved.takeoff.counted(item) == quantity }
   claim if succeeds {
-    @saved.takeoff.entries[item].is_correction_of((old @saved.takeoff.entries)[item], @id, quantity)
+    @saved.takeoff.is_correction_of(old @saved.takeoff, item, @id, quantity)
+  }
+
+  claim if succeeds {
+    every part: Item {
+      if (old @saved.takeoff).is_part(part, item) { @saved.takeoff.counted(part) == quantity }
+    }
   }
 
   check_present(@saved.takeoff, item)
   check_quantity(item.kind, quantity)
   if @saved.takeoff.ties.is_tied(item) {
-    for part in @saved.takeoff.parts(item) { @correct_part(part, quantity) }
+    parts = @saved.takeoff.parts(item)
+    for at, part in parts {
+      invariant @is_edit_of(old self) and identical(@saved.takeoff.ties, old @saved.takeoff.ties)
+      invariant every other: Item {
+        parts[..at].has(other)
+          or identical(@saved.takeoff.entries.get(other), (old @saved.takeoff.entries).get(other))
+      }
+
+      invariant every done in parts[..at] {
+        @saved.takeoff.entries.get(done) is some(entry)
+          and entry.is_correction_of((old @saved.takeoff.entries)[done], @id, quantity)
+          and @saved.takeoff.counted(done) == quantity
+      }
+
+      @correct_part(part, quantity)
+    }
   } else {
     @correct_part(item, quantity)  // Most items have no ties, and this saves making a list.
   }
 }
 
 fn Node.correct_part(edit self, part: Item, quantity: Quantity) {
+  claim @is_edit_of(old self) and @saved.takeoff.differs_only_at(old @saved.takeoff, part)
+  claim @saved.takeoff.counted(part) == quantity
+  claim @saved.takeoff.entries[part].is_correction_of(
+    (old @saved.takeoff.entries)[part],
+    @id,
+    quantity,
+  )
+
   var entry = copy @saved.takeoff.entries[part]
   entry.correct(@id, quantity)
   @record(part, entry)
@@ -200,21 +257,35 @@ pub fn Node.remove(edit self, item: Item) {
   claim @is_edit_of(old self)
   claim succeeds == (old @saved.takeoff).can_remove(item)
   claim if fails { identical(self, old self) }
-  claim @saved.takeoff.differs_only_at(old @saved.takeoff, item)
-  claim if succeeds {
-    @saved.takeoff.entries[item].is_removal_of((old @saved.takeoff.entries)[item])
-  }
+  claim if succeeds { @saved.takeoff.is_removal_of(old @saved.takeoff, item) }
 
   entry = @saved.takeoff.entries.get(item) else fail Refusal.unknown_item
   if entry.is_removed and entry.standing().is_empty() { fail Refusal.removed_item }
   if @saved.takeoff.ties.is_tied(item) {
-    for part in @saved.takeoff.whole(item) { @remove_part(part) }
+    parts = @saved.takeoff.whole(item)
+    for at, part in parts {
+      invariant @is_edit_of(old self) and identical(@saved.takeoff.ties, old @saved.takeoff.ties)
+      invariant every other: Item {
+        parts[..at].has(other)
+          or identical(@saved.takeoff.entries.get(other), (old @saved.takeoff.entries).get(other))
+      }
+
+      invariant every done in parts[..at] {
+        @saved.takeoff.entries.get(done) is some(now)
+          and now.is_removal_of((old @saved.takeoff.entries)[done])
+      }
+
+      @remove_part(part)
+    }
   } else {
     @remove_part(item)
   }
 }
 
 fn Node.remove_part(edit self, part: Item) {
+  claim @is_edit_of(old self) and @saved.takeoff.differs_only_at(old @saved.takeoff, part)
+  claim @saved.takeoff.entries[part].is_removal_of((old @saved.takeoff.entries)[part])
+
   var entry = copy @saved.takeoff.entries[part]
   entry.remove()
   @record(part, entry)
@@ -222,6 +293,12 @@ fn Node.remove_part(edit self, part: Item) {
 
 // Ties two items. The tie takes the number of the change that makes it, which is never used again.
 pub fn Node.combine(edit self, first: Item, second: Item) {
+  proved require @is_past_its_ties()
+  claim @is_edit_of(old self)
+  claim succeeds == (old @saved.takeoff).can_combine(first, second)
+  claim if fails { identical(self, old self) }
+  claim if succeeds { @has_combined(old self, first, second) }
+
   check_present(@saved.takeoff, first)
   check_present(@saved.takeoff, second)
   if first.kind != second.kind { fail Refusal.different_kinds }
@@ -231,9 +308,30 @@ pub fn Node.combine(edit self, first: Item, second: Item) {
 
 // Undoes every tie in the combined item that this node knows of, including those of removed items.
 pub fn Node.separate(edit self, item: Item) {
+  claim @is_edit_of(old self)
+  claim succeeds == (old @saved.takeoff).can_separate(item)
+  claim if fails { identical(self, old self) }
+  claim if succeeds { @saved.takeoff.is_separating_of(old @saved.takeoff, item) }
+
   check_present(@saved.takeoff, item)
-  if @saved.takeoff.parts(item).size < 2 { fail Refusal.not_combined }
-  for tie in @saved.takeoff.ties.in_group(item) { @record_tie(tie, :undone) }
+  parts = @saved.takeoff.parts(item)
+  proof connects_to_itself(@saved.takeoff.ties, item)
+  if parts.size < 2 { fail Refusal.not_combined }
+  prove parts[0] != parts[1] and parts.has(parts[0]) and parts.has(parts[1])
+  ties = @saved.takeoff.ties.in_group(item)
+  for tie in ties {
+    invariant @is_edit_of(old self)
+      and identical(@saved.takeoff.entries, old @saved.takeoff.entries)
+    invariant every other: Tie {
+      if ties.has(other) and not _rest.has(other) {
+        @saved.takeoff.ties.statuses.get(other) == :undone
+      } else {
+        @saved.takeoff.ties.statuses.get(other) == (old @saved.takeoff.ties.statuses).get(other)
+      }
+    }
+
+    @record_tie(tie, :undone)
+  }
 }
 
 pub fn check_present(takeoff: Takeoff, item: Item) {
@@ -264,9 +362,7 @@ pub fn Node.range_for(self, peer: NodeId) -> Range? {
   claim if result is some(range) {
     range.after >= @acknowledged()[peer]
       and (range.after == @acknowledged()[peer] or range.through - range.after == @log_size())
-      and every item, _ in range.changes.entries {
-        @saved.last_change_to(:item(item)) > range.after
-      }
+      and @saved.has_changed_all(range.changes, range.after)
   }
 
   if not @is_waiting_for(peer) { return none }
@@ -278,7 +374,7 @@ pub fn Node.range_for(self, peer: NodeId) -> Range? {
   for at in after - @last_discarded()..@memory.log.size {
     invariant @saved.is_covered_by(changes, after, @last_discarded() + at)
     invariant changes.is_part_of(@saved.takeoff)
-    invariant every item, _ in changes.entries { @saved.last_change_to(:item(item)) > after }
+    invariant @saved.has_changed_all(changes, after)
 
     _ = match @memory.log[at] {
       :item(item) => changes.merge(item, @saved.takeoff.entries[item])
@@ -420,12 +516,30 @@ fn Node.accept(edit self, sender: NodeId, through: Int, changes: Takeoff) -> Mes
   claim if (old @saved.takeoff).includes(changes) { identical(@saved.takeoff, old @saved.takeoff) }
 
   if through > @saved.received[sender] {
-    for item, entry in changes.entries { @record(item, entry) }
-    for tie, status in changes.ties.statuses { @record_tie(tie, status) }
+    @record_entries(changes)
+    @record_ties(changes)
     @saved.received[sender] = through
   }
 
   :acknowledgment(@saved.received[sender])
+}
+
+fn Node.record_entries(edit self, changes: Takeoff) {
+  claim @is_edit_of(old self) and identical(@saved.takeoff.ties, old @saved.takeoff.ties)
+  claim every item, entry in changes.entries { @saved.takeoff.knows(item, entry) }
+  claim @saved.takeoff.only_gains(old @saved.takeoff, changes)
+  claim if (old @saved.takeoff).includes(changes) { identical(self, old self) }
+
+  for item, entry in changes.entries { @record(item, entry) }
+}
+
+fn Node.record_ties(edit self, changes: Takeoff) {
+  claim @is_edit_of(old self) and identical(@saved.takeoff.entries, old @saved.takeoff.entries)
+  claim @saved.takeoff.ties.includes(changes.ties)
+  claim @saved.takeoff.ties.only_gains(old @saved.takeoff.ties, changes.ties)
+  claim if (old @saved.takeoff.ties).includes(changes.ties) { identical(self, old self) }
+
+  for tie, status in changes.ties.statuses { @record_tie(tie, status) }
 }
 
 // Merges an entry, and gives it the next number if it changed anything. What the node already knew
@@ -450,6 +564,14 @@ fn Node.record(edit self, item: Item, entry: Entry) {
 
 // The same for a tie.
 fn Node.record_tie(edit self, tie: Tie, status: Status) {
+  claim @is_edit_of(old self) and identical(@saved.takeoff.entries, old @saved.takeoff.entries)
+  claim if (old @saved.takeoff.ties).has_reached(tie, status) {
+    identical(self, old self)
+  } else {
+    @saved.takeoff.ties.has_set(old @saved.takeoff.ties, tie, status)
+      and @saved.latest_change == old @saved.latest_change + 1
+  }
+
   if not @saved.takeoff.merge_tie(tie, status) { return }
   @saved.latest_change += 1
   @saved.changed_at = proof_only(@saved.changed_at.with_entry(:tie(tie), @saved.latest_change))

@@ -58,6 +58,54 @@ pub spec fn Takeoff.differs_only_at(self, earlier: Takeoff, item: Item) -> Bool 
   }
 }
 
+// Whether this is the earlier copy with each part of the item corrected, and nothing else changed.
+pub spec fn Takeoff.is_correction_of(
+  self,
+  earlier: Takeoff,
+  item: Item,
+  author: NodeId,
+  quantity: Quantity,
+) -> Bool {
+  @differs_only_within(earlier, item) and every part, before in earlier.entries {
+    if earlier.reaches(item, part) {
+      @entries.get(part) is some(entry) and entry.is_correction_of(before, author, quantity)
+    }
+  }
+}
+
+pub spec fn Takeoff.is_removal_of(self, earlier: Takeoff, item: Item) -> Bool {
+  @differs_only_within(earlier, item) and every part, before in earlier.entries {
+    if earlier.reaches(item, part) {
+      @entries.get(part) is some(entry) and entry.is_removal_of(before)
+    }
+  }
+}
+
+// Whether the two copies are the same, apart from what an edit of the item reaches.
+pub spec fn Takeoff.differs_only_within(self, earlier: Takeoff, item: Item) -> Bool {
+  identical(@ties, earlier.ties) and every other: Item {
+    earlier.reaches(item, other) or identical(@entries.get(other), earlier.entries.get(other))
+  }
+}
+
+// Whether this is the earlier copy with one new tie, and every measurement and removal as it was.
+pub spec fn Takeoff.is_combining_of(self, earlier: Takeoff, tie: Tie) -> Bool {
+  identical(@entries, earlier.entries)
+    and not earlier.ties.statuses.has(tie)
+    and @ties.has_set(earlier.ties, tie, :holds)
+}
+
+// Whether this is the earlier copy with the ties in the item undone, and nothing else changed.
+pub spec fn Takeoff.is_separating_of(self, earlier: Takeoff, item: Item) -> Bool {
+  identical(@entries, earlier.entries) and every tie: Tie {
+    if earlier.ties.is_in_group(tie, item) {
+      @ties.statuses.get(tie) == :undone
+    } else {
+      @ties.statuses.get(tie) == earlier.ties.statuses.get(tie)
+    }
+  }
+}
+
 pub spec fn Takeoff.has_removed(self, item: Item) -> Bool {
   @entries.get(item) is some(entry) and entry.is_removed
 }

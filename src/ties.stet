@@ -66,6 +66,11 @@ pub spec fn Ties.connects(self, a: Item, b: Item) -> Bool {
   any chain: Chain { @is_chain(chain.items, a, b) }
 }
 
+// Whether the tie is one of those that hold the item's group together.
+pub spec fn Ties.is_in_group(self, tie: Tie, item: Item) -> Bool {
+  @holds(tie) and @connects(item, tie.first)
+}
+
 // Whether this copy knows all that the other does.
 pub spec fn Ties.includes(self, other: Ties) -> Bool {
   every tie, status in other.statuses { @has_reached(tie, status) }
@@ -185,9 +190,7 @@ pub fn Ties.group(self, item: Item) -> Set<Item> {
 
 // The ties that hold the item's group together.
 pub fn Ties.in_group(self, item: Item) -> Set<Tie> {
-  claim every tie: Tie {
-    result.has(tie) == (@holds(tie) and @connects(item, tie.first))
-  }
+  claim every tie: Tie { result.has(tie) == @is_in_group(tie, item) }
 
   proof ends_are_connected_alike(self, item)
   var found = Set<Tie>()
