@@ -1,15 +1,17 @@
 // The nodes and the messages between them, with no rule about timing. The caller decides which
 // message arrives next, how often, and when a node restarts. So what holds here holds on any
 // network that loses, delays, reorders and repeats messages.
-part proofs/cluster, proofs/history, proofs/news
+part proofs/cluster, proofs/history, proofs/news, proofs/tie_history
 
 import ./entry { NodeId, Quantity, Reading }
 import ./history {
-  Entered, explains, explains_message, ids_are_unique, was_added, was_removed, was_measured,
-  was_replaced, has_nothing_made_up, has_nothing_wiped_out, has_successors, news_for,
+  Entered, EnteredTie, History, explains_ties, was_tied, was_undone, explains, explains_message,
+  ids_are_unique, was_added, was_removed, was_measured, was_replaced, has_nothing_made_up,
+  has_nothing_wiped_out, has_successors, news_for,
 }
 import ./node { FullCopy, Message, Node, Range, Saved }
 import ./takeoff { Item, Kind, Takeoff, suits }
+import ./ties { Tie, groups_agree }
 
 pub type Edit =
   | add(Text, Kind, Quantity)
@@ -25,7 +27,7 @@ pub type Cluster {
   pub readonly nodes: List<Node>,
   pub readonly in_flight: Map<PacketId, Packet>,
   packets_sent: Int,
-  pub readonly history: ProofOnly<List<Entered>> = proof_only([]),
+  pub readonly history: ProofOnly<History> = proof_only(History {}),
 }
   claim every id, node in @nodes { node.id == id and node.saved.received.size == @nodes.size }
   claim all_gapless(@nodes)
@@ -37,13 +39,14 @@ pub type Cluster {
   }
   // No laptop or message has anything that nobody entered, or has given up a measurement unless
   // someone who had seen it replaced it.
-  claim every node in @nodes { explains(@history, node.saved.takeoff) }
+  claim every node in @nodes { explains(@history.items, node.saved.takeoff) }
+  claim every node in @nodes { explains_ties(@history.ties, node.saved.takeoff) }
   claim every _, packet in @in_flight { explains_message(@history, packet.message) }
   claim every method except [enter] { identical(@history, old @history) }
   // Each laptop has the edits that were made on it, or word of what became of them.
-  claim authors_keep_edits(@history, @nodes)
+  claim authors_keep_edits(@history.items, @nodes) and authors_keep_ties(@history.ties, @nodes)
   // No two additions get the same id, whatever restarts come between them.
-  claim ids_are_unique(@history) and ids_are_used_up(@history, @nodes)
+  claim ids_are_unique(@history.items) and ids_are_used_up(@history.items, @nodes)
   // No edit, message or restart makes a node forget anything, or counts a removed item again.
   claim every method {
     @nodes.size == old @nodes.size and every id, before in old @nodes {
@@ -65,6 +68,15 @@ pub spec fn Cluster.has_only_learned_since(self, earlier: Cluster) -> Bool {
 spec fn authors_keep_edits(history: [Entered], nodes: [Node]) -> Bool {
   every entered in history {
     nodes.get(entered.author) is some(node) and entered.is_known_to(node.saved.takeoff)
+  }
+}
+
+// A laptop's latest change is also past the numbers that it has given to ties.
+spec fn authors_keep_ties(history: [EnteredTie], nodes: [Node]) -> Bool {
+  every entered in history {
+    nodes.get(entered.author) is some(node)
+      and node.saved.takeoff.ties.has_reached(entered.tie, entered.status)
+      and (entered.status == :undone or entered.tie.number <= node.saved.latest_change)
   }
 }
 
@@ -108,9 +120,9 @@ spec fn is_truthful(message: Message, sender: Node, receiver: NodeId) -> Bool {
 
 // My measurement stands on my laptop, sent or not, until someone who has seen it replaces it.
 pub proof fn measurement_stands(cluster: Cluster, item: Item, author: NodeId, reading: Reading) {
-  require was_measured(cluster.history, item, author, reading)
+  require was_measured(cluster.history.items, item, author, reading)
   claim cluster.nodes[author].saved.takeoff.stands(item, author, reading)
-    or was_replaced(cluster.history, item, author, reading)
+    or was_replaced(cluster.history.items, item, author, reading)
 }
 
 // A laptop never counts a measurement that it knows to have been corrected.
@@ -131,14 +143,43 @@ pub proof fn agreement_is_exact(cluster: Cluster, takeoff: Takeoff) {
   require every node in cluster.nodes { node.saved.takeoff.agrees_with(takeoff) }
   claim every item: Item {
     (takeoff.counted(item) is not none)
-      == (was_added(cluster.history, item) and not was_removed(cluster.history, item))
+      == (was_added(cluster.history.items, item) and not was_removed(cluster.history.items, item))
   }
 
   claim every item: Item, author: NodeId, reading: Reading {
     takeoff.stands(item, author, reading)
-      == (was_measured(cluster.history, item, author, reading)
-        and not was_replaced(cluster.history, item, author, reading))
+      == (was_measured(cluster.history.items, item, author, reading)
+        and not was_replaced(cluster.history.items, item, author, reading))
   }
+
+  claim every tie: Tie {
+    takeoff.ties.holds(tie)
+      == (was_tied(cluster.history.ties, tie) and not was_undone(cluster.history.ties, tie))
+  }
+}
+
+// A tie only holds on a laptop if someone made it. It holds on its author's until someone who has
+// seen it undoes it, and never again on that one's laptop.
+pub proof fn ties_are_as_entered(cluster: Cluster, tie: Tie) {
+  spec history = cluster.history.ties
+  claim every node in cluster.nodes {
+    if node.saved.takeoff.ties.holds(tie) { was_tied(history, tie) }
+  }
+
+  claim if was_tied(history, tie) {
+    cluster.nodes[tie.author].saved.takeoff.ties.holds(tie) or was_undone(history, tie)
+  }
+
+  claim every entered in history {
+    if entered.tie == tie and entered.status == :undone {
+      not cluster.nodes[entered.author].saved.takeoff.ties.holds(tie)
+    }
+  }
+}
+
+// No laptop has two items with one id, which is what `one_part_counts` needs.
+pub proof fn laptops_have_unique_ids(cluster: Cluster) {
+  claim every node in cluster.nodes { node.saved.takeoff.has_unique_ids() }
 }
 
 pub fn Cluster.new(node_count: Size, log_limit: Size) -> Cluster {
@@ -156,7 +197,7 @@ pub fn Cluster.enter(edit self, id: NodeId, change: Edit) -> Item {
   }
 
   claim if succeeds {
-    identical(@history, old @history + [record_of(change, result, (old @nodes)[id], @nodes[id])])
+    identical(@history, with_edit(old @history, change, result, (old @nodes)[id], @nodes[id]))
   }
 
   // An addition is a new item with an id that no laptop has, and it counts as it was entered.
@@ -166,10 +207,18 @@ pub fn Cluster.enter(edit self, id: NodeId, change: Edit) -> Item {
     }
   }
 
+  proof node_is_past_its_ties(@history.ties, @nodes, id)
   item = make_edit(edit @nodes[id], change)
-  spec entered = record_of(change, item, (old @nodes)[id], @nodes[id])
-  @history = proof_only(@history + [entered])
-  proof edit_is_explained(old @history, entered, old @nodes, @nodes)
+  @history = proof_only(with_edit(@history, change, item, (old @nodes)[id], @nodes[id]))
+  spec records = History {
+    items: item_records(change, item, (old @nodes)[id], @nodes[id]),
+    ties: tie_records(change, (old @nodes)[id], @nodes[id]),
+  }
+
+  proof records_account_for_edit(change, item, (old @nodes)[id], @nodes[id])
+  proof edit_is_explained((old @history).items, records.items, id, old @nodes, @nodes)
+  proof tie_edit_is_explained((old @history).ties, change, item, id, old @nodes, @nodes)
+  proof messages_stay_explained(old @history, records, @in_flight)
   proof all_stay_gapless(old @nodes, @nodes, id, id, :repair_request)
   item
 }
@@ -192,21 +241,48 @@ pub spec fn is_made(
   before: Takeoff,
   after: Takeoff,
 ) -> Bool {
-  entry = after.entries.get(item) else return false
-  after.differs_only_at(before, item) and match change {
-    :add(name, kind, quantity) => item.name == name
+  match change {
+    :add(name, kind, quantity) => after.entries.get(item) is some(entry)
+      and after.differs_only_at(before, item)
+      and item.name == name
       and item.kind == kind
       and (before.entries.has(item) or entry.is_addition(author, quantity))
-    :correct(named, quantity) => named == item
-      and before.entries.get(item) is some(earlier)
-      and entry.is_correction_of(earlier, author, quantity)
-    :remove(named) =>
-      named == item and before.entries.get(item) is some(earlier) and entry.is_removal_of(earlier)
-    :combine(_, _) | :separate(_) => identical(after.entries, before.entries)
+    :correct(named, quantity) =>
+      named == item and after.is_correction_of(before, item, author, quantity)
+    :remove(named) => named == item and after.is_removal_of(before, item)
+    :combine(first, second) => first == item and any tie, _ in after.ties.statuses {
+      (tie.author, tie.first, tie.second) == (author, first, second)
+        and after.is_combining_of(before, tie)
+    }
+    :separate(named) => named == item and after.is_separating_of(before, item)
   }
 }
 
-// The history's record of an edit.
+// The history with an edit's records, which `item` is the result of.
+pub spec fn with_edit(
+  history: History,
+  change: Edit,
+  item: Item,
+  before: Node,
+  after: Node,
+) -> History {
+  History {
+    items: history.items + item_records(change, item, before, after),
+    ties: history.ties + tie_records(change, before, after),
+  }
+}
+
+pub spec fn item_records(change: Edit, item: Item, before: Node, after: Node) -> List<Entered> {
+  shown = before.saved.takeoff
+  match change {
+    :add(_, _, _) => [record_of(change, item, before, after)]
+    :correct(_, _) | :remove(_) => shown.entries.keys()
+      .filter(part => shown.reaches(item, part))
+      .map(part => record_of(change, part, before, after))
+    :combine(_, _) | :separate(_) => []
+  }
+}
+
 pub spec fn record_of(change: Edit, item: Item, before: Node, after: Node) -> Entered {
   measurement = if change is :remove(_) {
     none
@@ -217,7 +293,16 @@ pub spec fn record_of(change: Edit, item: Item, before: Node, after: Node) -> En
   Entered { author: after.id, change, item, shown: before.saved.takeoff, measurement }
 }
 
+// A record for each tie that the edit changed.
+pub spec fn tie_records(change: Edit, before: Node, after: Node) -> List<EnteredTie> {
+  shown = before.saved.takeoff
+  after.saved.takeoff.ties.statuses.entry_list()
+    .filter(it => shown.ties.statuses.get(it.key) != it.value)
+    .map(it => EnteredTie { author: after.id, change, tie: it.key, shown, status: it.value })
+}
+
 fn make_edit(edit node: Node, change: Edit) -> Item {
+  proved require node.is_past_its_ties()
   claim node.is_edit_of(old node)
   claim succeeds == is_valid(change, old node.saved.takeoff)
   claim if fails { identical(node, old node) }
@@ -229,6 +314,8 @@ fn make_edit(edit node: Node, change: Edit) -> Item {
     result.author == node.id
       and result.number == node.saved.items_added > old node.saved.items_added
   }
+
+  claim node.is_past_its_ties()
 
   match change {
     :add(name, kind, quantity) => node.add(name, kind, quantity)
@@ -290,13 +377,14 @@ pub fn Cluster.deliver(edit self, id: PacketId) -> PacketId? {
   packet = @in_flight[id]
   reply = @nodes[packet.receiver].receive(packet.sender, packet.message)
   proof all_stay_gapless(old @nodes, @nodes, packet.receiver, packet.sender, packet.message)
-  proof edits_stay_known(@history, old @nodes, @nodes)
+  proof edits_stay_known(@history.items, old @nodes, @nodes)
   proof message_is_explained(
     @history,
     (old @nodes)[packet.receiver].saved.takeoff,
     packet.message,
     @nodes[packet.receiver].saved.takeoff,
   )
+  proof ties_stay_known(@history.ties, old @nodes, @nodes)
   proof news_is_used_up(@history, old @nodes, @nodes, packet.receiver)
   @post(Packet { sender: packet.receiver, receiver: packet.sender, message: try reply })
 }

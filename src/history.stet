@@ -4,7 +4,11 @@ import ./cluster { Edit }
 import ./entry { NodeId, Reading }
 import ./node { Message }
 import ./takeoff { Item, Takeoff }
+import ./ties { Status, Tie }
 
+pub spec data History { items: List<Entered> = [], ties: List<EnteredTie> = [] }
+
+// What an edit did to one item. An edit of a combined item has one of these for each part.
 pub data Entered {
   author: NodeId,
   change: Edit,
@@ -12,6 +16,9 @@ pub data Entered {
   shown: Takeoff,         // what the author's laptop had just before
   measurement: Reading?,  // none for a removal
 }
+
+// What a combining or a separating did to one tie.
+pub data EnteredTie { author: NodeId, change: Edit, tie: Tie, shown: Takeoff, status: Status }
 
 // Whether the copy has this edit's measurement or removal, and has given up all that it replaced.
 pub spec fn Entered.is_known_to(self, takeoff: Takeoff) -> Bool {
@@ -47,6 +54,33 @@ pub spec fn was_replaced(history: [Entered], item: Item, author: NodeId, reading
     entered.item == item
       and entered.change is :correct(_, _) | :remove(_)
       and entered.shown.stands(item, author, reading)
+  }
+}
+
+// Whether the tie's author combined its two items.
+pub spec fn was_tied(history: [EnteredTie], tie: Tie) -> Bool {
+  any entered in history {
+    entered.tie == tie
+      and entered.status == :holds
+      and entered.author == tie.author
+      and entered.change == :combine(tie.first, tie.second)
+  }
+}
+
+// Whether someone separated an item while their laptop had this tie in it.
+pub spec fn was_undone(history: [EnteredTie], tie: Tie) -> Bool {
+  any entered in history {
+    entered.tie == tie
+      and entered.status == :undone
+      and entered.change is :separate(item)
+      and entered.shown.ties.is_in_group(tie, item)
+  }
+}
+
+// Whether each of the copy's ties was really made, and each undone one was really undone.
+pub spec fn explains_ties(history: [EnteredTie], takeoff: Takeoff) -> Bool {
+  every tie, status in takeoff.ties.statuses {
+    was_tied(history, tie) and (status == :holds or was_undone(history, tie))
   }
 }
 
@@ -96,8 +130,10 @@ pub spec fn has_nothing_wiped_out(history: [Entered], takeoff: Takeoff) -> Bool 
   }
 }
 
-pub spec fn explains_message(history: [Entered], message: Message) -> Bool {
-  if message.contents() is some(sent) { explains(history, sent) }
+pub spec fn explains_message(history: History, message: Message) -> Bool {
+  if message.contents() is some(sent) {
+    explains(history.items, sent) and explains_ties(history.ties, sent)
+  }
 }
 
 // How much of one edit the copy has yet to hear of: a removal, or a measurement and then its being
@@ -109,8 +145,13 @@ pub spec fn Entered.news_for(self, takeoff: Takeoff) -> Int {
     + Int(not entry.has_reached(@author, reading.as_replaced()))
 }
 
-pub spec fn news_for(history: [Entered], takeoff: Takeoff) -> Int {
-  claim 0 <= result <= 2 * history.size
+pub spec fn EnteredTie.news_for(self, takeoff: Takeoff) -> Int {
+  Int(not takeoff.ties.has_reached(@tie, @status))
+}
 
-  history.sum(entered => entered.news_for(takeoff))
+pub spec fn news_for(history: History, takeoff: Takeoff) -> Int {
+  claim 0 <= result <= 2 * history.items.size + history.ties.size
+
+  history.items.sum(entered => entered.news_for(takeoff))
+    + history.ties.sum(entered => entered.news_for(takeoff))
 }

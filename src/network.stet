@@ -3,7 +3,7 @@
 part proofs/network
 
 import random
-import ./cluster { Cluster, Edit, Packet, PacketId, is_made, is_valid, record_of }
+import ./cluster { Cluster, Edit, Packet, PacketId, is_made, is_valid, with_edit }
 import ./entry { NodeId }
 import ./takeoff { Item }
 import ./timetable { Arrival, Timetable }
@@ -96,7 +96,7 @@ pub fn Network.enter(edit self, id: NodeId, change: Edit) -> Item {
     is_made(change, result, id, before.saved.takeoff, after.saved.takeoff)
       and identical(
         @cluster.history,
-        old @cluster.history + [record_of(change, result, before, after)],
+        with_edit(old @cluster.history, change, result, before, after),
       )
   }
 
@@ -218,6 +218,7 @@ pub fn Network.settle(edit self, watch: fn(Event)) {
   loop {
     invariant @settles_by.number == limit and @now <= @deadline()
     invariant @is_on_schedule(@timetable.arrivals())
+    invariant @cluster.has_only_learned_since(old @cluster)
     decreases limit - @now
 
     if @is_settled() {

@@ -74,6 +74,14 @@ proof fn mutual_inclusion_is_agreement(a: Takeoff, b: Takeoff) {
   claim a.agrees_with(b)
 
   prove every item: Item { a.counted(item) == b.counted(item) }
+  prove every tie: Tie { a.ties.statuses.get(tie) == b.ties.statuses.get(tie) }
+
+  groups_agree(a.ties, b.ties)
+  prove every item: Item {
+    a.entries.get(item)?.latest() == b.entries.get(item)?.latest()
+  }
+
+  prove every item: Item { a.is_outranked(item) == b.is_outranked(item) }
   prove every kind: Kind { a.exact_total(kind) == b.exact_total(kind) } by {
     totals_agree(a, b, kind)
   }
@@ -82,7 +90,9 @@ proof fn mutual_inclusion_is_agreement(a: Takeoff, b: Takeoff) {
 // Two copies may list their items in different orders.
 proof fn totals_agree(a: Takeoff, b: Takeoff, kind: Kind) {
   require every item: Item {
-    a.entries.has(item) == b.entries.has(item) and a.counted(item) == b.counted(item)
+    a.entries.has(item) == b.entries.has(item)
+      and a.counted(item) == b.counted(item)
+      and a.is_outranked(item) == b.is_outranked(item)
   }
 
   claim a.exact_total(kind) == b.exact_total(kind)
@@ -108,5 +118,9 @@ proof fn distinct_items_come_once(items: [Item], item: Item) {
 }
 
 spec fn share(takeoff: Takeoff, item: Item, kind: Kind) -> Int {
-  if item.kind == kind { takeoff.counted(item)?.units else 0 } else { 0 }
+  if item.kind == kind and not takeoff.is_outranked(item) {
+    takeoff.counted(item)?.units else 0
+  } else {
+    0
+  }
 }

@@ -3,9 +3,9 @@ part of cluster
 
 // A new measurement is later than any of its author's that a copy could have, since the author's
 // own laptop has reached them all. So no copy takes it for one that's already been replaced.
-proof fn copy_stays_explained(history: [Entered], entered: Entered, takeoff: Takeoff) {
-  require explains(history, takeoff), is_newest(history, entered)
-  claim explains(history + [entered], takeoff)
+proof fn copy_stays_explained(history: [Entered], records: [Entered], takeoff: Takeoff) {
+  require explains(history, takeoff), every entered in records { is_newest(history, entered) }
+  claim explains(history + records, takeoff)
 }
 
 spec fn is_newest(history: [Entered], entered: Entered) -> Bool {
@@ -19,55 +19,138 @@ spec fn is_newest(history: [Entered], entered: Entered) -> Bool {
   }
 }
 
-proof fn edit_is_explained(history: [Entered], entered: Entered, before: [Node], after: [Node]) {
-  require entered.author < before.size, after.size == before.size
-  require every at in 0..before.size { at == entered.author or identical(after[at], before[at]) }
-  require after[entered.author].id == entered.author
-  require identical(
-    entered,
-    record_of(entered.change, entered.item, before[entered.author], after[entered.author]),
-  )
-  require is_made(
-    entered.change,
-    entered.item,
-    entered.author,
-    entered.shown,
-    after[entered.author].saved.takeoff,
-  )
-  require entered.change is not :add(_, _, _) or not entered.shown.entries.has(entered.item)
-  require authors_keep_edits(history, before)
-  require every node in before { explains(history, node.saved.takeoff) }
-  claim is_newest(history, entered)
-  claim authors_keep_edits(history + [entered], after)
-  claim every node in after { explains(history + [entered], node.saved.takeoff) }
+// Whether the record says what became of its item's entry.
+spec fn describes(entered: Entered, after: Takeoff) -> Bool {
+  entry = after.entries.get(entered.item) else return false
+  earlier = entered.shown.entries.get(entered.item)
+  match entered.change {
+    :add(_, _, quantity) => earlier is none
+      and entry.is_addition(entered.author, quantity)
+      and entered.measurement == entry.readings.get(entered.author)
+    :correct(_, quantity) => earlier is some(before)
+      and entry.is_correction_of(before, entered.author, quantity)
+      and entered.measurement == entry.readings.get(entered.author)
+    :remove(_) =>
+      earlier is some(before) and entry.is_removal_of(before) and entered.measurement is none
+    :combine(_, _) | :separate(_) => false
+  }
+}
 
-  prove is_newest(history, entered)
-  prove every node in before { explains(history + [entered], node.saved.takeoff) } by {
-    copy_stays_explained(history, entered, node.saved.takeoff)
+// Whether the records give all that the author changed in the entries, and nothing else.
+spec fn accounts_for(records: [Entered], author: NodeId, before: Takeoff, after: Takeoff) -> Bool {
+  (every entered in records {
+    entered.author == author and identical(entered.shown, before) and describes(entered, after)
+  })
+    and every item, entry in after.entries {
+      identical(before.entries.get(item), some(entry))
+        or any entered in records { entered.item == item }
+    }
+}
+
+proof fn records_account_for_edit(change: Edit, item: Item, before: Node, after: Node) {
+  require is_made(change, item, after.id, before.saved.takeoff, after.saved.takeoff)
+  require is_valid(change, before.saved.takeoff)
+  require change is not :add(_, _, _) or not before.saved.takeoff.entries.has(item)
+  claim accounts_for(
+    item_records(change, item, before, after),
+    after.id,
+    before.saved.takeoff,
+    after.saved.takeoff,
+  )
+}
+
+proof fn records_are_newest(
+  history: [Entered],
+  records: [Entered],
+  id: NodeId,
+  nodes: [Node],
+  after: Takeoff,
+) {
+  require id < nodes.size, accounts_for(records, id, nodes[id].saved.takeoff, after)
+  require authors_keep_edits(history, nodes)
+  claim every entered in records { is_newest(history, entered) }
+}
+
+proof fn edited_copy_is_explained(
+  history: [Entered],
+  records: [Entered],
+  author: NodeId,
+  before: Takeoff,
+  after: Takeoff,
+) {
+  require accounts_for(records, author, before, after)
+  require explains(history + records, before)
+  require every entered in history {
+    if entered.author == author { entered.is_known_to(before) }
   }
 
-  prove has_nothing_made_up(history + [entered], after[entered.author].saved.takeoff)
-  prove has_nothing_wiped_out(history + [entered], after[entered.author].saved.takeoff)
+  claim explains(history + records, after)
+
+  prove has_nothing_made_up(history + records, after)
+  prove has_nothing_wiped_out(history + records, after)
+  prove has_successors(after)
+}
+
+proof fn edit_is_explained(
+  history: [Entered],
+  records: [Entered],
+  id: NodeId,
+  before: [Node],
+  after: [Node],
+) {
+  require id < before.size, after.size == before.size
+  require every at in 0..before.size { at == id or identical(after[at], before[at]) }
+  require accounts_for(records, id, before[id].saved.takeoff, after[id].saved.takeoff)
+  require after[id].saved.takeoff.includes(before[id].saved.takeoff)
+  require authors_keep_edits(history, before)
+  require every node in before { explains(history, node.saved.takeoff) }
+  claim every entered in records { is_newest(history, entered) }
+  claim authors_keep_edits(history + records, after)
+  claim every node in after { explains(history + records, node.saved.takeoff) }
+
+  records_are_newest(history, records, id, before, after[id].saved.takeoff)
+  prove every node in before { explains(history + records, node.saved.takeoff) } by {
+    copy_stays_explained(history, records, node.saved.takeoff)
+  }
+
+  edited_copy_is_explained(history, records, id, before[id].saved.takeoff, after[id].saved.takeoff)
+  edits_stay_known(history, before, after)
+  prove every entered in records { entered.is_known_to(after[id].saved.takeoff) }
+}
+
+proof fn messages_stay_explained(
+  history: History,
+  records: History,
+  in_flight: Map<PacketId, Packet>,
+) {
+  require every _, packet in in_flight { explains_message(history, packet.message) }
+  require every entered in records.items { is_newest(history.items, entered) }
+  claim every _, packet in in_flight {
+    explains_message(
+      History { items: history.items + records.items, ties: history.ties + records.ties },
+      packet.message,
+    )
+  } by {
+    if packet.message.contents() is some(sent) {
+      copy_stays_explained(history.items, records.items, sent)
+    }
+  }
 }
 
 // Each part of a merged copy comes from one of two copies that are explained already.
-proof fn message_is_explained(
-  history: [Entered],
-  before: Takeoff,
-  message: Message,
-  after: Takeoff,
-) {
-  require explains(history, before), explains_message(history, message), after.includes(before)
+proof fn message_is_explained(history: History, before: Takeoff, message: Message, after: Takeoff) {
+  require explains(history.items, before), explains_ties(history.ties, before)
+  require explains_message(history, message), after.includes(before)
   require match message.contents() {
     some(sent) =>
       identical(after, before) or (after.only_gains(before, sent) and after.includes(sent))
     none => identical(after, before)
   }
 
-  claim explains(history, after)
+  claim explains(history.items, after) and explains_ties(history.ties, after)
 
-  prove has_nothing_made_up(history, after)
-  prove has_nothing_wiped_out(history, after)
+  prove has_nothing_made_up(history.items, after)
+  prove has_nothing_wiped_out(history.items, after)
   prove has_successors(after)
 }
 
