@@ -213,9 +213,6 @@ pub fn Takeoff.counting_part(self, parts: [Item]) -> Item {
 
   var best = 0
   for at in 1..parts.size {
-    invariant 0 <= best < at
-      and every earlier in 0..at { not @ranks_above(parts[earlier], parts[best]) }
-
     if @outranks(parts[at], parts[best]) { best = at }
   }
 

@@ -113,6 +113,11 @@ pub fn Ties.merge(edit self, tie: Tie, status: Status) -> Bool {
     }
   }
 
+  // The index is still exact. Saying so spares the prover a long search.
+  prove every item: Item, other: Tie {
+    is_under(@holding, item, other) == (@statuses.get(other) == :holds and other.has_end(item))
+  }
+
   true
 }
 

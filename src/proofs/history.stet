@@ -131,6 +131,7 @@ proof fn messages_stay_explained(
       packet.message,
     )
   } by {
+    // A message is a copy like any other.
     if packet.message.contents() is some(sent) {
       copy_stays_explained(history.items, records.items, sent)
     }

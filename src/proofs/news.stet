@@ -17,6 +17,7 @@ proof fn gain_was_news(history: [Entered], before: Takeoff, after: Takeoff) {
       }
     }
 
+    // What was gained is either a reading, as above, or a removal.
     prove if entry.is_removed and not before.has_removed(item) { is_found }
   }
 }
@@ -30,9 +31,7 @@ proof fn news_shrinks(history: History, before: Takeoff, after: Takeoff) {
   prove every entered in history.items { entered.news_for(after) <= entered.news_for(before) }
   prove every entered in history.ties { entered.news_for(after) <= entered.news_for(before) }
 
-  if not before.ties.includes(after.ties) {
-    prove any entered in history.ties { entered.news_for(after) < entered.news_for(before) }
-  } else if not before.includes(after) {
+  if before.ties.includes(after.ties) and not before.includes(after) {
     gain_was_news(history.items, before, after)
   }
 }

@@ -61,6 +61,8 @@ proof fn ends_are_connected_alike(ties: Ties, item: Item) {
     }
   } by {
     if ties.connects(item, tie.first) { connection_extends(ties, item, tie.first, tie.second) }
+
+    // A tie works in both directions.
     if ties.connects(item, tie.second) { connection_extends(ties, item, tie.second, tie.first) }
   }
 }
@@ -93,7 +95,7 @@ proof fn untied_item_is_alone(ties: Ties, item: Item) {
   claim every other: Item { ties.connects(item, other) == (other == item) }
 
   connects_to_itself(ties, item)
-  passes_on(ties, item, other => other == item)
+  passes_on(ties, item, other => other == item)  // No tie leads away from it.
 }
 
 // Items that are tied have the same kind and the same group.
@@ -134,7 +136,7 @@ pub proof fn groups_agree(first: Ties, second: Ties) {
     ends_are_connected_alike(first, a)
     ends_are_connected_alike(second, a)
     connects_to_itself(first, a)
-    connects_to_itself(second, a)
+    connects_to_itself(second, a)  // Each step is needed for both copies.
     passes_on(first, a, other => second.connects(a, other))
     passes_on(second, a, other => first.connects(a, other))
   }
