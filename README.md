@@ -20,10 +20,10 @@ delays and repeats messages, and a command that drives it.
       @cy.1   count   doors       removed  set aside: cy 7
       totals: length 13, area 175.2, count 9
 
-`stress` makes random edits while laptops crash and go offline. It then lets the network settle, and
-checks every laptop against a record of what was entered. `--help` lists the faults' options. The
-exit code is 1 for a mistake in a script or a failed check, and 2 for a wrong option or a script
-that can't be read.
+`stress` makes random edits of all five kinds while laptops crash and go offline. It then lets the
+network settle, and checks every laptop against a record of what was entered. `--help` lists the
+faults' options. The exit code is 1 for a mistake in a script or a failed check, and 2 for a wrong
+option or a script that can't be read.
 
 A takeoff has at most 100 laptops. More in `--laptops` is a wrong option, and more in a script is a
 mistake on its `laptops` line.
@@ -34,6 +34,8 @@ mistake on its `laptops` line.
 | `ann: add length north-wall 12.5` | Adds a `length`, an `area` or a `count`. A name is one word |
 | `ann: correct north-wall 13` | Corrects an item, given by its name or by an id such as `@ann.1` |
 | `ann: remove north-wall` | Removes an item, or dismisses what's set aside on it |
+| `ann: combine north-wall wall-N` | Ties two items of one kind, so that they count once |
+| `ann: separate north-wall` | Lets each part of a combined item count by itself again |
 | `ann: offline`, `ann: online` | An offline laptop still takes edits |
 | `ann: crash`, `ann: restart` | A crashed one doesn't, and loses what was only in memory |
 | `run 30` | Lets 30 ticks pass, with faults. Edits take no time |
@@ -42,18 +44,40 @@ mistake on its `laptops` line.
 | `# a comment` | Is skipped |
 
 `remove NAME` chooses among the items with exactly that name that `show` would list for that laptop,
-whether they're counted or set aside. `correct NAME` chooses among the counted ones alone. If there
-are several, the line is refused and gives their ids, in the report's order.
+whether they're counted or set aside. `correct`, `combine` and `separate` choose among the counted
+ones alone. If there are several, the line is refused and gives their ids, in the report's order.
+
+## If two of you measured the same thing
+
+**Combine a duplicate. Don't remove it.** Say that Ann and Bob each measure the north wall, so the
+bid carries it twice. If each removes the other's copy before their laptops are in step, both are
+gone for good, and the bid carries nothing. If each combines them, the wall counts once. Both
+measurements are kept, and `separate` takes it back if they weren't the same wall after all.
+
+    @ann.1  length  north-wall  12.5  conflict: ann 12.5, bob 12.4; combined with @bob.1 wall-N
+
+- Items that are tied, directly or through others, even removed ones, are one *combined item*. Those
+  that aren't removed are its *parts*. With one part left, it's an ordinary item.
+- It has one row, with the id and name of its first part. Of all its parts' measurements, the one
+  with the most revisions counts, and then the largest. Correct the item to settle a conflict.
+- Any part's id or name means the whole item. A new tie goes to the part whose id was given, or to
+  the first part with the name.
+- `correct` and `remove` act on every part that the laptop knows of. So **removing a part's name or
+  id removes the whole item.** To remove one part, separate them first.
+- A removed item's measurements never count, and what's set aside on it is listed and dismissed by
+  itself. If Ann combines two walls while Bob removes one, the other still counts.
+- `separate` undoes every tie in the item that the laptop knows of. One that it hadn't heard of
+  stays. A correction that was made while the parts were combined stays on each of them.
 
 ## The rules
 
 - **Changes.** A node numbers each change to its copy, including those that it learns from a peer,
   so news travels on without its author. Every 5 ticks it sends each peer a range that covers what
-  that peer hasn't acknowledged, with each changed item in it once.
+  that peer hasn't acknowledged, with each changed item or tie in it once.
 - **Gaps.** If a range starts after the last change that the receiver has from that sender, the
   receiver asks for repair. It gets a full copy, which it merges just as it would a range.
 - **Discarding.** A change leaves the log when every peer has acknowledged it, or when the log is
-  over `--keep` changes. A removed item leaves a small record for good.
+  over `--keep` changes. A removed item or an undone tie leaves a small record for good.
 - **Crashes.** The takeoff and its counters are saved before anything is sent. The log and the
   acknowledgments are lost, so a peer that was behind gets a full copy.
 - **Simultaneous corrections.** The one with the most revisions behind it counts, and then the
@@ -66,9 +90,9 @@ would give its new changes numbers that it has already used. The others would ta
 and acknowledge them without taking them in. The laptops could then show different quantities with
 nothing left to send, and nobody would be warned. A new item could also get an old one's id.
 
-src/entry.stet, src/takeoff.stet and src/node.stet are the rules, and use no input or output.
-src/cluster.stet, src/network.stet and src/timetable.stet are the simulation. src/history.stet and
-src/proofs/ are only for proofs. The rest is the command.
+src/entry.stet, src/ties.stet, src/takeoff.stet and src/node.stet are the rules, and use no input or
+output. src/cluster.stet, src/network.stet and src/timetable.stet are the simulation.
+src/history.stet and src/proofs/ are only for proofs. The rest is the command.
 
 ## What's proved
 
@@ -79,22 +103,35 @@ numbers are those of the rules in NOTES.md.
    is answered by the whole takeoff. A laptop really has every change that it acknowledges.
 2. My measurement stands on my laptop, sent or not, until someone corrects or removes the item on a
    laptop that has that measurement. No other laptop gives it up sooner. An item only stops
-   counting if someone removed it.
+   counting, by itself or as a part of a combined item, if someone removed it.
 3. An item that a laptop knows to be removed is never counted there again.
-4. `settle` ends, and then the reachable laptops have the same measurements, quantities and totals.
-   If that's every laptop, they count just the items that were added and not removed, and the
-   measurements that stand are just those that were entered and not replaced. The one that counts
-   is among them, and has the most revisions, and then the largest quantity.
+4. `settle` ends, and then the reachable laptops have the same measurements, ties, quantities and
+   totals. If that's every laptop, they count just the items that were added and not removed, by
+   themselves or as parts, and the measurements that stand are just those that were entered and not
+   replaced. The one that counts is among them, and has the most revisions, and then the largest
+   quantity.
 5. Each addition gets an id of its own, also after a restart, and no laptop has an item that nobody
    added. A message with nothing new in it leaves the takeoff as it was, and a total adds one
-   quantity for each item.
-6. A crash and a restart keep the takeoff and its counters.
+   quantity for each item, ordinary or combined.
+6. A crash and a restart keep the takeoff, with its ties, and its counters.
+
+And of combined items:
+
+10. On every laptop, at any time, a total has exactly one part of each combined item that has any
+    left. That part has the measurement with the most revisions, and then the largest. An item's
+    parts are just the items that ties connect it to and that aren't removed.
+11. Combining and separating leave every measurement and every removal as it was.
+12. A tie only holds if someone combined those two items, and is only undone if someone separated
+    an item while their laptop had that tie in it. It never holds again on a laptop that knows it
+    was undone. Once every laptop has settled, just the ties that were made and not undone hold.
 
 Also proved:
-- An edit is accepted exactly when it's valid, and counts on its laptop with the name, kind and
-  quantity that were entered. It leaves every other item alone, and a refused one changes nothing.
+- An edit is accepted exactly when it's valid, and a refused one changes nothing. An addition or a
+  correction counts on its laptop with the name, kind and quantity that were entered. A correction
+  or a removal reaches each part that the laptop knows of, and leaves every other item and every tie
+  alone. Combining adds one new tie, and separating undoes just the known ties in that item.
 - A range starts just after what the peer has acknowledged, or where the log does if that's later. It
-  carries only the items that have changed since.
+  carries only the items and ties that have changed since.
 - Nothing that the network does makes a laptop lose any of its takeoff. A message changes nothing on
   a laptop that has crashed or is offline, and `settle` takes no laptop offline.
 - No run starts with more than 100 laptops. That 100 are accepted is only tested.
@@ -105,10 +142,10 @@ Also proved:
 - The disk is simulated, and its saves are taken to be whole and durable.
 - Messages are lost, delayed and repeated, but never damaged or forged.
 - After the last message that was already in flight, `settle` takes at most 13 ticks for each thing
-  that a laptop has yet to learn, and 13 more. A removal is one such thing, and a measurement is two:
-  that it was made, and that it was replaced. That's far longer than real runs take. That it ends is
-  proved for a run that prints no trace. With `--trace`, the same limit on its ticks is proved, but
-  not that printing returns.
+  that a laptop has yet to learn, and 13 more. A removal, a tie or its undoing is one such thing,
+  and a measurement is two: that it was made, and that it was replaced. That's far longer than real
+  runs take. That it ends is proved for a run that prints no trace. With `--trace`, the same limit
+  on its ticks is proved, but not that printing returns.
 - No proof rules out a panic. Indexes, overflow and `require` lines are checked as the program runs
   wherever the compiler can't prove them safe.
 - The proofs start at an edit and end at a laptop's takeoff. They don't cover reading a script,
@@ -117,17 +154,23 @@ Also proved:
 ## What's only tested
 
 That retries get through while the faults go on, that the log is discarded neither early nor late,
-that a restart loses the log, the network's faults, the audit, the options, the script language and
-all that's printed.
+that a restart loses the log, that the search for an item's parts ends and puts them in order, which
+reason a refusal gives, the network's faults, the audit, the options, the script language and all
+that's printed.
 
 Which item a name means is tested against what `show` prints, after random edits, and so is that a
-line refused for its name changes nothing. test/long.sh times scripts that keep reusing a name.
+line refused for its name changes nothing. test/long.sh times scripts that keep reusing a name, or
+keep combining and separating.
 
 The main test compares every laptop, after each random step, with a plain model that has no numbers
-or merging. The audit in `stress` works out its own revisions and totals. It does rely on a laptop
-to say which of the entered measurements it was showing at each edit.
+or merging. The audit in `stress` works out its own revisions, parts and totals. It does rely on a
+laptop to number each tie, and to say which of the entered measurements, removals and ties it was
+showing at each edit.
 
 A takeoff of 100,000 items plays in under a second. Each repair copies the whole takeoff, so `stress`
-slows as it grows: 10,000 edits take under a second, and 80,000 about 40 seconds. Each copy in flight
+slows as it grows: 10,000 edits take under a second, and 80,000 about 80 seconds. Each copy in flight
 takes memory too: 100,000 items need about 160 MB, or 780 MB with `--delay 300`. With 100 laptops,
-1,000 edits take about 20 seconds and 150 MB.
+1,000 edits take about 25 seconds and 180 MB.
+
+An edit of a combined item goes through all that's tied to it. So combining 3,000 items one at a time
+takes about half a second, and ten times as many would take a hundred times as long.
