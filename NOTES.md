@@ -40,16 +40,16 @@ None.
 - A correction changes only the quantity. To rename an item or change its kind, remove it and add
   another. An item that's added again after its removal is a new item.
 - A removed item can't be corrected on a laptop that knows of the removal.
-- If a name leaves no item to choose, the refusal is "that item was removed" if the laptop knows of a
-  removed item with that name, and otherwise "this laptop doesn't have that item".
+- If a name leaves no item to choose, the refusal is "that item was removed" if the laptop knows of
+  a removed item with that name, and otherwise "this laptop doesn't have that item".
 - A removed item isn't a part, so its id or name never means the item that it's tied to.
 - If both of the items in a `combine` would be refused, the refusal is the first one's.
 - An item with one part left can't be separated, so its ties to removed items stay. It's combined
   again if a tie to one of those arrives later.
 - A combined item is marked "same name as another item" if any part's name is like that of a counted
   item outside it. Its remarks' order is conflict, combined with, same name.
-- A combined item's conflict lists the measurements by laptop and then smallest first, with no laptop
-  and quantity repeated.
+- A combined item's conflict lists the measurements by laptop and then smallest first, with no
+  laptop and quantity repeated.
 - Laptops share a listing only if they also know of the same ties, even undone ones.
 - The report points out counted items of one kind whose names differ only in case, in how an accent
   was typed, or in characters that can't be seen.

@@ -130,8 +130,8 @@ Also proved:
   correction counts on its laptop with the name, kind and quantity that were entered. A correction
   or a removal reaches each part that the laptop knows of, and leaves every other item and every tie
   alone. Combining adds one new tie, and separating undoes just the known ties in that item.
-- A range starts just after what the peer has acknowledged, or where the log does if that's later. It
-  carries only the items and ties that have changed since.
+- A range starts just after what the peer has acknowledged, or where the log does if that's later.
+  It carries only the items and ties that have changed since.
 - Nothing that the network does makes a laptop lose any of its takeoff. A message changes nothing on
   a laptop that has crashed or is offline, and `settle` takes no laptop offline.
 - No run starts with more than 100 laptops. That 100 are accepted is only tested.
@@ -167,10 +167,10 @@ or merging. The audit in `stress` works out its own revisions, parts and totals.
 laptop to number each tie, and to say which of the entered measurements, removals and ties it was
 showing at each edit.
 
-A takeoff of 100,000 items plays in under a second. Each repair copies the whole takeoff, so `stress`
-slows as it grows: 10,000 edits take under a second, and 80,000 about 80 seconds. Each copy in flight
-takes memory too: 100,000 items need about 160 MB, or 780 MB with `--delay 300`. With 100 laptops,
-1,000 edits take about 25 seconds and 180 MB.
+A takeoff of 100,000 items plays in under a second. Each repair copies the whole takeoff, so
+`stress` slows as it grows: 10,000 edits take under a second, and 80,000 about 80 seconds. Each copy
+in flight takes memory too: 100,000 items need about 160 MB, or 780 MB with `--delay 300`. With 100
+laptops, 1,000 edits take about 25 seconds and 180 MB.
 
-An edit of a combined item goes through all that's tied to it. So combining 3,000 items one at a time
-takes about half a second, and ten times as many would take a hundred times as long.
+An edit of a combined item goes through all that's tied to it. So combining 3,000 items one at a
+time takes about half a second, and ten times as many would take a hundred times as long.
