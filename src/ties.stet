@@ -113,9 +113,13 @@ pub fn Ties.merge(edit self, tie: Tie, status: Status) -> Bool {
     }
   }
 
-  // The index is still exact. Saying so spares the prover a long search.
+  // The index is still exact.
   prove every item: Item, other: Tie {
     is_under(@holding, item, other) == (@statuses.get(other) == :holds and other.has_end(item))
+  }
+
+  prove every item, ties in @holding {
+    not ties.is_empty() and every other in ties { is_under(@holding, item, other) }
   }
 
   true
