@@ -1,7 +1,10 @@
 # Notes
 
 ## Open questions about the spec
-None.
+Should `remove NAME` prefer my own item too? "Let a shared name mean my own item" asks for that
+wherever a line gives a name, but doesn't mention rule 7, which forbids it. Rule 7 is kept, so
+`remove` still refuses a shared name and gives the ids. A removal is for good, and the item meant
+may be a colleague's duplicate, or one that's set aside. To change this, reword rule 7 first.
 
 ## Rules that must always hold
 1. My laptop never applies a range across changes that it hasn't seen. It asks for repair.
@@ -22,6 +25,10 @@ None.
 11. Combining and separating never lose a measurement, or bring back an item that I deleted.
 12. Two items count as one only through ties that someone made, and that nobody who had seen them
     has undone.
+13. While an item that I added under a name still counts, that name never takes me to a colleague's
+    separate item.
+14. Preferring my own item only decides a line that would otherwise be refused for having several
+    choices. A name with one choice means that one, whoever added it.
 
 ## Other rules
 - A correction made during a removal is set aside, and the item stays removed.
@@ -40,6 +47,13 @@ None.
 - A correction changes only the quantity. To rename an item or change its kind, remove it and add
   another. An item that's added again after its removal is a new item.
 - A removed item can't be corrected on a laptop that knows of the removal.
+- In `correct`, `combine` and `separate`, a name with several choices means mine, if exactly one is
+  mine. Otherwise the refusal gives all of their ids, mine or not.
+- An item is mine if it was added on my laptop, whoever has corrected or combined it since. A
+  combined item is mine, for a name, if I added one of its parts with that name. A new tie still
+  goes to its first part with the name, even if that's a colleague's.
+- `combine` with the same name twice doesn't prefer mine. If the two words differ and both mean my
+  item, as its name and its id do, the refusal is "those are already one item".
 - If a name leaves no item to choose, the refusal is "that item was removed" if the laptop knows of
   a removed item with that name, and otherwise "this laptop doesn't have that item".
 - A removed item isn't a part, so its id or name never means the item that it's tied to.
