@@ -26,6 +26,9 @@ type Move =
 // Every id is tried after every move, on a copy, so a run's time grows with the cube of its length.
 type Moves = List<Move> where it.size <= 100
 
+// These are checked less often.
+type ManyMoves = List<Move> where 300 <= it.size <= 500
+
 const names: List<Text> = ["ann", "bob", "cy"]
 
 fn Word.spelling(self) -> Str {
@@ -177,19 +180,39 @@ fn Move.lines(self, edit ids: List<Text>) -> List<Command> {
   }
 }
 
+fn player_with_faults(seed: Int) -> Player {
+  network = Network(names.size, 2, Faults { loss: 20, repeat: 20, max_delay: 6 }, seed)
+  Player { network, names }
+}
+
+// Tries every name, and each of these ids, on every laptop.
+fn Player.check_words(self, ids: [Text]) {
+  for id in 0..names.size {
+    rows = @rows_shown(id)
+    for word in Word.all { @check_word(id, word.spelling(), rows) }
+    for word in ids { @check_word(id, word, rows) }
+  }
+}
+
 test "after any edits, a name means just what the laptop lists, and a refusal changes nothing" (
   moves: Moves,
   seed: Int,
 ) {
   set_time_limit(480s)
-  network = Network(names.size, 2, Faults { loss: 20, repeat: 20, max_delay: 6 }, seed)
-  var player = Player { network, names }, ids = List<Text>()
+  var player = player_with_faults(seed), ids = List<Text>()
   for move in moves {
     for line in move.lines(edit ids) { _ = player.attempt(line) }
-    for id in 0..names.size {
-      rows = player.rows_shown(id)
-      for word in Word.all { player.check_word(id, word.spelling(), rows) }
-      for word in ids { player.check_word(id, word, rows) }
-    }
+    player.check_words(ids)
   }
+}
+
+test "that's still so through several hundred moves" (moves: ManyMoves, seed: Int) {
+  set_time_limit(480s)
+  var player = player_with_faults(seed), ids = List<Text>()
+  for at, move in moves {
+    for line in move.lines(edit ids) { _ = player.attempt(line) }
+    if at % 10 == 0 { player.check_words([]) }
+  }
+
+  player.check_words(ids)
 }
