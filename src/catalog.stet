@@ -1,20 +1,23 @@
 // Finds the items that a name or an id means on one laptop, without going through them all.
+import ./entry { NodeId }
 import ./report
 import ./takeoff { Item, Takeoff }
 
-// The items with one name that may still be listed. An item stays in `counted` until a lookup finds
-// that it was removed, and then in `removed` until one finds that nothing is set aside on it.
-data Namesakes { counted: List<Item> = [], removed: List<Item> = [] }
+// The items with one name that may still be listed. An item stays in `mine` or `theirs`, by who
+// added it, until a lookup finds that it was removed. It's then in `removed` until one finds that
+// nothing is set aside on it.
+data Namesakes { mine: List<Item> = [], theirs: List<Item> = [], removed: List<Item> = [] }
 
 // Each call has to pass the same laptop's takeoff.
 pub type Catalog {
+  laptop: NodeId,
   items_read: Size = 0,
   by_id: Map<Text, Item> = Map(),
   by_name: Map<Text, Namesakes> = Map(),
   unlisted: Set<Item> = Set(),  // the items that have been dropped from `by_name`
 }
 
-pub fn Catalog.new() -> Catalog { Catalog {} }
+pub fn Catalog.new(laptop: NodeId) -> Catalog { Catalog { laptop } }
 
 // Call this before a lookup. A takeoff keeps its items for good, in the order that they came, so
 // only those after the first `items_read` are new.
@@ -22,7 +25,8 @@ pub fn Catalog.read_new_items(edit self, names: [Text], takeoff: Takeoff) {
   for at in @items_read..takeoff.entries.size {
     item = takeoff.entries.key_at(at)
     @by_id[report.item_id(names, item)] = item
-    @by_name.get_or_insert(item.name, Namesakes {}).counted.push(item)
+    edit namesakes = @by_name.get_or_insert(item.name, Namesakes {})
+    if item.author == @laptop { namesakes.mine.push(item) } else { namesakes.theirs.push(item) }
   }
 
   @items_read = takeoff.entries.size
@@ -45,15 +49,28 @@ pub fn Catalog.has_name(self, name: Str) -> Bool { @by_name.has(name) }
 // The items with this name that are counted.
 pub fn Catalog.counted(edit self, takeoff: Takeoff, name: Str) -> List<Item> {
   edit namesakes = @by_name.get(name) else return []
-  for item in replace(edit namesakes.counted, []) {
-    if takeoff.entries[item].is_removed {
-      namesakes.removed.push(item)
-    } else {
-      namesakes.counted.push(item)
-    }
+  move_removed(takeoff, edit namesakes.mine, edit namesakes.removed)
+  move_removed(takeoff, edit namesakes.theirs, edit namesakes.removed)
+  namesakes.mine + namesakes.theirs
+}
+
+// The counted items with this name that this laptop added, provided that a colleague's has the name
+// too. It stops at the first of theirs that counts, since they may have any number.
+pub fn Catalog.mine_if_shared(edit self, takeoff: Takeoff, name: Str) -> List<Item> {
+  edit namesakes = @by_name.get(name) else return []
+  while namesakes.theirs.first() is some(item) and takeoff.entries[item].is_removed {
+    namesakes.removed.push(namesakes.theirs.swap_remove(0))
   }
 
-  namesakes.counted
+  if namesakes.theirs.is_empty() { return [] }
+  move_removed(takeoff, edit namesakes.mine, edit namesakes.removed)
+  namesakes.mine
+}
+
+fn move_removed(takeoff: Takeoff, edit counted: List<Item>, edit removed: List<Item>) {
+  for item in replace(edit counted, []) {
+    if takeoff.entries[item].is_removed { removed.push(item) } else { counted.push(item) }
+  }
 }
 
 // The items with this name that the report lists, whether they're counted or set aside.

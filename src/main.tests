@@ -419,6 +419,203 @@ test "a new tie goes to the first part with the name" with scenarios {
   })
 }
 
+const several_doors = "several items are called doors, so use one of their ids"
+
+test "a shared name means my own item" with scenarios {
+  script = """
+    laptops ann bob
+    ann: add count doors 6
+    bob: add count doors 9
+    settle
+    ann: correct doors 7
+    bob: correct doors 10
+    settle
+    show
+    """
+
+  stdout = """
+    ann, bob:
+      @ann.1  count  doors   7  same name as another item
+      @bob.1  count  doors  10  same name as another item
+      totals: length 0, area 0, count 17
+
+    """
+
+  with_tool(() => {
+    expect run_command("play -", input: script) == CommandResult { stdout }
+  })
+}
+
+test "correcting a colleague's item doesn't make it mine" with scenarios {
+  script = """
+    laptops ann bob cy
+    ann: add count doors 6
+    bob: add count doors 9
+    settle
+    cy: correct @bob.1 8
+    settle
+    show
+    cy: correct doors 5
+    """
+
+  stdout = """
+    ann, bob, cy:
+      @ann.1  count  doors  6  same name as another item
+      @bob.1  count  doors  8  same name as another item
+      totals: length 0, area 0, count 14
+
+    """
+
+  with_tool(() => {
+    expect run_command("play -", input: script)
+      == CommandResult { ..refused("line 8: {several_doors}: @ann.1, @bob.1"), stdout }
+  })
+}
+
+test "a name that two of my items have is refused with all of the ids" with scenarios {
+  script = """
+    laptops ann bob
+    ann: add length wall 1
+    ann: add area wall 2
+    bob: add length wall 3
+    settle
+    bob: correct wall 4.5
+    settle
+    show
+    ann: correct wall 5
+    """
+
+  stdout = """
+    ann, bob:
+      @ann.1  length  wall    1  same name as another item
+      @ann.2  area    wall    2
+      @bob.1  length  wall  4.5  same name as another item
+      totals: length 5.5, area 2, count 0
+
+    """
+
+  with_tool(() => {
+    expect run_command("play -", input: script)
+      == CommandResult { ..refused("line 9: {several_walls}: @ann.1, @ann.2, @bob.1"), stdout }
+  })
+}
+
+test "my item is still mine after a restart, and once it's removed the name means a colleague's"
+    with scenarios {
+  script = """
+    laptops ann bob
+    ann: add area slab 80
+    bob: add area slab 40
+    bob: add area slab 41
+    settle
+    ann: remove @bob.1
+    settle
+    bob: crash
+    bob: restart
+    bob: correct slab 42
+    settle
+    show
+    bob: remove @bob.2
+    bob: correct slab 81
+    settle
+    show
+    """
+
+  stdout = """
+    ann, bob:
+      @ann.1  area  slab  80  same name as another item
+      @bob.2  area  slab  42  same name as another item
+      totals: length 0, area 122, count 0
+    ann, bob:
+      @ann.1  area  slab  81
+      totals: length 0, area 81, count 0
+
+    """
+
+  with_tool(() => {
+    expect run_command("play - --keep 0", input: script) == CommandResult { stdout }
+  })
+}
+
+test "a combined item is mine if I added a part with the name" with scenarios {
+  script = """
+    laptops ann bob cy
+    ann: add length wall 12
+    bob: add length wall 11
+    cy: add length wall 30
+    settle
+    bob: combine wall @ann.1
+    bob: correct wall 13
+    settle
+    show
+    ann: separate wall
+    ann: correct wall 14
+    settle
+    show
+    """
+
+  stdout = """
+    ann, bob, cy:
+      @ann.1  length  wall  13  combined with @bob.1 wall; same name as another item
+      @cy.1   length  wall  30  same name as another item
+      totals: length 43, area 0, count 0
+    ann, bob, cy:
+      @ann.1  length  wall  14  same name as another item
+      @bob.1  length  wall  13  same name as another item
+      @cy.1   length  wall  30  same name as another item
+      totals: length 57, area 0, count 0
+
+    """
+
+  with_tool(() => {
+    expect run_command("play -", input: script) == CommandResult { stdout }
+  })
+}
+
+test "a combined item isn't mine for a name that only a colleague's part has" with scenarios {
+  script = """
+    laptops ann bob cy
+    ann: add length north-wall 12
+    bob: add length wall 12
+    cy: add length wall 30
+    settle
+    ann: combine north-wall @bob.1
+    settle
+    bob: correct wall 13
+    settle
+    show
+    ann: correct wall 14
+    """
+
+  stdout = """
+    ann, bob, cy:
+      @ann.1  length  north-wall  13  combined with @bob.1 wall; same name as another item
+      @cy.1   length  wall        30  same name as another item
+      totals: length 43, area 0, count 0
+
+    """
+
+  with_tool(() => {
+    expect run_command("play -", input: script)
+      == CommandResult { ..refused("line 11: {several_walls}: @ann.1, @cy.1"), stdout }
+  })
+}
+
+test "combine with the same name twice doesn't prefer mine" with scenarios {
+  script = """
+    laptops ann bob
+    ann: add count doors 6
+    bob: add count doors 9
+    settle
+    ann: combine doors doors
+    """
+
+  with_tool(() => {
+    expect run_command("play -", input: script)
+      == refused("line 5: {several_doors}: @ann.1, @bob.1")
+  })
+}
+
 test "a step that can't be taken stops the script" with scenarios {
   with_tool(() => {
     expect play_lines("ann: add area x 1; bob: remove x; show")

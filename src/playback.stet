@@ -62,33 +62,44 @@ fn Player.act(edit self, id: NodeId, action: Action) {
     :crash => @network.crash(id)
     :add(name, kind, quantity) => _ = @network.enter(id, :add(name, kind, quantity))
     :correct(word, quantity) =>
-      _ = @network.enter(id, :correct(@find(id, word, :counted), quantity))
+      _ = @network.enter(id, :correct(@find(id, word, :mine_first), quantity))
+    // A removal is for good, so it never chooses between namesakes (rule 7 in NOTES.md).
     :remove(word) => _ = @network.enter(id, :remove(@find(id, word, :listed)))
     :combine(first_word, second_word) => {
-      first = @find(id, first_word, :counted)
-      second = @find(id, second_word, :counted)
+      // One name twice can't be meant as my item twice.
+      among: Among = if first_word == second_word { :counted } else { :mine_first }
+      first = @find(id, first_word, among)
+      second = @find(id, second_word, among)
       _ = @network.enter(id, :combine(first, second))
     }
-    :separate(word) => _ = @network.enter(id, :separate(@find(id, word, :counted)))
+    :separate(word) => _ = @network.enter(id, :separate(@find(id, word, :mine_first)))
   }
 }
 
 // The items that a name chooses among.
-type Among = counted | listed
+type Among =
+  | counted
+  | mine_first  // those that are counted, and of several the one that's mine
+  | listed
 
 // The item that a name or an id means on one laptop. Of a combined item, that's the part with the
 // id, or the first part with the name.
 fn Player.find(edit self, id: NodeId, word: Str, among: Among) -> Item {
   takeoff = @network.cluster.nodes[id].saved.takeoff
-  edit catalog = @catalogs.get_or_insert(id, Catalog())
+  edit catalog = @catalogs.get_or_insert(id, Catalog(id))
   catalog.read_new_items(@names, takeoff)
   if catalog.with_id(word) is some(item) {
-    if among == :counted { check_present(takeoff, item) }
+    if among != :listed { check_present(takeoff, item) }
+    return item
+  }
+
+  if among == :mine_first
+      and my_choice(takeoff, catalog.mine_if_shared(takeoff, word), word) is some(item) {
     return item
   }
 
   candidates = match among {
-    :counted => catalog.counted(takeoff, word)
+    :counted | :mine_first => catalog.counted(takeoff, word)
     :listed => catalog.listed(takeoff, word)
   }
 
@@ -103,6 +114,13 @@ fn Player.find(edit self, id: NodeId, word: Str, among: Among) -> Item {
       fail Problem { message: "several items are called {word}, so use one of their ids: {ids}" }
     }
   }
+}
+
+// If my items with the name are all parts of one item, the first of its parts with the name.
+fn my_choice(takeoff: Takeoff, mine: [Item], name: Str) -> Item? {
+  parts = takeoff.parts(try mine.first())
+  if not Set.of(parts).has_all(Set.of(mine)) { return none }
+  parts.first_where(part => part.name == name)
 }
 
 // The items whose ids head the rows that the candidates are in, in the report's order.

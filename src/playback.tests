@@ -41,6 +41,11 @@ data Row { parts: List<(Text, Text)>, is_counted: Bool }
 // The id of the first part with the name.
 fn Row.id_for(self, name: Str) -> Text? { @parts.first_where(part => part.1 == name)?.0 }
 
+// Whether the laptop added a part with the name.
+fn Row.is_mine(self, id: NodeId, name: Str) -> Bool {
+  @parts.any(part => part.1 == name and part.0.starts_with("@{names[id]}."))
+}
+
 fn Player.rows_shown(self, id: NodeId) -> List<Row> {
   var rows = List<Row>(), is_mine = false
   for line in report.takeoffs(names, @network).lines() {
@@ -92,23 +97,31 @@ fn Player.expect_refusal(self, id: NodeId, action: Action, message: Str) {
   expect saved_state(trial.network) == saved_state(@network)
 }
 
-type Verb = remove | correct | combine | separate
+type Verb = remove | correct | combine_as_first | combine_as_second | combine_twice | separate
 
-// Tries each edit by the word, on a copy of the player. It's combined with the last counted row.
+// Tries each edit by the word, on a copy of the player. It's combined with the last counted row,
+// and with itself.
 fn Player.check_word(self, id: NodeId, word: Str, rows: [Row]) {
   known = @network.cluster.nodes[id].saved.takeoff.entries.keys()
   partner = rows.last_where(row => row.is_counted).map(row => row.parts[0].0)
   for verb in Verb.all {
+    is_id = word.starts_with("@")
     action: Action = match verb {
       :remove => :remove(word)
       :correct => :correct(word, 3)
-      :combine => :combine(partner else continue, word)
+      :combine_as_first | :combine_twice if is_id => continue  // These only matter for a name.
+      :combine_as_first => :combine(word, partner else continue)
+      :combine_as_second => :combine(partner else continue, word)
+      :combine_twice => :combine(word, word)
       :separate => :separate(word)
     }
 
     named = rows.filter(row => row.id_for(word) is not none and (verb == :remove or row.is_counted))
-    choices = if word.starts_with("@") {
+    mine = named.filter(row => row.is_mine(id, word))
+    choices = if is_id {
       known.map(item => report.item_id(names, item)).filter(it => it == word)
+    } else if named.size > 1 and mine.size == 1 and verb is not :remove | :combine_twice {
+      mine.filter_map(row => row.id_for(word))
     } else {
       named.filter_map(row => row.id_for(word))
     }
@@ -122,7 +135,9 @@ fn Player.check_word(self, id: NodeId, word: Str, rows: [Row]) {
         @expect_edit(id, action, match verb {
           :remove => :remove(item)
           :correct => :correct(item, 3)
-          :combine => :combine(with_id(known, partner else panic("it was skipped")), item)
+          :combine_as_first => :combine(item, with_id(known, partner else panic("it was skipped")))
+          :combine_as_second => :combine(with_id(known, partner else panic("it was skipped")), item)
+          :combine_twice => :combine(item, item)
           :separate => :separate(item)
         })
       }
