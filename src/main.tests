@@ -616,6 +616,57 @@ test "combine with the same name twice doesn't prefer mine" with scenarios {
   })
 }
 
+test "my item's name and its id are already one item, but two shared names can be combined"
+    with scenarios {
+  with_tool(() => {
+    walls = "ann: add length wall 1; bob: add length wall 2"
+    both = "{walls}; ann: add length kerb 4; bob: add length kerb 8; settle"
+    expect play_lines("{both}; bob: combine " + each("wall @bob.1", "@bob.1 wall"))
+      == refused("line 7: those are already one item")
+    expect play_lines("{both}; bob: combine wall kerb; settle; show").stdout.lines()[3]
+      == "  @bob.1  length  wall  8  conflict: bob 2, bob 8; combined with @bob.2 kerb; "
+        + "same name as another item"
+  })
+}
+
+test "a new tie to my combined item goes to its first part with the name, even a colleague's"
+    with scenarios {
+  with_tool(() => {
+    walls = "ann: add length wall 1; ann: add length wall 2; bob: add length wall 4; settle"
+    combined = "bob: combine wall @ann.2; settle"
+    at_once = "bob: add length kerb 8; bob: combine kerb wall; ann: separate @ann.2; settle"
+    expect play_lines("{walls}; {combined}; {at_once}; show").stdout.lines()[2]
+      == "  @ann.2  length  wall  8  conflict: ann 2, bob 8; combined with @bob.2 kerb; "
+        + "same name as another item"
+  })
+}
+
+test "two of my walls that are combined are one choice" with scenarios {
+  with_tool(() => {
+    walls = "ann: add length wall 1; bob: add length wall 2; bob: add length wall 4; settle"
+    expect play_lines(
+      "{walls}; bob: combine @bob.1 @bob.2; bob: correct wall 8; settle; show"
+    ).stdout.ends_with("totals: length 9, area 0, count 0\n")
+  })
+}
+
+test "a combined item isn't mine through a part that was removed" with scenarios {
+  with_tool(() => {
+    walls = "ann: add length wall 1; bob: add length wall 2; bob: add length wall 4; settle"
+    at_once = "bob: combine @bob.1 @ann.1; ann: remove @ann.1; settle"
+    expect play_lines("{walls}; {at_once}; ann: correct wall 8")
+      == refused("line 9: {several_walls}: @bob.1, @bob.2")
+  })
+}
+
+test "remove doesn't prefer my item, whichever is counted or set aside" with scenarios {
+  with_tool(() => {
+    both = "{wall_set_aside}; bob: add length wall 14; settle"
+    expect play_lines("{both}; " + each("ann", "bob") + ": remove wall")
+      == refused("line 9: {several_walls}: @ann.1, @bob.1")
+  })
+}
+
 test "a step that can't be taken stops the script" with scenarios {
   with_tool(() => {
     expect play_lines("ann: add area x 1; bob: remove x; show")

@@ -153,6 +153,17 @@ fn Player.check_word(self, id: NodeId, word: Str, rows: [Row]) {
   }
 }
 
+// Whatever the rule for choosing is, a name doesn't lead away from my own counted item.
+fn Player.check_stays_with_mine(self, id: NodeId, name: Str, rows: [Row]) {
+  mine = rows.filter(row => row.is_counted and row.is_mine(id, name))
+  if mine.is_empty() { return }
+  var trial = copy self
+  for among in Among.all {
+    item = trial.find(id, name, among) catch Problem(_) { continue }
+    expect mine.any(row => row.parts.any(part => part.0 == report.item_id(names, item)))
+  }
+}
+
 fn with_id(known: [Item], id: Str) -> Item {
   known.first_where(item => report.item_id(names, item) == id) else panic("it's listed")
 }
@@ -204,7 +215,11 @@ fn player_with_faults(seed: Int) -> Player {
 fn Player.check_words(self, ids: [Text]) {
   for id in 0..names.size {
     rows = @rows_shown(id)
-    for word in Word.all { @check_word(id, word.spelling(), rows) }
+    for word in Word.all {
+      @check_word(id, word.spelling(), rows)
+      @check_stays_with_mine(id, word.spelling(), rows)
+    }
+
     for word in ids { @check_word(id, word, rows) }
   }
 }
