@@ -41,3 +41,17 @@ play_rounds 200000 "ann: add length wall 1;ann: add length twin 1" \
   "ann: combine wall twin;settle;bob: correct twin &;bob: separate wall;settle"
 play_rounds 1 "ann: add length north 1" \
   "ann: add length wall 2;ann: combine north wall;ann: separate north;ann: remove wall"
+
+# Finding my item doesn't slow down as a colleague's items with its name pile up, whether they're
+# counted or removed, or as my own removed ones do.
+play_rounds 200000 "ann: add length wall 1" "bob: add length wall 1;settle;ann: correct wall &"
+play_rounds 100001 "ann: add length wall 1;bob: add length wall 1" \
+  "bob: add length wall 1;settle;ann: correct wall &;ann: remove @bob.&"
+play_rounds 1 "bob: add length wall 1;settle" \
+  "ann: add length wall 2;ann: correct wall 3;ann: remove @ann.&"
+play_rounds 100002 "ann: add length wall 1;ann: add length twin 1" \
+  "bob: add length wall 1;settle;ann: combine wall twin;ann: separate wall"
+
+# A name that only one part has any longer is found without going through the other parts.
+play_rounds 2 "bob: add length wall 1;settle;ann: add length wall 2;ann: remove @bob.1" \
+  "ann: add length part& 1;ann: combine part& wall"
