@@ -46,6 +46,22 @@ pub fn Catalog.with_id(self, id: Str) -> Item? { @by_id.get(id) }
 // Whether any item has the name, even one that was removed.
 pub fn Catalog.has_name(self, name: Str) -> Bool { @by_name.has(name) }
 
+// The counted item with this name, if there's just one. It doesn't go through all of them.
+pub fn Catalog.only_counted(edit self, takeoff: Takeoff, name: Str) -> Item? {
+  edit namesakes = try @by_name.get(name)
+  move_removed(takeoff, edit namesakes.mine, edit namesakes.removed, enough: 2)
+  move_removed(takeoff, edit namesakes.theirs, edit namesakes.removed, enough: 2)
+  if namesakes.mine.size + namesakes.theirs.size != 1 { return none }
+  namesakes.mine.first() else namesakes.theirs[0]
+}
+
+// The counted items with this name that this laptop added.
+pub fn Catalog.mine(edit self, takeoff: Takeoff, name: Str) -> List<Item> {
+  edit namesakes = @by_name.get(name) else return []
+  move_removed(takeoff, edit namesakes.mine, edit namesakes.removed)
+  namesakes.mine
+}
+
 // The items with this name that are counted.
 pub fn Catalog.counted(edit self, takeoff: Takeoff, name: Str) -> List<Item> {
   edit namesakes = @by_name.get(name) else return []
@@ -54,22 +70,20 @@ pub fn Catalog.counted(edit self, takeoff: Takeoff, name: Str) -> List<Item> {
   namesakes.mine + namesakes.theirs
 }
 
-// The counted items with this name that this laptop added, provided that a colleague's has the name
-// too. It stops at the first of theirs that counts, since they may have any number.
-pub fn Catalog.mine_if_shared(edit self, takeoff: Takeoff, name: Str) -> List<Item> {
-  edit namesakes = @by_name.get(name) else return []
-  while namesakes.theirs.first() is some(item) and takeoff.entries[item].is_removed {
-    namesakes.removed.push(namesakes.theirs.swap_remove(0))
-  }
-
-  if namesakes.theirs.is_empty() { return [] }
-  move_removed(takeoff, edit namesakes.mine, edit namesakes.removed)
-  namesakes.mine
-}
-
-fn move_removed(takeoff: Takeoff, edit counted: List<Item>, edit removed: List<Item>) {
-  for item in replace(edit counted, []) {
-    if takeoff.entries[item].is_removed { removed.push(item) } else { counted.push(item) }
+// Moves the items that were removed. With `enough`, it stops at that many that weren't.
+fn move_removed(
+  takeoff: Takeoff,
+  edit items: List<Item>,
+  edit removed: List<Item>,
+  enough: Size? = none,
+) {
+  var at = 0
+  while at < items.size and at != enough {
+    if takeoff.entries[items[at]].is_removed {
+      removed.push(items.swap_remove(at))
+    } else {
+      at += 1
+    }
   }
 }
 

@@ -93,9 +93,9 @@ fn Player.find(edit self, id: NodeId, word: Str, among: Among) -> Item {
     return item
   }
 
-  if among == :mine_first
-      and my_choice(takeoff, catalog.mine_if_shared(takeoff, word), word) is some(item) {
-    return item
+  if among == :mine_first {
+    if catalog.only_counted(takeoff, word) is some(item) { return item }
+    if my_choice(takeoff, catalog.mine(takeoff, word), word) is some(item) { return item }
   }
 
   candidates = match among {
