@@ -6,6 +6,7 @@ import ./node { Refusal, check_present }
 import ./report
 import ./script { Action, Command, Mistake, Problem, Script }
 import ./takeoff { Item, Takeoff }
+import ./ties { group_is_shared }
 
 type Player { network: Network, names: [Text], catalogs: Map<NodeId, Catalog> = Map() }
 
@@ -118,9 +119,23 @@ fn Player.find(edit self, id: NodeId, word: Str, among: Among) -> Item {
 
 // If my items with the name are all parts of one item, the first of its parts with the name.
 fn my_choice(takeoff: Takeoff, mine: [Item], name: Str) -> Item? {
+  // It never leads to an item that's separate from one of mine.
+  claim if result is some(item) {
+    not mine.is_empty() and every own in mine { takeoff.is_part(own, item) }
+  }
+
+  claim if result is some(item) { item.name == name and takeoff.is_present(item) }
+
+  // It does choose whenever mine are one item.
+  claim if mine.first() is some(first) and first.name == name {
+    (result is not none) == every own in mine { takeoff.is_part(own, first) }
+  }
+
   parts = takeoff.parts(try mine.first())
   if not Set.of(parts).has_all(Set.of(mine)) { return none }
-  parts.first_where(part => part.name == name)
+  choice = try parts.first_where(part => part.name == name)
+  proof group_is_shared(takeoff.ties, mine[0], choice)
+  choice
 }
 
 // The items whose ids head the rows that the candidates are in, in the report's order.
