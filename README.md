@@ -43,9 +43,22 @@ mistake on its `laptops` line.
 | `show` | Prints each laptop's takeoff |
 | `# a comment` | Is skipped |
 
-`remove NAME` chooses among the items with exactly that name that `show` would list for that laptop,
-whether they're counted or set aside. `correct`, `combine` and `separate` choose among the counted
-ones alone. If there are several, the line is refused and gives their ids, in the report's order.
+## Whose item a name means
+
+`correct`, `combine` and `separate` choose among the laptop's counted items with exactly that name.
+**If there are several, and exactly one is yours, the name means yours.** So if Ann and Bob each add
+`doors`, `ann: correct doors 7` corrects hers, and `ann: correct @bob.1 7` corrects his. `show`
+marks both with "same name as another item".
+
+- An item is yours if it was added on your laptop. Correcting or combining a colleague's doesn't
+  make it yours. A combined item is yours, for a name, if you added one of its parts with that name.
+- If there's just one item, the name means that one, whoever added it. So once Ann's `doors` is
+  removed, `doors` means Bob's.
+- If none of several is yours, or more than one is, the line is refused and gives all of their ids,
+  in the report's order. So is `combine doors doors`: write `combine doors @bob.1`.
+- **`remove` never prefers yours,** since a removal is for good. It chooses among the items with
+  that name that `show` would list for the laptop, whether they're counted or set aside. If there
+  are several, it's refused with their ids.
 
 ## If two of you measured the same thing
 
@@ -134,6 +147,9 @@ Also proved:
   It carries only the items and ties that have changed since.
 - Nothing that the network does makes a laptop lose any of its takeoff. A message changes nothing on
   a laptop that has crashed or is offline, and `settle` takes no laptop offline.
+- Given the items of mine that have a shared name, the choice among them is a part with that name of
+  the one item that they're all in. If they aren't all in one, none is chosen. Finding those items,
+  and using the choice, are only tested.
 - No run starts with more than 100 laptops. That 100 are accepted is only tested.
 - `stress` exits with 0 only if its audit passed.
 
@@ -149,7 +165,7 @@ Also proved:
 - No proof rules out a panic. Indexes, overflow and `require` lines are checked as the program runs
   wherever the compiler can't prove them safe.
 - The proofs start at an edit and end at a laptop's takeoff. They don't cover reading a script,
-  finding the item that a name means, or printing.
+  printing, or finding the item that a name means, apart from the choice among my own items.
 
 ## What's only tested
 
@@ -158,9 +174,11 @@ that a restart loses the log, that the search for an item's parts ends and puts 
 reason a refusal gives, the network's faults, the audit, the options, the script language and all
 that's printed.
 
-Which item a name means is tested against what `show` prints, after random edits, and so is that a
-line refused for its name changes nothing. test/long.sh times scripts that keep reusing a name, or
-keep combining and separating.
+Which item a name means, including rules 7, 13 and 14, is tested against what `show` prints, after
+random edits, and so is that a line refused for its name changes nothing. Runs of up to 100 moves
+try every name and id after every move. Runs of 300 to 500 try the names after every tenth, and the
+ids at the end. test/long.sh times scripts that keep reusing a name, share it with more and more of
+a colleague's items, or keep combining and separating.
 
 The main test compares every laptop, after each random step, with a plain model that has no numbers
 or merging. The audit in `stress` works out its own revisions, parts and totals. It does rely on a
