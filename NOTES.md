@@ -47,13 +47,10 @@ may be a colleague's duplicate, or one that's set aside. To change this, reword 
 - A correction changes only the quantity. To rename an item or change its kind, remove it and add
   another. An item that's added again after its removal is a new item.
 - A removed item can't be corrected on a laptop that knows of the removal.
-- In `correct`, `combine` and `separate`, a name with several choices means mine, if exactly one is
-  mine. Otherwise the refusal gives all of their ids, mine or not.
-- An item is mine if it was added on my laptop, whoever has corrected or combined it since. A
-  combined item is mine, for a name, if I added one of its parts with that name. A new tie still
-  goes to its first part with the name, even if that's a colleague's.
-- `combine` with the same name twice doesn't prefer mine. If the two words differ and both mean my
-  item, as its name and its id do, the refusal is "those are already one item".
+- A new tie to a combined item that's mine goes to its first part with the name, even if that's a
+  colleague's. A removed item of mine doesn't make the item that it's tied to mine.
+- If the two words of a `combine` differ and both mean my item, as its name and its id do, the
+  refusal is "those are already one item".
 - If a name leaves no item to choose, the refusal is "that item was removed" if the laptop knows of
   a removed item with that name, and otherwise "this laptop doesn't have that item".
 - A removed item isn't a part, so its id or name never means the item that it's tied to.
