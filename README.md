@@ -110,7 +110,8 @@ src/history.stet and src/proofs/ are only for proofs. The rest is the command.
 ## What's proved
 
 These hold for any number of laptops, and any order of edits, losses, repeats and restarts. The
-numbers are those of the rules in NOTES.md.
+numbers are those of the rules in NOTES.md. A measurement *stands* if the laptop keeps it as
+current. That doesn't mean that it counts: it may have lost a conflict, or be set aside.
 
 1. A range that leaves a gap changes nothing, and is answered by a request for repair. That request
    is answered by the whole takeoff. A laptop really has every change that it acknowledges.
@@ -118,11 +119,11 @@ numbers are those of the rules in NOTES.md.
    laptop that has that measurement. No other laptop gives it up sooner. An item only stops
    counting, by itself or as a part of a combined item, if someone removed it.
 3. An item that a laptop knows to be removed is never counted there again.
-4. `settle` ends, and then the reachable laptops have the same measurements, ties, quantities and
-   totals. If that's every laptop, they count just the items that were added and not removed, by
-   themselves or as parts, and the measurements that stand are just those that were entered and not
-   replaced. The one that counts is among them, and has the most revisions, and then the largest
-   quantity.
+4. `settle` ends, and then the laptops that are running and online have the same measurements, ties,
+   quantities and totals. If that's every laptop, they count just the items that were added and not
+   removed, by themselves or as parts. The measurements that stand are then just those that were
+   entered and not replaced. Among an item's, the one with the most revisions counts, and then the
+   largest.
 5. Each addition gets an id of its own, also after a restart, and no laptop has an item that nobody
    added. A message with nothing new in it leaves the takeoff as it was, and a total adds one
    quantity for each item, ordinary or combined.
@@ -133,46 +134,50 @@ And of combined items:
 10. On every laptop, at any time, a total has exactly one part of each combined item that has any
     left. That part has the measurement with the most revisions, and then the largest. An item's
     parts are just the items that ties connect it to and that aren't removed.
-11. Combining and separating leave every measurement and every removal as it was.
+11. Combining and separating leave every measurement and every removal as it was. So separating
+    doesn't undo a correction or a removal that was made in between.
 12. A tie only holds if someone combined those two items, and is only undone if someone separated
     an item while their laptop had that tie in it. It never holds again on a laptop that knows it
     was undone. Once every laptop has settled, just the ties that were made and not undone hold.
 
 Also proved:
-- An edit is accepted exactly when it's valid, and a refused one changes nothing. An addition or a
-  correction counts on its laptop with the name, kind and quantity that were entered. A correction
-  or a removal reaches each part that the laptop knows of, and leaves every other item and every tie
-  alone. Combining adds one new tie, and separating undoes just the known ties in that item.
+- Once its items have been found, an edit is refused just when it breaks a rule, as a count that
+  isn't whole or a correction of a removed item does. That refusal changes nothing.
+- An addition or a correction counts on its laptop with the name, kind and quantity that were
+  entered. A correction or a removal reaches each part that the laptop knows of, and leaves every
+  other item and every tie alone. Combining adds one new tie, and separating undoes just the known
+  ties in that item.
 - A range starts just after what the peer has acknowledged, or where the log does if that's later.
   It carries only the items and ties that have changed since.
 - Nothing that the network does makes a laptop lose any of its takeoff. A message changes nothing on
   a laptop that has crashed or is offline, and `settle` takes no laptop offline.
-- Given the items of mine that have a shared name, the choice among them is a part with that name of
-  the one item that they're all in. If they aren't all in one, none is chosen. Finding those items,
-  and using the choice, are only tested.
-- No run starts with more than 100 laptops. That 100 are accepted is only tested.
+- One step of "a shared name means mine": if the items found to be mine are all one item, ordinary
+  or combined, that item is chosen, and otherwise none is. The rest is only tested: finding mine,
+  using the choice, and that a new tie goes to the first part with the name.
+- No run starts with more laptops than the limit. That the limit is exactly 100 is only tested.
 - `stress` exits with 0 only if its audit passed.
 
 ### Where the proofs stop
 
-- The disk is simulated, and its saves are taken to be whole and durable.
+- The proofs start once a line has become an edit of a known item, and end at the laptop's takeoff.
+  So it isn't proved that a line acts on the laptop and the item that you meant, or that `show`
+  prints the right quantities, conflicts and set-aside measurements.
+- The disk is simulated, and never fails. A crash comes between edits and messages, and never in
+  the middle of a save.
 - Messages are lost, delayed and repeated, but never damaged or forged.
-- After the last message that was already in flight, `settle` takes at most 13 ticks for each thing
-  that a laptop has yet to learn, and 13 more. A removal, a tie or its undoing is one such thing,
-  and a measurement is two: that it was made, and that it was replaced. That's far longer than real
-  runs take. That it ends is proved for a run that prints no trace. With `--trace`, the same limit
-  on its ticks is proved, but not that printing returns.
+- `settle` is proved to end, but not to be quick. Once the messages in flight have arrived, its
+  limit is 13 ticks, and up to 26 more for each laptop and each change that it has yet to learn in
+  full. Real runs take far fewer. The proof leaves out what the command does alongside, such as
+  printing a trace.
 - No proof rules out a panic. Indexes, overflow and `require` lines are checked as the program runs
   wherever the compiler can't prove them safe.
-- The proofs start at an edit and end at a laptop's takeoff. They don't cover reading a script,
-  printing, or finding the item that a name means, apart from the choice among my own items.
 
 ## What's only tested
 
 That retries get through while the faults go on, that the log is discarded neither early nor late,
-that a restart loses the log, that the search for an item's parts ends and puts them in order, which
-reason a refusal gives, the network's faults, the audit, the options, the script language and all
-that's printed.
+that a restart loses the log, that a laptop stops and starts when it's told to, that the search for
+an item's parts ends and puts them in order, which reason a refusal gives, the network's faults, the
+audit, the options, the script language and all that's printed.
 
 Which item a name means, including rules 7, 13 and 14, is tested against what `show` prints, after
 random edits, and so is that a line refused for its name changes nothing. Runs of up to 100 moves
