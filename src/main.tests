@@ -667,6 +667,43 @@ test "remove doesn't prefer my item, whichever is counted or set aside" with sce
   })
 }
 
+const separate_first = "that item is combined, so separate it first"
+
+test "removing my duplicate doesn't take the wall that it was combined with" with scenarios {
+  stdout = """
+    ann, bob:
+      @ann.1  length  wall  12  combined with @bob.1 wall-N
+      totals: length 12, area 0, count 0
+
+    """
+
+  with_tool(() => {
+    walls = "ann: add length wall 12; bob: add length wall-N 12; settle"
+    word = each("wall-N", "wall", "@bob.1", "@ann.1")
+    expect play_lines("{walls}; ann: combine wall wall-N; settle; show; bob: remove {word}")
+      == CommandResult { ..refused("line 8: {separate_first}: @ann.1, @bob.1"), stdout }
+  })
+}
+
+test "a part can only be removed on a laptop that knows it was separated" with scenarios {
+  stdout = """
+    ann:
+      @ann.1  length  wall  30  conflict: ann 12, bob 30; combined with @bob.1 wall
+      totals: length 30, area 0, count 0
+    bob:
+      @bob.1  length  wall  30
+      totals: length 30, area 0, count 0
+
+    """
+
+  with_tool(() => {
+    walls = "ann: add length wall 12; bob: add length wall 30; settle"
+    separated = "{walls}; ann: combine wall @bob.1; settle; bob: separate wall"
+    expect play_lines("{separated}; bob: remove @ann.1; show; ann: remove @bob.1")
+      == CommandResult { ..refused("line 10: {separate_first}: @ann.1, @bob.1"), stdout }
+  })
+}
+
 test "a step that can't be taken stops the script" with scenarios {
   with_tool(() => {
     expect play_lines("ann: add area x 1; bob: remove x; show")
