@@ -200,6 +200,13 @@ pub fn Cluster.enter(edit self, id: NodeId, change: Edit) -> Item {
     identical(@history, with_edit(old @history, change, result, (old @nodes)[id], @nodes[id]))
   }
 
+  // An edit takes away no item but the one that it's asked to remove.
+  claim every item: Item {
+    if before.is_present(item) and not @nodes[id].saved.takeoff.is_present(item) {
+      change == :remove(item)
+    }
+  }
+
   // An addition is a new item with an id that no laptop has, and it counts as it was entered.
   claim if succeeds and change is :add(_, _, quantity) {
     @nodes[id].saved.takeoff.counted(result) == quantity and every node in old @nodes {
