@@ -29,6 +29,7 @@ may be a colleague's duplicate, or one that's set aside. To change this, reword 
     separate item.
 14. Preferring my own item only decides a line that would otherwise be refused for having several
     choices. A name with one choice means that one, whoever added it.
+15. One removal never takes away more than one added item.
 
 ## Other rules
 - A correction made during a removal is set aside, and the item stays removed.

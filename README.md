@@ -33,7 +33,7 @@ mistake on its `laptops` line.
 | `laptops ann bob cy` | Names the laptops, at most 100. It comes first |
 | `ann: add length north-wall 12.5` | Adds a `length`, an `area` or a `count`. A name is one word |
 | `ann: correct north-wall 13` | Corrects an item, given by its name or by an id such as `@ann.1` |
-| `ann: remove north-wall` | Removes an item, or dismisses what's set aside on it |
+| `ann: remove north-wall` | Removes an item that isn't combined, or dismisses what's set aside |
 | `ann: combine north-wall wall-N` | Ties two items of one kind, so that they count once |
 | `ann: separate north-wall` | Lets each part of a combined item count by itself again |
 | `ann: offline`, `ann: online` | An offline laptop still takes edits |
@@ -75,8 +75,9 @@ measurements are kept, and `separate` takes it back if they weren't the same wal
   with the most revisions counts, and then the largest. Correct the item to settle a conflict.
 - Any part's id or name means the whole item. A new tie goes to the part whose id was given, or to
   the first part with the name.
-- `correct` and `remove` act on every part that the laptop knows of. So **removing a part's name or
-  id removes the whole item.** To remove one part, separate them first.
+- `correct` acts on every part that the laptop knows of.
+- **`remove` refuses a combined item,** by name or by id, and gives its parts' ids. Separate it
+  first, and then remove the part that you meant. A refusal for several choices comes before this.
 - A removed item's measurements never count, and what's set aside on it is listed and dismissed by
   itself. If Ann combines two walls while Bob removes one, the other still counts.
 - `separate` undoes every tie in the item that the laptop knows of. One that it hadn't heard of
@@ -139,14 +140,16 @@ And of combined items:
 12. A tie only holds if someone combined those two items, and is only undone if someone separated
     an item while their laptop had that tie in it. It never holds again on a laptop that knows it
     was undone. Once every laptop has settled, just the ties that were made and not undone hold.
+15. A removal takes away only the one added item that it's given, and no other edit takes away any.
+    It's refused if the laptop knows that item to be one of several parts.
 
 Also proved:
 - Once its items have been found, an edit is refused just when it breaks a rule, as a count that
   isn't whole or a correction of a removed item does. That refusal changes nothing.
 - An addition or a correction counts on its laptop with the name, kind and quantity that were
-  entered. A correction or a removal reaches each part that the laptop knows of, and leaves every
-  other item and every tie alone. Combining adds one new tie, and separating undoes just the known
-  ties in that item.
+  entered. A correction reaches each part that the laptop knows of, and a removal just its one item.
+  Both leave every other item and every tie alone. Combining adds one new tie, and separating undoes
+  just the known ties in that item.
 - A range starts just after what the peer has acknowledged, or where the log does if that's later.
   It carries only the items and ties that have changed since.
 - Nothing that the network does makes a laptop lose any of its takeoff. A message changes nothing on

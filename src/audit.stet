@@ -33,7 +33,12 @@ pub fn Audit.new() -> Audit { Audit { items: Map(), ties: Map() } }
 // ties it was showing. The audit works out what the edit reaches, and numbers each new measurement.
 pub fn Audit.enter(edit self, edit network: Network, id: NodeId, change: Edit) -> Item {
   takeoff = network.cluster.nodes[id].saved.takeoff
-  parts = if change is :correct(item, _) | :remove(item) { @reached(takeoff, item) } else { [] }
+  parts: List<Item> = match change {
+    :correct(item, _) => @parts(takeoff, item)
+    :remove(item) => [item]
+    else => []
+  }
+
   showing = parts.map(part => (part, shown(takeoff, part)))
   undone = if change is :separate(item) { @ties_shown(takeoff, item) } else { [] }
   item = network.enter(id, change)
@@ -82,9 +87,8 @@ fn shown(takeoff: Takeoff, item: Item) -> List<Measurement> {
   })
 }
 
-// The items that a correction or a removal reaches, on a laptop that has this copy.
-fn Audit.reached(self, takeoff: Takeoff, item: Item) -> List<Item> {
-  if takeoff.counted(item) is none { return [item] }
+// The items that a correction reaches, on a laptop that has this copy.
+fn Audit.parts(self, takeoff: Takeoff, item: Item) -> List<Item> {
   @group(item, takeoff.ties.statuses).filter(member => takeoff.counted(member) is not none)
 }
 

@@ -104,7 +104,7 @@ test "the audit notices a combining or a separating that a copy lacks, or that n
   expect audit.check(network) fails :wrong_tie
 }
 
-test "the audit expects a combined item to count once, and an edit to reach the parts it knew of" {
+test "the audit expects a combined item to count once, and a correction to reach the known parts" {
   var network = Network(2, 100, no_faults, 1), audit = Audit()
   [wall, twin, third] = ["wall", "twin", "third"].map(
     name => audit.enter(edit network, 0, :add(name, :length, 10))
@@ -116,7 +116,11 @@ test "the audit expects a combined item to count once, and an edit to reach the 
   expect [wall, twin, third].map(item => audit.items[item].standing[0].quantity) == [7, 7, 10]
   expect audit.totals() == [7000, 0, 0]
 
-  _ = audit.enter(edit network, 0, :remove(twin))
+  expect audit.enter(edit network, 0, :remove(twin)) fails :combined_item
+  for change in [Edit.separate(twin), :remove(wall), :remove(twin)] {
+    _ = audit.enter(edit network, 0, change)
+  }
+
   expect audit.totals() == [10_000, 0, 0]
   network.settle_unwatched()
   expect audit.check(network) succeeds

@@ -282,9 +282,9 @@ pub spec fn with_edit(
 pub spec fn item_records(change: Edit, item: Item, before: Node, after: Node) -> List<Entered> {
   shown = before.saved.takeoff
   match change {
-    :add(_, _, _) => [record_of(change, item, before, after)]
-    :correct(_, _) | :remove(_) => shown.entries.keys()
-      .filter(part => shown.reaches(item, part))
+    :add(_, _, _) | :remove(_) => [record_of(change, item, before, after)]
+    :correct(_, _) => shown.entries.keys()
+      .filter(part => shown.is_part(part, item))
       .map(part => record_of(change, part, before, after))
     :combine(_, _) | :separate(_) => []
   }

@@ -64,6 +64,7 @@ fn Model.refusal(self, change: Edit, known: Set<Int>) -> Refusal? {
     :correct(item, _) | :separate(item) | :combine(item, _) if @is_removed(item, known) =>
       :removed_item
     :correct(_, _) => none
+    :remove(item) if not @is_removed(item, known) and @parts(item, known).size > 1 => :combined_item
     :remove(item) => {
       is_listed = @unseen(item, known).any(at => @events[at].quantity is not none)
       if is_listed { none } else { :removed_item }
@@ -159,8 +160,7 @@ fn Run.enter(edit self, author: NodeId, change: Edit) {
     :correct(_, quantity) => for part in @model.parts(item, known) {
       @model.note(author, part, quantity)
     }
-    :remove(_) if @model.is_removed(item, known) => @model.note(author, item, none)
-    :remove(_) => for part in @model.parts(item, known) { @model.note(author, part, none) }
+    :remove(_) => @model.note(author, item, none)
     :combine(first, second) => @model.note_tie(author, :tie(first, second))
     :separate(_) => for (at, first, _) in @model.ties(known) {
       if @model.group(item, known).has(first) { @model.note_tie(author, :undo(at)) }

@@ -8,7 +8,7 @@ import ./ties { Status, Tie }
 
 pub spec data History { items: List<Entered> = [], ties: List<EnteredTie> = [] }
 
-// What an edit did to one item. An edit of a combined item has one of these for each part.
+// What an edit did to one item. A correction of a combined item has one of these for each part.
 pub data Entered {
   author: NodeId,
   change: Edit,

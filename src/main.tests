@@ -233,13 +233,12 @@ test "two walls that are tied to a removed one are one item" with scenarios {
     ann, bob, cy:
       @bob.1  length  wall  12  conflict: bob 12, cy 11; combined with @cy.1 wall
       totals: length 12, area 0, count 0
-    ann, bob, cy:
-      totals: length 0, area 0, count 0
 
     """
 
   with_tool(() => {
-    expect run_command("play -", input: script) == CommandResult { stdout }
+    expect run_command("play -", input: script)
+      == CommandResult { ..refused("line 11: {separate_first}: @bob.1, @cy.1"), stdout }
   })
 }
 

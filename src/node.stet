@@ -5,7 +5,7 @@
 // on. So a measurement reaches everyone even if its author goes offline after telling one peer.
 import ./entry { Entry, NodeId, Quantity, Reading }
 import ./takeoff { Item, Kind, Takeoff, suits }
-import ./ties { Status, Tie, connects_to_itself }
+import ./ties { Status, Tie }
 
 // What one numbered change is about.
 pub type Subject = item(Item) | tie(Tie)
@@ -154,6 +154,7 @@ pub table Refusal  | message: Str {
   different_kinds  | "those items are of different kinds"
   already_combined | "those are already one item"
   not_combined     | "that item isn't combined"
+  combined_item    | "that item is combined, so separate it first"
 }
 
 // The nodes of a takeoff have the ids from 0 to `node_count - 1`. A node keeps at most `log_limit`
@@ -251,44 +252,19 @@ fn Node.correct_part(edit self, part: Item, quantity: Quantity) {
   @record(part, entry)
 }
 
-// Removes each part of the item. Removing an item again dismisses any measurements that its first
-// removal had set aside, and leaves alone whatever it's tied to.
+// Removes an item that isn't combined. Removing one again dismisses any measurements that its first
+// removal had set aside, whatever it's tied to.
 pub fn Node.remove(edit self, item: Item) {
   claim @is_edit_of(old self)
   claim succeeds == (old @saved.takeoff).can_remove(item)
   claim if fails { identical(self, old self) }
   claim if succeeds { @saved.takeoff.is_removal_of(old @saved.takeoff, item) }
 
-  entry = @saved.takeoff.entries.get(item) else fail Refusal.unknown_item
+  var entry = copy (@saved.takeoff.entries.get(item) else fail Refusal.unknown_item)
   if entry.is_removed and entry.standing().is_empty() { fail Refusal.removed_item }
-  if @saved.takeoff.ties.is_tied(item) {
-    parts = @saved.takeoff.whole(item)
-    for at, part in parts {
-      invariant @is_edit_of(old self) and identical(@saved.takeoff.ties, old @saved.takeoff.ties)
-      invariant every other: Item {
-        parts[..at].has(other)
-          or identical(@saved.takeoff.entries.get(other), (old @saved.takeoff.entries).get(other))
-      }
-
-      invariant every done in parts[..at] {
-        @saved.takeoff.entries.get(done) is some(now)
-          and now.is_removal_of((old @saved.takeoff.entries)[done])
-      }
-
-      @remove_part(part)
-    }
-  } else {
-    @remove_part(item)
-  }
-}
-
-fn Node.remove_part(edit self, part: Item) {
-  claim @is_edit_of(old self) and @saved.takeoff.differs_only_at(old @saved.takeoff, part)
-  claim @saved.takeoff.entries[part].is_removal_of((old @saved.takeoff.entries)[part])
-
-  var entry = copy @saved.takeoff.entries[part]
+  if @saved.takeoff.is_combined(item) { fail Refusal.combined_item }
   entry.remove()
-  @record(part, entry)
+  @record(item, entry)
 }
 
 // Ties two items. The tie takes the number of the change that makes it, which is never used again.
@@ -314,10 +290,7 @@ pub fn Node.separate(edit self, item: Item) {
   claim if succeeds { @saved.takeoff.is_separating_of(old @saved.takeoff, item) }
 
   check_present(@saved.takeoff, item)
-  parts = @saved.takeoff.parts(item)
-  proof connects_to_itself(@saved.takeoff.ties, item)
-  if parts.size < 2 { fail Refusal.not_combined }
-  prove parts[0] != parts[1] and parts.has(parts[0]) and parts.has(parts[1])
+  if not @saved.takeoff.is_combined(item) { fail Refusal.not_combined }
   ties = @saved.takeoff.ties.in_group(item)
   for tie in ties {
     invariant @is_edit_of(old self)

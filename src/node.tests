@@ -251,7 +251,7 @@ test "a correction goes to every part, each with its own revision, and stays onc
   expect node.saved.takeoff.total(:length) == 24_000
 }
 
-test "a removal takes every part that I know of, and no other" {
+test "a combined item can't be removed, but its last part can" {
   var a = new_node(ann), b = new_node(bob)
   wall = a.add("wall", :length, 12.5)
   twin = a.add("twin", :length, 12.4)
@@ -259,10 +259,19 @@ test "a removal takes every part that I know of, and no other" {
   sync(edit a, edit b)
   third = b.add("third", :length, 12)
   b.combine(third, wall)
+  before = copy a
+  expect a.remove(each(wall, twin)) fails :combined_item
+  expect a.state() == before.state()
+
+  a.separate(twin)
+  a.remove(wall)
   a.remove(twin)
   sync(edit b, edit a)
   expect [wall, twin, third].map(item => a.saved.takeoff.counted(item)) == [none, none, 12]
   expect a.separate(third) fails :not_combined
+
+  a.remove(third)
+  expect a.saved.takeoff.total(:length) == 0
 }
 
 test "what's set aside on a removed part is dismissed by itself" {

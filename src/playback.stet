@@ -65,7 +65,7 @@ fn Player.act(edit self, id: NodeId, action: Action) {
     :correct(word, quantity) =>
       _ = @network.enter(id, :correct(@find(id, word, :mine_first), quantity))
     // A removal is for good, so it never chooses between namesakes (rule 7 in NOTES.md).
-    :remove(word) => _ = @network.enter(id, :remove(@find(id, word, :listed)))
+    :remove(word) => @remove(id, @find(id, word, :listed))
     :combine(first_word, second_word) => {
       // One name twice can't be meant as my item twice.
       among: Among = if first_word == second_word { :counted } else { :mine_first }
@@ -75,6 +75,18 @@ fn Player.act(edit self, id: NodeId, action: Action) {
     }
     :separate(word) => _ = @network.enter(id, :separate(@find(id, word, :mine_first)))
   }
+}
+
+// The refusal of a combined item gives its parts.
+fn Player.remove(edit self, id: NodeId, item: Item) {
+  _ = @network.enter(id, :remove(item)) catch :combined_item {
+    parts = @network.cluster.nodes[id].saved.takeoff.parts(item)
+    fail Problem { message: "{Refusal.combined_item.message}: {id_list(@names, parts)}" }
+  }
+}
+
+fn id_list(names: [Text], items: [Item]) -> Text {
+  items.map(item => report.item_id(names, item)).join(", ")
 }
 
 // The items that a name chooses among.
@@ -111,7 +123,7 @@ fn Player.find(edit self, id: NodeId, word: Str, among: Among) -> Item {
     else => {
       rows = row_heads(takeoff, candidates)
       if rows.size == 1 { return candidates.sorted_by(item => item.place())[0] }
-      ids = rows.map(item => report.item_id(@names, item)).join(", ")
+      ids = id_list(@names, rows)
       fail Problem { message: "several items are called {word}, so use one of their ids: {ids}" }
     }
   }

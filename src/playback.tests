@@ -130,6 +130,10 @@ fn Player.check_word(self, id: NodeId, word: Str, rows: [Row]) {
       [] if known.any(item => item.name == word) =>
         @expect_refusal(id, action, "that item was removed")
       [] => @expect_refusal(id, action, "this laptop doesn't have that item")
+      [only] if verb == :remove and combined_row(rows, only) is some(row) => {
+        ids = row.parts.map(part => part.0).join(", ")
+        @expect_refusal(id, action, "that item is combined, so separate it first: {ids}")
+      }
       [only] => {
         item = with_id(known, only)
         @expect_edit(id, action, match verb {
@@ -162,6 +166,10 @@ fn Player.check_stays_with_mine(self, id: NodeId, name: Str, rows: [Row]) {
     item = trial.find(id, name, among) catch Problem(_) { continue }
     expect mine.any(row => row.parts.any(part => part.0 == report.item_id(names, item)))
   }
+}
+
+fn combined_row(rows: [Row], id: Str) -> Row? {
+  rows.first_where(row => row.parts.size > 1 and row.parts.any(part => part.0 == id))
 }
 
 fn with_id(known: [Item], id: Str) -> Item {

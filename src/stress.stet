@@ -55,8 +55,8 @@ fn choose_edit(edit rng: random.Rng, network: Network, id: NodeId, added: [Item]
 }
 
 fn choose_edit_of(edit rng: random.Rng, takeoff: Takeoff, item: Item, editable: [Item]) -> Edit {
-  if happens(edit rng, 15) { return :remove(item) }
   parts = takeoff.parts(item)
+  if happens(edit rng, 15) and parts.size == 1 { return :remove(item) }
   if parts.size > 1 and happens(edit rng, 30) { return :separate(item) }
   others = editable.filter(other => other.kind == item.kind and not parts.has(other))
   if happens(edit rng, 25) and rng.choice(others) is some(other) { return :combine(item, other) }

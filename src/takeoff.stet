@@ -67,24 +67,23 @@ pub spec fn Takeoff.is_correction_of(
   quantity: Quantity,
 ) -> Bool {
   @differs_only_within(earlier, item) and every part, before in earlier.entries {
-    if earlier.reaches(item, part) {
+    if earlier.is_part(part, item) {
       @entries.get(part) is some(entry) and entry.is_correction_of(before, author, quantity)
     }
   }
 }
 
 pub spec fn Takeoff.is_removal_of(self, earlier: Takeoff, item: Item) -> Bool {
-  @differs_only_within(earlier, item) and every part, before in earlier.entries {
-    if earlier.reaches(item, part) {
-      @entries.get(part) is some(entry) and entry.is_removal_of(before)
-    }
-  }
+  @differs_only_at(earlier, item)
+    and earlier.entries.get(item) is some(before)
+    and @entries.get(item) is some(entry)
+    and entry.is_removal_of(before)
 }
 
-// Whether the two copies are the same, apart from what an edit of the item reaches.
+// Whether the two copies are the same, apart from the item's parts.
 pub spec fn Takeoff.differs_only_within(self, earlier: Takeoff, item: Item) -> Bool {
   identical(@ties, earlier.ties) and every other: Item {
-    earlier.reaches(item, other) or identical(@entries.get(other), earlier.entries.get(other))
+    earlier.is_part(other, item) or identical(@entries.get(other), earlier.entries.get(other))
   }
 }
 
@@ -123,6 +122,7 @@ pub spec fn Takeoff.can_correct(self, item: Item, quantity: Quantity) -> Bool {
 pub spec fn Takeoff.can_remove(self, item: Item) -> Bool {
   @entries.get(item) is some(entry)
     and (not entry.is_removed or any _, reading in entry.readings { not reading.is_replaced })
+    and not @can_separate(item)
 }
 
 pub spec fn Takeoff.can_combine(self, first: Item, second: Item) -> Bool {
@@ -139,11 +139,6 @@ pub spec fn Takeoff.can_separate(self, item: Item) -> Bool {
 // Whether it's one of the parts of the item's combined item.
 pub spec fn Takeoff.is_part(self, part: Item, item: Item) -> Bool {
   @is_present(part) and @ties.connects(item, part)
-}
-
-// Whether a correction or a removal of the item acts on the other.
-pub spec fn Takeoff.reaches(self, item: Item, other: Item) -> Bool {
-  if @is_present(item) { @is_part(other, item) } else { other == item }
 }
 
 // Whether this is the author's measurement of the item, and nobody has replaced it.
@@ -198,9 +193,24 @@ pub fn Takeoff.parts(self, item: Item) -> List<Item> {
   @ties.group(item).keys().filter(member => @is_present(member)).sorted_by(part => part.place())
 }
 
-// What's listed and edited as one with the item: all of its parts, or a removed item by itself.
+// Whether the item is one of several parts.
+pub fn Takeoff.is_combined(self, item: Item) -> Bool {
+  claim result == @can_separate(item)
+
+  if not @ties.is_tied(item) or not @is_present(item) { return false }
+  parts = @parts(item)
+  proof connects_to_itself(@ties, item)
+  if parts.size < 2 { return false }
+  prove parts[0] != parts[1] and parts.has(parts[0]) and parts.has(parts[1])
+  true
+}
+
+// What's listed as one with the item: all of its parts, or a removed item by itself.
 pub fn Takeoff.whole(self, item: Item) -> List<Item> {
-  claim every other: Item { result.has(other) == @reaches(item, other) }
+  claim every other: Item {
+    result.has(other) == if @is_present(item) { @is_part(other, item) } else { other == item }
+  }
+
   claim result.all_distinct(other => other)
 
   if @is_present(item) { @parts(item) } else { [item] }

@@ -32,7 +32,7 @@ play_rounds 0 "" \
 
 # An edit of a combined item doesn't slow down as the takeoff gains items, or ties to other items.
 play_rounds 0 "" \
-  "ann: add length wall 1;bob: add length wall 2;settle;ann: combine @ann.& @bob.&;ann: correct wall 3;ann: remove wall"
+  "ann: add length wall 1;bob: add length wall 2;settle;ann: combine @ann.& @bob.&;ann: correct wall 3;ann: separate wall;ann: remove @bob.&;ann: remove wall"
 play_rounds 100000 "" \
   "ann: add length a& 5;ann: add length b& 2;ann: combine a& b&;ann: separate b&;ann: combine b& a&;ann: correct a& 1"
 
