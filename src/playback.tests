@@ -3,7 +3,7 @@ import ./network { Faults }
 import ./takeoff { Takeoff }
 
 type Laptop = Int where 0 <= it <= 2
-type Word = wall | beam | capital_wall
+type Word = wall | beam | capital_wall | spaced_wall
 type Ticks = Int where 1 <= it <= 12
 
 type Move =
@@ -32,8 +32,15 @@ type ManyMoves = List<Move> where 300 <= it.size <= 500
 const names: List<Text> = ["ann", "bob", "cy"]
 
 fn Word.spelling(self) -> Str {
-  if self == :capital_wall { "Wall" } else { @name }
+  match self {
+    :capital_wall => "Wall"
+    :spaced_wall => "\u{a0}wall"
+    :wall | :beam => @name
+  }
 }
+
+// Every word but one looks like "wall".
+fn are_alike(a: Str, b: Str) -> Bool { (a == "beam") == (b == "beam") }
 
 // One item of what `show` prints, with the id and the name of each of its parts.
 data Row { parts: List<(Text, Text)>, is_counted: Bool }
@@ -45,6 +52,15 @@ fn Row.id_for(self, name: Str) -> Text? { @parts.first_where(part => part.1 == n
 fn Row.is_mine(self, id: NodeId, name: Str) -> Bool {
   @parts.any(part => part.1 == name and part.0.starts_with("@{names[id]}."))
 }
+
+fn Row.is_like(self, name: Str) -> Bool { @parts.any(part => are_alike(part.1, name)) }
+
+// Whether the laptop added a part with the name, or with a like one.
+fn Row.is_mine_like(self, id: NodeId, name: Str) -> Bool {
+  @parts.any(part => are_alike(part.1, name) and @is_mine(id, part.1))
+}
+
+fn Row.has_part(self, id: Str) -> Bool { @parts.any(part => part.0 == id) }
 
 fn Player.rows_shown(self, id: NodeId) -> List<Row> {
   var rows = List<Row>(), is_mine = false
@@ -157,19 +173,32 @@ fn Player.check_word(self, id: NodeId, word: Str, rows: [Row]) {
   }
 }
 
-// Whatever the rule for choosing is, a name doesn't lead away from my own counted item.
+// Whatever the rule for choosing is, neither the name of my counted item nor a like one leads to a
+// colleague's separate item.
 fn Player.check_stays_with_mine(self, id: NodeId, name: Str, rows: [Row]) {
-  mine = rows.filter(row => row.is_counted and row.is_mine(id, name))
+  mine = rows.filter(row => row.is_counted and row.is_mine_like(id, name))
   if mine.is_empty() { return }
   var trial = copy self
   for among in Among.all {
-    item = trial.find(id, name, among) catch Problem(_) { continue }
-    expect mine.any(row => row.parts.any(part => part.0 == report.item_id(names, item)))
+    item = trial.find(id, name, among) catch e {
+      // Only a spelling that none of mine has can be unknown, or removed.
+      expect e is Problem(_) or not mine.any(row => row.is_mine(id, name))
+      continue
+    }
+
+    expect mine.any(row => row.has_part(report.item_id(names, item)))
   }
 }
 
+// Nor does a removal choose between items that an estimator could take for each other.
+fn Player.check_removal_never_guesses(self, id: NodeId, name: Str, rows: [Row]) {
+  if rows.count(row => row.is_like(name)) < 2 { return }
+  var trial = copy self
+  expect trial.attempt(:act(id, :remove(name))) is not none
+}
+
 fn combined_row(rows: [Row], id: Str) -> Row? {
-  rows.first_where(row => row.parts.size > 1 and row.parts.any(part => part.0 == id))
+  rows.first_where(row => row.parts.size > 1 and row.has_part(id))
 }
 
 fn with_id(known: [Item], id: Str) -> Item {
@@ -226,6 +255,7 @@ fn Player.check_words(self, ids: [Text]) {
     for word in Word.all {
       @check_word(id, word.spelling(), rows)
       @check_stays_with_mine(id, word.spelling(), rows)
+      @check_removal_never_guesses(id, word.spelling(), rows)
     }
 
     for word in ids { @check_word(id, word, rows) }
