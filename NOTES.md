@@ -1,10 +1,7 @@
 # Notes
 
 ## Open questions about the spec
-Should `remove NAME` prefer my own item too? "Let a shared name mean my own item" asks for that
-wherever a line gives a name, but doesn't mention rule 7, which forbids it. Rule 7 is kept, so
-`remove` still refuses a shared name and gives the ids. A removal is for good, and the item meant
-may be a colleague's duplicate, or one that's set aside. To change this, reword rule 7 first.
+None.
 
 ## Rules that must always hold
 1. My laptop never applies a range across changes that it hasn't seen. It asks for repair.
@@ -14,21 +11,22 @@ may be a colleague's duplicate, or one that's set aside. To change this, reword 
 4. Once the network settles, everyone has the same quantities.
 5. Nothing is counted twice, however often a message arrives.
 6. A crash loses nothing that I entered, or that my laptop acknowledged.
-7. Removing by name never touches an item while my laptop lists another with that name. A combined
-   item is one item, with all of its parts' names.
+7. Removing by name never touches an item while my laptop lists another with that name or a like
+   one. A combined item is one item, with all of its parts' names.
 8. A refused line changes nothing.
-9. The edits of a script that keeps reusing one name don't slow down as it grows. This doesn't cover
-   `show` or full copies. An edit of a combined item may take longer the more has been tied to it,
-   but not the larger the takeoff is.
+9. The edits of a script that keeps reusing one name, or like ones, don't slow down as it grows.
+   This doesn't cover `show` or full copies. An edit of a combined item may take longer the more has
+   been tied to it, but not the larger the takeoff is.
 10. A combined item counts exactly once while any of it isn't removed, whoever combined what, in
     whatever order.
 11. Combining and separating never lose a measurement, or bring back an item that I deleted.
 12. Two items count as one only through ties that someone made, and that nobody who had seen them
     has undone.
-13. While an item that I added under a name still counts, that name never takes me to a colleague's
-    separate item.
+13. While an item that I added still counts, neither its name nor a like one takes me to a
+    colleague's separate item.
 14. Preferring my own item only decides a line that would otherwise be refused for having several
-    choices. A name with one choice means that one, whoever added it.
+    choices. A name with one choice means that one, whoever added it, unless a like name has the
+    line refused.
 15. One removal never takes away more than one added item.
 
 ## Other rules
@@ -50,6 +48,8 @@ may be a colleague's duplicate, or one that's set aside. To change this, reword 
 - A removed item can't be corrected on a laptop that knows of the removal.
 - A new tie to a combined item that's mine goes to its first part with the name, even if that's a
   colleague's. A removed item of mine doesn't make the item that it's tied to mine.
+- An item is only mine for a name if my part has just that spelling. So if my `Doors` is combined
+  with a colleague's `doors`, the name `doors` is refused while I have a separate `DOORS` too.
 - If the two words of a `combine` differ and both mean my item, as its name and its id do, the
   refusal is "those are already one item".
 - If a name leaves no item to choose, the refusal is "that item was removed" if the laptop knows of
@@ -63,9 +63,7 @@ may be a colleague's duplicate, or one that's set aside. To change this, reword 
 - A combined item's conflict lists the measurements by laptop and then smallest first, with no
   laptop and quantity repeated.
 - Laptops share a listing only if they also know of the same ties, even undone ones.
-- The report points out counted items of one kind whose names differ only in case, in how an accent
-  was typed, or in characters that can't be seen.
-- A script has to spell a name just as it was added, so it tells `W1` from `w1`.
+- The report only points out like names among counted items of one kind.
 - Simultaneous corrections to the same quantity aren't shown as a conflict.
 - A script with a line that can't be read doesn't start. A step that can't be taken stops it there.
 - A script's lines end in LF or CR LF. Any other line break between two words is refused, even in a

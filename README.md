@@ -54,11 +54,22 @@ marks both with "same name as another item".
   make it yours. A combined item is yours, for a name, if you added one of its parts with that name.
 - If there's just one item, the name means that one, whoever added it. So once Ann's `doors` is
   removed, `doors` means Bob's.
-- If none of several is yours, or more than one is, the line is refused and gives all of their ids,
-  in the report's order. So is `combine doors doors`: write `combine doors @bob.1`.
+- If none of several is yours, or more than one is, the line is refused. So is
+  `combine doors doors`: write `combine doors @bob.1`.
+- **A name that looks like yours doesn't reach a colleague's item.** If the item isn't yours, and a
+  separate counted one is yours under a like name, the line is refused. So if Ann has `Doors`, she
+  needs the id of Bob's `doors`, even to combine the two.
 - **`remove` never prefers yours,** since a removal is for good. It chooses among the items with
-  that name that `show` would list for the laptop, whether they're counted or set aside. If there
-  are several, it's refused with their ids.
+  that name that `show` would list for the laptop, whether they're counted or set aside. If it lists
+  another with that name or a like one, the line is refused.
+
+Each of these refusals gives the ids of all the items with that name or a like one, in the report's
+order: the listed ones for `remove`, and otherwise the counted ones.
+
+Names are *alike*, whatever their items' kinds, if they differ only in case, in how an accent was
+typed, in characters that can't be seen, or in a no-break or other space at either end. **Other
+lookalikes aren't recognized,** such as a non-breaking hyphen for a plain one, or a Cyrillic letter
+for a Latin one. A name never means an item that's spelled differently, so `w1` doesn't find `W1`.
 
 ## If two of you measured the same thing
 
@@ -185,8 +196,8 @@ audit, the options, the script language and all that's printed.
 Which item a name means, including rules 7, 13 and 14, is tested against what `show` prints, after
 random edits, and so is that a line refused for its name changes nothing. Runs of up to 100 moves
 try every name and id after every move. Runs of 300 to 500 try the names after every tenth, and the
-ids at the end. test/long.sh times scripts that keep reusing a name, share it with more and more of
-a colleague's items, or keep combining and separating.
+ids at the end. test/long.sh times scripts that keep reusing a name, share it or a like one with more
+and more items, or keep combining and separating.
 
 The main test compares every laptop, after each random step, with a plain model that has no numbers
 or merging. The audit in `stress` works out its own revisions, parts and totals. It does rely on a

@@ -3,30 +3,51 @@ import ./entry { NodeId }
 import ./report
 import ./takeoff { Item, Takeoff }
 
-// The items with one name that may still be listed. An item stays in `mine` or `theirs`, by who
-// added it, until a lookup finds that it was removed. It's then in `removed` until one finds that
-// nothing is set aside on it.
-data Namesakes { mine: List<Item> = [], theirs: List<Item> = [], removed: List<Item> = [] }
+// Where an item is among a takeoff's entries, which are kept for good, in the order that they came.
+type Position = Size
+
+// The items with one name that may still be counted, by who added them. Each stays until a lookup
+// finds that it was removed.
+data Namesakes {
+  mine: List<Position> = [],
+  theirs: List<Position> = [],
+  likeness_at: Size,  // where the name's `Lookalikes` are in `by_likeness`
+}
+
+// The items whose names are alike. Each stays in `listed` until a lookup finds that the report no
+// longer lists it. One that this laptop added is also in `mine`, until one finds it was removed.
+data Lookalikes { mine: List<Position> = [], listed: List<Position> = [] }
 
 // Each call has to pass the same laptop's takeoff.
 pub type Catalog {
-  laptop: NodeId,
+  pub readonly laptop: NodeId,
   items_read: Size = 0,
   by_id: Map<Text, Item> = Map(),
   by_name: Map<Text, Namesakes> = Map(),
-  unlisted: Set<Item> = Set(),  // the items that have been dropped from `by_name`
+  by_likeness: Map<Text, Lookalikes> = Map(),
+  unlisted: Map<Item, Position> = Map(),  // the items that have been dropped from `listed`
 }
 
 pub fn Catalog.new(laptop: NodeId) -> Catalog { Catalog { laptop } }
 
-// Call this before a lookup. A takeoff keeps its items for good, in the order that they came, so
-// only those after the first `items_read` are new.
+// Call this before a lookup. Only the items after the first `items_read` are new.
 pub fn Catalog.read_new_items(edit self, names: [Text], takeoff: Takeoff) {
   for at in @items_read..takeoff.entries.size {
     item = takeoff.entries.key_at(at)
     @by_id[report.item_id(names, item)] = item
-    edit namesakes = @by_name.get_or_insert(item.name, Namesakes {})
-    if item.author == @laptop { namesakes.mine.push(item) } else { namesakes.theirs.push(item) }
+    edit namesakes = @by_name.get_or_insert_by(item.name, () => {
+      likeness = report.name_likeness(item.name)
+      Namesakes { likeness_at: @by_likeness.position_or_insert(likeness, Lookalikes {}) }
+    })
+
+    edit lookalikes = @by_likeness.value_at(namesakes.likeness_at)
+    lookalikes.listed.push(at)
+    if item.author == @laptop {
+      namesakes.mine.push(at)
+      lookalikes.mine.push(at)
+    } else {
+      namesakes.theirs.push(at)
+    }
   }
 
   @items_read = takeoff.entries.size
@@ -37,67 +58,72 @@ pub fn Catalog.read_new_items(edit self, names: [Text], takeoff: Takeoff) {
 pub fn Catalog.notice(edit self, sent: Takeoff) {
   for item, entry in sent.entries {
     if not report.is_listed(entry) { continue }  // It has no measurement to set aside.
-    if @unlisted.swap_remove(item) { @by_name[item.name].removed.push(item) }
+    if @unlisted.swap_remove(item) is some(at) { @lookalikes(item.name).listed.push(at) }
   }
 }
 
 pub fn Catalog.with_id(self, id: Str) -> Item? { @by_id.get(id) }
 
-// Whether any item has the name, even one that was removed.
+// Whether any item has the name, even one that was removed. The lookups below need such a name.
 pub fn Catalog.has_name(self, name: Str) -> Bool { @by_name.has(name) }
 
 // The counted item with this name, if there's just one. It doesn't go through all of them.
 pub fn Catalog.only_counted(edit self, takeoff: Takeoff, name: Str) -> Item? {
-  edit namesakes = try @by_name.get(name)
-  move_removed(takeoff, edit namesakes.mine, edit namesakes.removed, enough: 2)
-  move_removed(takeoff, edit namesakes.theirs, edit namesakes.removed, enough: 2)
+  edit namesakes = @by_name[name]
+  drop_removed(takeoff, edit namesakes.mine, enough: 2)
+  drop_removed(takeoff, edit namesakes.theirs, enough: 2)
   if namesakes.mine.size + namesakes.theirs.size != 1 { return none }
-  namesakes.mine.first() else namesakes.theirs[0]
+  takeoff.entries.key_at(namesakes.mine.first() else namesakes.theirs[0])
 }
 
 // The counted items with this name that this laptop added.
 pub fn Catalog.mine(edit self, takeoff: Takeoff, name: Str) -> List<Item> {
-  edit namesakes = @by_name.get(name) else return []
-  move_removed(takeoff, edit namesakes.mine, edit namesakes.removed)
-  namesakes.mine
+  still_counted(takeoff, edit @by_name[name].mine)
 }
 
 // The items with this name that are counted.
 pub fn Catalog.counted(edit self, takeoff: Takeoff, name: Str) -> List<Item> {
-  edit namesakes = @by_name.get(name) else return []
-  move_removed(takeoff, edit namesakes.mine, edit namesakes.removed)
-  move_removed(takeoff, edit namesakes.theirs, edit namesakes.removed)
-  namesakes.mine + namesakes.theirs
+  @mine(takeoff, name) + still_counted(takeoff, edit @by_name[name].theirs)
 }
 
-// Moves the items that were removed. With `enough`, it stops at that many that weren't.
-fn move_removed(
-  takeoff: Takeoff,
-  edit items: List<Item>,
-  edit removed: List<Item>,
-  enough: Size? = none,
-) {
-  var at = 0
-  while at < items.size and at != enough {
-    if takeoff.entries[items[at]].is_removed {
-      removed.push(items.swap_remove(at))
+// The counted items with this name or a like one that this laptop added.
+pub fn Catalog.mine_like(edit self, takeoff: Takeoff, name: Str) -> List<Item> {
+  still_counted(takeoff, edit @lookalikes(name).mine)
+}
+
+// The items with this name or a like one that the report lists, whether counted or set aside.
+pub fn Catalog.listed_like(edit self, takeoff: Takeoff, name: Str) -> List<Item> {
+  edit listed = @by_likeness.value_at(@by_name[name].likeness_at).listed
+  listed.retain(at => {
+    is_listed = report.is_listed(takeoff.entries.value_at(at))
+    if not is_listed { @unlisted[takeoff.entries.key_at(at)] = at }
+    is_listed
+  })
+
+  items_at(takeoff, listed)
+}
+
+fn Catalog.lookalikes(self, name: Str) -> edit Lookalikes {
+  @by_likeness.value_at(@by_name[name].likeness_at)
+}
+
+fn still_counted(takeoff: Takeoff, edit positions: List<Position>) -> List<Item> {
+  drop_removed(takeoff, edit positions)
+  items_at(takeoff, positions)
+}
+
+// Drops the items that were removed. With `enough`, it stops at that many that weren't.
+fn drop_removed(takeoff: Takeoff, edit positions: List<Position>, enough: Size? = none) {
+  var kept = 0
+  while kept < positions.size and kept != enough {
+    if takeoff.entries.value_at(positions[kept]).is_removed {
+      positions.swap_remove(kept)
     } else {
-      at += 1
+      kept += 1
     }
   }
 }
 
-// The items with this name that the report lists, whether they're counted or set aside.
-pub fn Catalog.listed(edit self, takeoff: Takeoff, name: Str) -> List<Item> {
-  counted = @counted(takeoff, name)
-  edit namesakes = @by_name.get(name) else return []
-  for item in replace(edit namesakes.removed, []) {
-    if report.is_listed(takeoff.entries[item]) {
-      namesakes.removed.push(item)
-    } else {
-      @unlisted.add(item)
-    }
-  }
-
-  counted + namesakes.removed
+fn items_at(takeoff: Takeoff, positions: [Position]) -> List<Item> {
+  positions.map(at => copy takeoff.entries.key_at(at))
 }

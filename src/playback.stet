@@ -106,27 +106,49 @@ fn Player.find(edit self, id: NodeId, word: Str, among: Among) -> Item {
     return item
   }
 
-  if among == :mine_first {
-    if catalog.only_counted(takeoff, word) is some(item) { return item }
-    if my_choice(takeoff, catalog.mine(takeoff, word), word) is some(item) { return item }
+  if not catalog.has_name(word) { fail Refusal.unknown_item }
+  if choose(edit catalog, takeoff, word, among) is some(item) { return item }
+
+  var alike = catalog.listed_like(takeoff, word)
+  if among != :listed { alike.retain(item => takeoff.is_present(item)) }
+  if not alike.any(item => item.name == word) { fail Refusal.removed_item }
+  ids = id_list(@names, row_heads(takeoff, alike))
+  fail Problem { message: "several items are called {word}, so use one of their ids: {ids}" }
+}
+
+// The item that a name means, unless there's none, or the estimator could have meant another.
+fn choose(edit catalog: Catalog, takeoff: Takeoff, name: Str, among: Among) -> Item? {
+  if among == :listed {
+    alike = catalog.listed_like(takeoff, name)
+    item = try alike.first_where(it => it.name == name)
+    return if are_within(takeoff, alike, item) { item } else { none }
   }
 
-  candidates = match among {
-    :counted | :mine_first => catalog.counted(takeoff, word)
-    :listed => catalog.listed(takeoff, word)
+  item = try choose_counted(edit catalog, takeoff, name, among)
+  is_mine = item.author == catalog.laptop or not catalog.mine(takeoff, name).is_empty()
+  if is_mine or are_within(takeoff, catalog.mine_like(takeoff, name), item) { item } else { none }
+}
+
+// The choice among the counted items that have just this spelling.
+fn choose_counted(edit catalog: Catalog, takeoff: Takeoff, name: Str, among: Among) -> Item? {
+  if catalog.only_counted(takeoff, name) is some(item) { return item }
+  if among == :mine_first and my_choice(takeoff, catalog.mine(takeoff, name), name) is some(item) {
+    return item
   }
 
-  match candidates {
-    [] if catalog.has_name(word) => fail Refusal.removed_item
-    [] => fail Refusal.unknown_item
-    [item] => item
-    else => {
-      rows = row_heads(takeoff, candidates)
-      if rows.size == 1 { return candidates.sorted_by(item => item.place())[0] }
-      ids = id_list(@names, rows)
-      fail Problem { message: "several items are called {word}, so use one of their ids: {ids}" }
-    }
+  counted = catalog.counted(takeoff, name)
+  first = try counted.min_by(item => item.place())
+  if are_within(takeoff, counted, first) { first } else { none }
+}
+
+// Whether the report has all of the others in the item's row.
+fn are_within(takeoff: Takeoff, others: [Item], item: Item) -> Bool {
+  claim result == every other in others {
+    other == item or (takeoff.is_present(item) and takeoff.is_part(other, item))
   }
+
+  // The first test saves going through a large combined item.
+  others.all(other => other == item) or Set.of(takeoff.whole(item)).has_all(Set.of(others))
 }
 
 // If my items with the name are all parts of one item, the first of its parts with the name.

@@ -115,6 +115,19 @@ fn Player.expect_refusal(self, id: NodeId, action: Action, message: Str) {
 
 type Verb = remove | correct | combine_as_first | combine_as_second | combine_twice | separate
 
+// The rows that the estimator could mean by a name, of those that have it or a like one.
+fn rows_meant(id: NodeId, name: Str, verb: Verb, alike: [Row]) -> List<Row> {
+  named = alike.filter(row => row.id_for(name) is not none)
+  mine = named.filter(row => row.is_mine(id, name))
+  if named.is_empty() { return [] }
+  if verb == :remove { return copy alike }
+  if mine.is_empty() {
+    return alike.filter(row => named.has(row) or row.is_mine_like(id, name))
+  }
+
+  if verb == :combine_twice { named } else { mine }
+}
+
 // Tries each edit by the word, on a copy of the player. It's combined with the last counted row,
 // and with itself.
 fn Player.check_word(self, id: NodeId, word: Str, rows: [Row]) {
@@ -132,14 +145,11 @@ fn Player.check_word(self, id: NodeId, word: Str, rows: [Row]) {
       :separate => :separate(word)
     }
 
-    named = rows.filter(row => row.id_for(word) is not none and (verb == :remove or row.is_counted))
-    mine = named.filter(row => row.is_mine(id, word))
+    alike = rows.filter(row => row.is_like(word) and (verb == :remove or row.is_counted))
     choices = if is_id {
       known.map(item => report.item_id(names, item)).filter(it => it == word)
-    } else if named.size > 1 and mine.size == 1 and verb is not :remove | :combine_twice {
-      mine.filter_map(row => row.id_for(word))
     } else {
-      named.filter_map(row => row.id_for(word))
+      rows_meant(id, word, verb, alike).map(row => row.id_for(word) else row.parts[0].0)
     }
 
     match choices {
@@ -162,7 +172,7 @@ fn Player.check_word(self, id: NodeId, word: Str, rows: [Row]) {
         })
       }
       else => {
-        ids = named.map(row => row.parts[0].0).join(", ")
+        ids = alike.map(row => row.parts[0].0).join(", ")
         @expect_refusal(
           id,
           action,

@@ -102,9 +102,11 @@ fn listing(names: [Text], takeoff: Takeoff) -> Text {
 }
 
 // What two items share if an estimator could take them for the same thing, however each was typed.
-fn likeness(item: Item) -> (Text, Kind) {
-  visible = unicode.split_where(item.name, c => unicode.is_default_ignorable(c)).join("")
-  (unicode.name_key(visible), item.kind)
+fn likeness(item: Item) -> (Text, Kind) { (name_likeness(item.name), item.kind) }
+
+// What two names share if they're alike.
+pub fn name_likeness(name: Str) -> Text {
+  unicode.name_key(unicode.split_where(name, c => unicode.is_default_ignorable(c)).join(""))
 }
 
 // Lists the measurements that an estimator should look at, since not all of them count.

@@ -55,3 +55,31 @@ play_rounds 100002 "ann: add length wall 1;ann: add length twin 1" \
 # A name that only one part has any longer is found without going through the other parts.
 play_rounds 2 "bob: add length wall 1;settle;ann: add length wall 2;ann: remove @bob.1" \
   "ann: add length part& 1;ann: combine part& wall"
+
+# Items with like names don't slow it down either: a colleague's, my own or my removed ones.
+play_rounds 200000 "bob: add length wall 1" "bob: add length Wall 1;settle;ann: correct wall &"
+play_rounds 200000 "ann: add length wall 1" "ann: add length Wall 1;ann: correct wall &"
+play_rounds 100000 "bob: add length wall 1;settle" \
+  "ann: add length Wall 1;ann: remove @ann.&;ann: correct wall &"
+play_rounds 0 "" "ann: add length Wall 1;ann: remove Wall;ann: add length wall 1;ann: remove wall"
+
+# Nor do those that are set aside.
+play_rounds 100000 "bob: add length wall 1" \
+  "ann: add length Wall 1;settle;ann: remove @ann.&;bob: correct @ann.& 2;ann: correct wall &"
+
+# Nor do 100,000 spellings of one name.
+awk 'BEGIN {
+  name = "northretainingwall"
+  print "laptops ann"
+  for (i = 1; i <= 100000; i++) {
+    word = ""
+    for (at = 0; at < length(name); at++) {
+      letter = substr(name, at + 1, 1)
+      word = word (int(i / 2 ^ at) % 2 ? toupper(letter) : letter)
+    }
+    print "ann: add length " word " 1\nann: correct " word " 2\nann: remove " word
+  }
+  print "show"
+}' > script
+timeout 30 "$PROGRAM" play script > out
+test "$(tail -n 1 out)" = "  totals: length 0, area 0, count 0"
