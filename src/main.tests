@@ -640,6 +640,69 @@ test "a new tie to my combined item goes to its first part with the name, even a
   })
 }
 
+test "combining two of my items doesn't tie a colleague's" with scenarios {
+  script = """
+    laptops ann bob
+    ann: add count doors 6
+    bob: add count doors 9
+    bob: add count d2 9
+    settle
+    ann: combine doors @bob.1
+    settle
+    ann: separate doors
+    bob: combine doors d2
+    settle
+    show
+    bob: correct d2 10
+    settle
+    show
+    """
+
+  stdout = """
+    ann, bob:
+      @ann.1  count  doors  6  same name as another item
+      @bob.1  count  doors  9  combined with @bob.2 d2; same name as another item
+      totals: length 0, area 0, count 15
+    ann, bob:
+      @ann.1  count  doors   6  same name as another item
+      @bob.1  count  doors  10  combined with @bob.2 d2; same name as another item
+      totals: length 0, area 0, count 16
+
+    """
+
+  with_tool(() => {
+    expect run_command("play -", input: script) == CommandResult { stdout }
+  })
+}
+
+test "if I added no part with the name, a new tie goes to the first that has it" with scenarios {
+  script = """
+    laptops ann bob cy
+    ann: add count doors 6
+    bob: add count doors 9
+    cy: add count d2 6
+    settle
+    ann: combine doors @bob.1
+    settle
+    ann: separate doors
+    cy: combine d2 doors
+    settle
+    show
+    """
+
+  stdout = """
+    ann, bob, cy:
+      @ann.1  count  doors  6  combined with @cy.1 d2; same name as another item
+      @bob.1  count  doors  9  same name as another item
+      totals: length 0, area 0, count 15
+
+    """
+
+  with_tool(() => {
+    expect run_command("play -", input: script) == CommandResult { stdout }
+  })
+}
+
 test "two of my walls that are combined are one choice" with scenarios {
   with_tool(() => {
     walls = "ann: add length wall 1; bob: add length wall 2; bob: add length wall 4; settle"
