@@ -207,6 +207,20 @@ fn Player.check_removal_never_guesses(self, id: NodeId, name: Str, rows: [Row]) 
   expect trial.attempt(:act(id, :remove(name))) is not none
 }
 
+// Nor does a tie that I make by name go to a colleague's part, when one of mine has the name.
+fn Player.check_ties_my_part(self, id: NodeId, name: Str, rows: [Row]) {
+  mine = rows.first_where(row => row.is_counted and row.is_mine(id, name)) else return
+  kind = with_id(@network.cluster.nodes[id].saved.takeoff.entries.keys(), mine.parts[0].0).kind
+  for action in [Action.combine(name, "new"), :combine("new", name)] {
+    var trial = copy self
+    expect trial.attempt(:act(id, :add("new", kind, 1))) is none
+    if trial.attempt(:act(id, action)) is not none { continue }
+    ties = trial.network.cluster.nodes[id].saved.takeoff.ties.statuses
+    tie = ties.key_at(ties.size - 1)
+    expect (tie.first.author, tie.second.author) == (id, id)
+  }
+}
+
 fn combined_row(rows: [Row], id: Str) -> Row? {
   rows.first_where(row => row.parts.size > 1 and row.has_part(id))
 }
@@ -266,6 +280,7 @@ fn Player.check_words(self, ids: [Text]) {
       @check_word(id, word.spelling(), rows)
       @check_stays_with_mine(id, word.spelling(), rows)
       @check_removal_never_guesses(id, word.spelling(), rows)
+      @check_ties_my_part(id, word.spelling(), rows)
     }
 
     for word in ids { @check_word(id, word, rows) }
