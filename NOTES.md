@@ -28,6 +28,7 @@ None.
     choices. A name with one choice means that one, whoever added it, unless a like name has the
     line refused.
 15. One removal never takes away more than one added item.
+16. A tie that I make by name never goes to a colleague's part when one of mine has that name.
 
 ## Other rules
 - A correction made during a removal is set aside, and the item stays removed.
@@ -46,8 +47,7 @@ None.
 - A correction changes only the quantity. To rename an item or change its kind, remove it and add
   another. An item that's added again after its removal is a new item.
 - A removed item can't be corrected on a laptop that knows of the removal.
-- A new tie to a combined item that's mine goes to its first part with the name, even if that's a
-  colleague's. A removed item of mine doesn't make the item that it's tied to mine.
+- A removed item of mine doesn't make the item that it's tied to mine.
 - An item is only mine for a name if my part has just that spelling. So if my `Doors` is combined
   with a colleague's `doors`, the name `doors` is refused while I have a separate `DOORS` too.
 - If the two words of a `combine` differ and both mean my item, as its name and its id do, the

@@ -84,8 +84,9 @@ measurements are kept, and `separate` takes it back if they weren't the same wal
   that aren't removed are its *parts*. With one part left, it's an ordinary item.
 - It has one row, with the id and name of its first part. Of all its parts' measurements, the one
   with the most revisions counts, and then the largest. Correct the item to settle a conflict.
-- Any part's id or name means the whole item. A new tie goes to the part whose id was given, or to
-  the first part with the name.
+- Any part's id or name means the whole item. A new tie goes to the part whose id was given. For a
+  name, it goes to the first part that you added with that name, or if you added none, to the first
+  part with it. So it stays with your part if a colleague separates the item meanwhile.
 - `correct` acts on every part that the laptop knows of.
 - **`remove` refuses a combined item,** by name or by id, and gives its parts' ids. Separate it
   first, and then remove the part that you meant. A refusal for several choices comes before this.
@@ -165,9 +166,9 @@ Also proved:
   It carries only the items and ties that have changed since.
 - Nothing that the network does makes a laptop lose any of its takeoff. A message changes nothing on
   a laptop that has crashed or is offline, and `settle` takes no laptop offline.
-- One step of "a shared name means mine": if the items found to be mine are all one item, ordinary
-  or combined, that item is chosen, and otherwise none is. The rest is only tested: finding mine,
-  using the choice, and that a new tie goes to the first part with the name.
+- Two steps of choosing by name. If the items found, mine or everyone's, are all one item, the first
+  of them is chosen, and otherwise none is. And the check that the like-named items found are all in
+  the chosen item's row is exact. Finding those items and using the answers are only tested.
 - No run starts with more laptops than the limit. That the limit is exactly 100 is only tested.
 - `stress` exits with 0 only if its audit passed.
 
@@ -193,7 +194,7 @@ that a restart loses the log, that a laptop stops and starts when it's told to, 
 an item's parts ends and puts them in order, which reason a refusal gives, the network's faults, the
 audit, the options, the script language and all that's printed.
 
-Which item a name means, including rules 7, 13 and 14, is tested against what `show` prints, after
+Which item a name means, including rules 7, 13, 14 and 16, is tested against what `show` prints, after
 random edits, and so is that a line refused for its name changes nothing. Runs of up to 100 moves
 try every name and id after every move. Runs of 300 to 500 try the names after every tenth, and the
 ids at the end. test/long.sh times scripts that keep reusing a name, share it or a like one with more

@@ -406,14 +406,14 @@ test "combine and separate choose an item as correct does, from left to right" w
   })
 }
 
-test "a new tie goes to the first part with the name" with scenarios {
+test "a new tie goes to my part with the name, even if the name has one choice" with scenarios {
   with_tool(() => {
-    // Bob's laptop got his own wall first, but Ann's comes first in the report.
+    // Ann's wall comes before Bob's in the report.
     walls = "ann: add length north 1; ann: add length wall 2; bob: add length wall 4; settle"
     combined = "ann: combine north @bob.1; ann: combine north @ann.2; settle"
     at_once = "bob: add length kerb 8; bob: combine kerb wall; ann: separate wall; settle"
-    expect play_lines("{walls}; {combined}; {at_once}; show").stdout.lines()[2]
-      == "  @ann.2  length  wall   8  conflict: ann 2, bob 8; combined with @bob.2 kerb; "
+    expect play_lines("{walls}; {combined}; {at_once}; show").stdout.lines()[3]
+      == "  @bob.1  length  wall   8  conflict: bob 4, bob 8; combined with @bob.2 kerb; "
         + "same name as another item"
   })
 }
@@ -628,14 +628,13 @@ test "my item's name and its id are already one item, but two shared names can b
   })
 }
 
-test "a new tie to my combined item goes to its first part with the name, even a colleague's"
-    with scenarios {
+test "a new tie to my combined item goes to my part, and not a colleague's" with scenarios {
   with_tool(() => {
     walls = "ann: add length wall 1; ann: add length wall 2; bob: add length wall 4; settle"
     combined = "bob: combine wall @ann.2; settle"
     at_once = "bob: add length kerb 8; bob: combine kerb wall; ann: separate @ann.2; settle"
-    expect play_lines("{walls}; {combined}; {at_once}; show").stdout.lines()[2]
-      == "  @ann.2  length  wall  8  conflict: ann 2, bob 8; combined with @bob.2 kerb; "
+    expect play_lines("{walls}; {combined}; {at_once}; show").stdout.lines()[3]
+      == "  @bob.1  length  wall  8  conflict: bob 4, bob 8; combined with @bob.2 kerb; "
         + "same name as another item"
   })
 }

@@ -6,7 +6,7 @@ import ./node { Refusal, check_present }
 import ./report
 import ./script { Action, Command, Mistake, Problem, Script }
 import ./takeoff { Item, Takeoff }
-import ./ties { group_is_shared }
+import ./ties { connects_to_itself, group_is_shared }
 
 type Player { network: Network, names: [Text], catalogs: Map<NodeId, Catalog> = Map() }
 
@@ -96,7 +96,7 @@ type Among =
   | listed
 
 // The item that a name or an id means on one laptop. Of a combined item, that's the part with the
-// id, or the first part with the name.
+// id, or the first part with the name that the laptop added, or else the first with the name.
 fn Player.find(edit self, id: NodeId, word: Str, among: Among) -> Item {
   takeoff = @network.cluster.nodes[id].saved.takeoff
   edit catalog = @catalogs.get_or_insert(id, Catalog(id))
@@ -125,20 +125,38 @@ fn choose(edit catalog: Catalog, takeoff: Takeoff, name: Str, among: Among) -> I
   }
 
   item = try choose_counted(edit catalog, takeoff, name, among)
-  is_mine = item.author == catalog.laptop or not catalog.mine(takeoff, name).is_empty()
-  if is_mine or are_within(takeoff, catalog.mine_like(takeoff, name), item) { item } else { none }
+  if item.author == catalog.laptop { return item }
+  if are_within(takeoff, catalog.mine_like(takeoff, name), item) { item } else { none }
 }
 
 // The choice among the counted items that have just this spelling.
 fn choose_counted(edit catalog: Catalog, takeoff: Takeoff, name: Str, among: Among) -> Item? {
   if catalog.only_counted(takeoff, name) is some(item) { return item }
-  if among == :mine_first and my_choice(takeoff, catalog.mine(takeoff, name), name) is some(item) {
-    return item
+  mine = first_if_one_item(takeoff, catalog.mine(takeoff, name))
+  if among == :mine_first and mine is not none { return mine }
+  first = try first_if_one_item(takeoff, catalog.counted(takeoff, name))
+  mine else first
+}
+
+// The first of the candidates in the report's order, if they're all parts of one item.
+fn first_if_one_item(takeoff: Takeoff, candidates: [Item]) -> Item? {
+  // It never leads to an item that's separate from one of them, or to any other part.
+  claim if result is some(item) {
+    candidates.has(item) and every other in candidates {
+      takeoff.is_part(other, item) and item.place() <= other.place()
+    }
   }
 
-  counted = catalog.counted(takeoff, name)
-  first = try counted.min_by(item => item.place())
-  if are_within(takeoff, counted, first) { first } else { none }
+  // It does choose whenever they're one item.
+  claim if candidates.first() is some(one) {
+    (result is not none) == every other in candidates { takeoff.is_part(other, one) }
+  }
+
+  parts = takeoff.parts(try candidates.first())
+  if not Set.of(parts).has_all(Set.of(candidates)) { return none }
+  first = try candidates.min_by(item => item.place())
+  proof group_is_shared(takeoff.ties, candidates[0], first)
+  first
 }
 
 // Whether the report has all of the others in the item's row.
@@ -147,29 +165,9 @@ fn are_within(takeoff: Takeoff, others: [Item], item: Item) -> Bool {
     other == item or (takeoff.is_present(item) and takeoff.is_part(other, item))
   }
 
-  // The first test saves going through a large combined item.
-  others.all(other => other == item) or Set.of(takeoff.whole(item)).has_all(Set.of(others))
-}
-
-// If my items with the name are all parts of one item, the first of its parts with the name.
-fn my_choice(takeoff: Takeoff, mine: [Item], name: Str) -> Item? {
-  // It never leads to an item that's separate from one of mine.
-  claim if result is some(item) {
-    not mine.is_empty() and every own in mine { takeoff.is_part(own, item) }
-  }
-
-  claim if result is some(item) { item.name == name and takeoff.is_present(item) }
-
-  // It does choose whenever mine are one item.
-  claim if mine.first() is some(first) and first.name == name {
-    (result is not none) == every own in mine { takeoff.is_part(own, first) }
-  }
-
-  parts = takeoff.parts(try mine.first())
-  if not Set.of(parts).has_all(Set.of(mine)) { return none }
-  choice = try parts.first_where(part => part.name == name)
-  proof group_is_shared(takeoff.ties, mine[0], choice)
-  choice
+  if others.all(other => other == item) { return true }  // This saves going through its parts.
+  proof connects_to_itself(takeoff.ties, item)
+  Set.of(takeoff.whole(item)).has_all(Set.of(others))
 }
 
 // The items whose ids head the rows that the candidates are in, in the report's order.

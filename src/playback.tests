@@ -45,8 +45,11 @@ fn are_alike(a: Str, b: Str) -> Bool { (a == "beam") == (b == "beam") }
 // One item of what `show` prints, with the id and the name of each of its parts.
 data Row { parts: List<(Text, Text)>, is_counted: Bool }
 
-// The id of the first part with the name.
-fn Row.id_for(self, name: Str) -> Text? { @parts.first_where(part => part.1 == name)?.0 }
+// The id of the first part that the laptop added with the name, or else of the first with the name.
+fn Row.id_for(self, id: NodeId, name: Str) -> Text? {
+  ids = @parts.filter(part => part.1 == name).map(part => part.0)
+  ids.first_where(it => it.starts_with("@{names[id]}.")) else ids.first()
+}
 
 // Whether the laptop added a part with the name.
 fn Row.is_mine(self, id: NodeId, name: Str) -> Bool {
@@ -117,7 +120,7 @@ type Verb = remove | correct | combine_as_first | combine_as_second | combine_tw
 
 // The rows that the estimator could mean by a name, of those that have it or a like one.
 fn rows_meant(id: NodeId, name: Str, verb: Verb, alike: [Row]) -> List<Row> {
-  named = alike.filter(row => row.id_for(name) is not none)
+  named = alike.filter(row => row.id_for(id, name) is not none)
   mine = named.filter(row => row.is_mine(id, name))
   if named.is_empty() { return [] }
   if verb == :remove { return copy alike }
@@ -149,7 +152,7 @@ fn Player.check_word(self, id: NodeId, word: Str, rows: [Row]) {
     choices = if is_id {
       known.map(item => report.item_id(names, item)).filter(it => it == word)
     } else {
-      rows_meant(id, word, verb, alike).map(row => row.id_for(word) else row.parts[0].0)
+      rows_meant(id, word, verb, alike).map(row => row.id_for(id, word) else row.parts[0].0)
     }
 
     match choices {
