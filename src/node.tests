@@ -71,6 +71,25 @@ test "a range covers what isn't acknowledged, and has each item once" {
   expect range_to(a, cy).after == 0
 }
 
+type WallNumber = Int where 0 <= it <= 5
+
+// The order decides how the peer numbers them, and so what its own later ranges carry.
+test "a range has what changed after its start, in the order that it first did" (
+  corrected: List<WallNumber>,
+  log_limit: u8,
+) {
+  var node = Node(ann, 3, log_limit)
+  walls = List.filled_by(6, _ => node.add("wall", :length, 1))
+  changed = walls + corrected.map(number => walls[number])
+  for number in corrected { node.correct(walls[number], 2) }
+  for acknowledged in 0..changed.size {
+    expect node.receive(bob, :acknowledgment(acknowledged)) is none
+    range = range_to(node, bob)
+    expect range.after == max(acknowledged, changed.size - log_limit)
+    expect range.changes.entries.keys() == Set.of(changed[range.after..]).keys()
+  }
+}
+
 test "repeated, overlapping and late ranges count once" {
   var a = new_node(ann), b = new_node(bob)
   wall = a.add("wall", :length, 10)
