@@ -34,6 +34,8 @@ None.
 - A correction made during a removal is set aside, and the item stays removed.
 - Two additions of one name are two items. Until they're combined, both count, and the report points
   them out.
+- Sending a range may cost more the more items and ties it carries, even removed ones, but not the
+  more often they changed.
 - Each gap may cost a full copy, even if one is already on its way.
 - A crash loses only memory, and never the disk.
 - The set of laptops is fixed for a run, and every laptop talks to every other.

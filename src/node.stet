@@ -3,12 +3,10 @@
 //
 // A node numbers every change to its copy, whether its own estimator made it or a peer passed it
 // on. So a measurement reaches everyone even if its author goes offline after telling one peer.
+import ./change_log { ChangeLog, Subject }
 import ./entry { Entry, NodeId, Quantity, Reading }
 import ./takeoff { Item, Kind, Takeoff, suits }
 import ./ties { Status, Tie }
-
-// What one numbered change is about.
-pub type Subject = item(Item) | tie(Tie)
 
 // The sender's changes from `after + 1` to `through`. Each item or tie that they touched is in
 // `changes` once, as the sender has it now.
@@ -90,12 +88,12 @@ pub spec fn Saved.follows(self, earlier: Saved) -> Bool {
 
 // What a node keeps only in memory.
 type Memory {
-  log: Deque<Subject>,      // what each recent change touched, ending with the latest
+  log: ChangeLog,
   acknowledged: List<Int>,  // for each peer, how far it has acknowledged
 }
 
 fn Memory.new(node_count: Size) -> Memory {
-  Memory { log: Deque(), acknowledged: List.filled(node_count, 0) }
+  Memory { log: ChangeLog(), acknowledged: List.filled(node_count, 0) }
 }
 
 pub type Node {
@@ -105,23 +103,23 @@ pub type Node {
   log_limit: Size,
 }
   claim @id < @saved.received.size == @memory.acknowledged.size
-  claim @memory.log.size <= @saved.latest_change
+  claim @memory.log.subjects.size <= @saved.latest_change
   claim every item, _ in @saved.takeoff.entries { is_numbered(@saved, @memory, :item(item)) }
   claim every tie, _ in @saved.takeoff.ties.statuses { is_numbered(@saved, @memory, :tie(tie)) }
   // Each subject in the log was last touched by that change, or by a later one.
-  claim every at, subject in @memory.log {
-    @saved.last_change_to(subject) > @saved.latest_change - @memory.log.size + at
+  claim every at, subject in @memory.log.subjects {
+    @saved.last_change_to(subject) > @saved.latest_change - @memory.log.subjects.size + at
   }
 
 // Whether it has a number, and is in the log at that number unless the change was discarded.
 spec fn is_numbered(saved: Saved, memory: Memory, subject: Subject) -> Bool {
   number = saved.last_change_to(subject)
-  at = number - 1 - (saved.latest_change - memory.log.size)
-  1 <= number <= saved.latest_change and (at < 0 or memory.log[at] == subject)
+  at = number - 1 - (saved.latest_change - memory.log.subjects.size)
+  1 <= number <= saved.latest_change and (at < 0 or memory.log.subjects[at] == subject)
 }
 
 pub spec fn Node.acknowledged(self) -> [Int] { @memory.acknowledged }
-pub spec fn Node.log_size(self) -> Int { @memory.log.size }
+pub spec fn Node.log_size(self) -> Int { @memory.log.subjects.size }
 
 // Whether this is the same node after some edits, or none, and no messages.
 pub spec fn Node.is_edit_of(self, earlier: Node) -> Bool {
@@ -343,19 +341,27 @@ pub fn Node.range_for(self, peer: NodeId) -> Range? {
   // If the log doesn't go back far enough, the range starts where the log does. Only the peer knows
   // whether that's a gap, since it may have more than it's known to have acknowledged.
   after = max(@memory.acknowledged[peer], @last_discarded())
+  firsts = @memory.log.first_changes(after - @last_discarded())
   var changes = Takeoff()
-  for at in after - @last_discarded()..@memory.log.size {
-    invariant @saved.is_covered_by(changes, after, @last_discarded() + at)
+  for done, at in firsts {
+    invariant every first in firsts[..done] { carries(changes, @memory.log.subjects[first]) }
     invariant changes.is_part_of(@saved.takeoff)
     invariant @saved.has_changed_all(changes, after)
 
-    _ = match @memory.log[at] {
+    _ = match @memory.log.subjects[at] {
       :item(item) => changes.merge(item, @saved.takeoff.entries[item])
       :tie(tie) => changes.merge_tie(tie, @saved.takeoff.ties.statuses[tie])
     }
   }
 
   Range { after, through: @saved.latest_change, changes }
+}
+
+spec fn carries(changes: Takeoff, subject: Subject) -> Bool {
+  match subject {
+    :item(item) => changes.entries.has(item)
+    :tie(tie) => changes.ties.statuses.has(tie)
+  }
 }
 
 // Handles a message, and returns the reply to its sender.
@@ -531,7 +537,7 @@ fn Node.record(edit self, item: Item, entry: Entry) {
   if not @saved.takeoff.merge(item, entry) { return }
   @saved.latest_change += 1
   @saved.changed_at = proof_only(@saved.changed_at.with_entry(:item(item), @saved.latest_change))
-  @memory.log.push_back(:item(item))
+  @memory.log.push(:item(item))
   @discard_old_changes()
 }
 
@@ -548,12 +554,12 @@ fn Node.record_tie(edit self, tie: Tie, status: Status) {
   if not @saved.takeoff.merge_tie(tie, status) { return }
   @saved.latest_change += 1
   @saved.changed_at = proof_only(@saved.changed_at.with_entry(:tie(tie), @saved.latest_change))
-  @memory.log.push_back(:tie(tie))
+  @memory.log.push(:tie(tie))
   @discard_old_changes()
 }
 
 // The number of the change just before the log's first.
-fn Node.last_discarded(self) -> Int { @saved.latest_change - @memory.log.size }
+fn Node.last_discarded(self) -> Int { @saved.latest_change - @memory.log.subjects.size }
 
 // Discards the changes that every peer has acknowledged, and any more that are over the limit.
 fn Node.discard_old_changes(edit self) {
@@ -562,5 +568,5 @@ fn Node.discard_old_changes(edit self) {
     if peer != @id { wanted = max(wanted, @saved.latest_change - acknowledged) }
   }
 
-  while @memory.log.size > min(wanted, @log_limit) { @memory.log.pop_front() }
+  while @memory.log.subjects.size > min(wanted, @log_limit) { @memory.log.discard_first() }
 }

@@ -152,9 +152,9 @@ test "a change is discarded once every peer has acknowledged it" {
   var a = new_node(ann), b = new_node(bob), c = new_node(cy)
   _ = a.add("wall", :length, 10)
   sync(edit a, edit b)
-  expect a.memory.log.size == 1
+  expect a.memory.log.subjects.size == 1
   sync(edit a, edit c)
-  expect a.memory.log.size == 0
+  expect a.memory.log.subjects.size == 0
 }
 
 test "a peer that falls behind the log's limit is repaired" {

@@ -106,6 +106,7 @@ fn likeness(item: Item) -> (Text, Kind) { (name_likeness(item.name), item.kind) 
 
 // What two names share if they're alike.
 pub fn name_likeness(name: Str) -> Text {
+  if name.is_ascii() { return unicode.name_key(name) }  // No ASCII character is ignorable.
   unicode.name_key(unicode.split_where(name, c => unicode.is_default_ignorable(c)).join(""))
 }
 
