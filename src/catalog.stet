@@ -21,8 +21,9 @@ data Lookalikes { mine: List<Position> = [], listed: List<Position> = [] }
 // Each call has to pass the same laptop's takeoff.
 pub type Catalog {
   pub readonly laptop: NodeId,
-  items_read: Size = 0,
-  by_id: Map<Text, Item> = Map(),
+  ids_read: Size = 0,
+  by_id: Map<Text, Position> = Map(),
+  names_read: Size = 0,
   by_name: Map<Text, Namesakes> = Map(),
   by_likeness: Map<Text, Lookalikes> = Map(),
   unlisted: Map<Item, Position> = Map(),  // the items that have been dropped from `listed`
@@ -30,11 +31,19 @@ pub type Catalog {
 
 pub fn Catalog.new(laptop: NodeId) -> Catalog { Catalog { laptop } }
 
-// Call this before a lookup. Only the items after the first `items_read` are new.
-pub fn Catalog.read_new_items(edit self, names: [Text], takeoff: Takeoff) {
-  for at in @items_read..takeoff.entries.size {
+pub fn Catalog.with_id(edit self, names: [Text], takeoff: Takeoff, id: Str) -> Item? {
+  for at in @ids_read..takeoff.entries.size {
+    @by_id.put(report.item_id(names, takeoff.entries.key_at(at)), at)
+  }
+
+  @ids_read = takeoff.entries.size
+  takeoff.entries.key_at(try @by_id.get(id))
+}
+
+// Call this before looking up a name. Only the items after the first `names_read` are new.
+pub fn Catalog.read_new_names(edit self, takeoff: Takeoff) {
+  for at in @names_read..takeoff.entries.size {
     item = takeoff.entries.key_at(at)
-    @by_id[report.item_id(names, item)] = item
     edit namesakes = @by_name.get_or_insert_by(item.name, () => {
       likeness = report.name_likeness(item.name)
       Namesakes { likeness_at: @by_likeness.position_or_insert(likeness, Lookalikes {}) }
@@ -50,7 +59,7 @@ pub fn Catalog.read_new_items(edit self, names: [Text], takeoff: Takeoff) {
     }
   }
 
-  @items_read = takeoff.entries.size
+  @names_read = takeoff.entries.size
 }
 
 // Call this with whatever the laptop is sent. A late correction can put a removed item back on the
@@ -61,8 +70,6 @@ pub fn Catalog.notice(edit self, sent: Takeoff) {
     if @unlisted.swap_remove(item) is some(at) { @lookalikes(item.name).listed.push(at) }
   }
 }
-
-pub fn Catalog.with_id(self, id: Str) -> Item? { @by_id.get(id) }
 
 // Whether any item has the name, even one that was removed. The lookups below need such a name.
 pub fn Catalog.has_name(self, name: Str) -> Bool { @by_name.has(name) }

@@ -100,12 +100,13 @@ type Among =
 fn Player.find(edit self, id: NodeId, word: Str, among: Among) -> Item {
   takeoff = @network.cluster.nodes[id].saved.takeoff
   edit catalog = @catalogs.get_or_insert(id, Catalog(id))
-  catalog.read_new_items(@names, takeoff)
-  if catalog.with_id(word) is some(item) {
+  if word.starts_with("@") {
+    item = catalog.with_id(@names, takeoff, word) else fail Refusal.unknown_item
     if among != :listed { check_present(takeoff, item) }
     return item
   }
 
+  catalog.read_new_names(takeoff)
   if not catalog.has_name(word) { fail Refusal.unknown_item }
   if choose(edit catalog, takeoff, word, among) is some(item) { return item }
 
