@@ -116,9 +116,9 @@ would give its new changes numbers that it has already used. The others would ta
 and acknowledge them without taking them in. The laptops could then show different quantities with
 nothing left to send, and nobody would be warned. A new item could also get an old one's id.
 
-src/entry.stet, src/ties.stet, src/takeoff.stet and src/node.stet are the rules, and use no input or
-output. src/cluster.stet, src/network.stet and src/timetable.stet are the simulation.
-src/history.stet and src/proofs/ are only for proofs. The rest is the command.
+src/entry.stet, src/ties.stet, src/takeoff.stet, src/change_log.stet and src/node.stet are the
+rules, and use no input or output. src/cluster.stet, src/network.stet and src/timetable.stet are the
+simulation. src/history.stet and src/proofs/ are only for proofs. The rest is the command.
 
 ## What's proved
 
@@ -191,24 +191,38 @@ Also proved:
 
 That retries get through while the faults go on, that the log is discarded neither early nor late,
 that a restart loses the log, that a laptop stops and starts when it's told to, that the search for
-an item's parts ends and puts them in order, which reason a refusal gives, the network's faults, the
-audit, the options, the script language and all that's printed.
+an item's parts ends and puts them in order, the order within a range, which names are alike, which
+reason a refusal gives, the network's faults, the audit, the options, the script language and all
+that's printed.
 
-Which item a name means, including rules 7, 13, 14 and 16, is tested against what `show` prints, after
-random edits, and so is that a line refused for its name changes nothing. Runs of up to 100 moves
-try every name and id after every move. Runs of 300 to 500 try the names after every tenth, and the
-ids at the end. test/long.sh times scripts that keep reusing a name, share it or a like one with more
-and more items, or keep combining and separating.
+Which item a name means, including rules 7, 13, 14 and 16, is tested against what `show` prints,
+after random edits, and so is that a line refused for its name changes nothing. Runs of up to 100
+moves try every name and id after every move. Runs of 300 to 500 try the names after every tenth,
+and the ids at the end. test/long.sh times scripts that keep reusing a name, share it or a like one
+with more and more items, or keep combining and separating. test/away.sh times large logs while a
+laptop is away.
 
 The main test compares every laptop, after each random step, with a plain model that has no numbers
 or merging. The audit in `stress` works out its own revisions, parts and totals. It does rely on a
 laptop to number each tie, and to say which of the entered measurements, removals and ties it was
 showing at each edit.
 
-A takeoff of 100,000 items plays in under a second. Each repair copies the whole takeoff, so
-`stress` slows as it grows: 10,000 edits take under a second, and 80,000 about 80 seconds. Each copy
-in flight takes memory too: 100,000 items need about 160 MB, or 780 MB with `--delay 300`. With 100
-laptops, 1,000 edits take about 25 seconds and 180 MB.
+## What it costs
+
+With a few laptops, a takeoff of 100,000 items plays in under a second. Each repair copies the whole
+takeoff, so `stress` slows as it grows: 10,000 edits take under a second, and 80,000 about a minute.
+Each copy in flight takes memory too: 100,000 items need about 160 MB, or 780 MB with `--delay 300`.
+
+**Many laptops cost far more,** since each passes every change on to every other. With 100, settling
+2,000 items takes about 860 MB. `stress` then takes about 25 seconds and 180 MB for its 1,000 edits,
+and `stress --delay 100` takes 2 GB.
+
+**Sending a range costs more the more items and ties it carries, even removed ones, but not the more
+often they changed.** The search for each skips its repeats in a few dozen steps, even in a log of
+millions. So with a laptop away and `--keep 100000`, 100,000 rounds of correcting one item and
+settling take under half a second. But that laptop's range is built again every 5 ticks. If each
+round adds and removes a new item, 5,000 rounds take 3 seconds, and twice as many take four times as
+long, until `--keep` limits the range.
 
 An edit of a combined item goes through all that's tied to it. So combining 3,000 items one at a
 time takes about half a second, and ten times as many would take a hundred times as long.
