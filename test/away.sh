@@ -26,7 +26,8 @@ start="cy: offline;ann: add length kerb 1;$wall;bob: add length twin 1;settle"
 for keep in 50000 1000000; do
   play_rounds $keep 200001 "$start" "ann: correct wall &;bob: correct twin &;settle" "cy: online"
   play_rounds $keep 100002 "$start" "ann: correct wall &;bob: correct wall 1;settle" "cy: online"
-  play_rounds $keep 100002 "$start;bob: offline" "ann: correct wall &;run 5" "bob: online;cy: online"
+  play_rounds $keep 100002 "$start;bob: offline" "ann: correct wall &;run 5" \
+    "bob: online;cy: online"
 done
 
 # And it's the same when a long log is only sent again and again, with a tie and a removal in it.
