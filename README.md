@@ -144,16 +144,16 @@ current. That doesn't mean that it counts: it may have lost a conflict, or be se
 
 And of combined items:
 
-10. On every laptop, at any time, a total has exactly one part of each combined item that has any
-    left. That part has the measurement with the most revisions, and then the largest. An item's
-    parts are just the items that ties connect it to and that aren't removed.
-11. Combining and separating leave every measurement and every removal as it was. So separating
-    doesn't undo a correction or a removal that was made in between.
-12. A tie only holds if someone combined those two items, and is only undone if someone separated
-    an item while their laptop had that tie in it. It never holds again on a laptop that knows it
-    was undone. Once every laptop has settled, just the ties that were made and not undone hold.
-15. A removal takes away only the one added item that it's given, and no other edit takes away any.
-    It's refused if the laptop knows that item to be one of several parts.
+- On every laptop, at any time, a total has exactly one part of each combined item that has any
+  left (rule 5). That part has the measurement with the most revisions, and then the largest. An
+  item's parts are just the items that ties connect it to and that aren't removed.
+- Combining and separating leave every measurement and every removal as it was (rules 2 and 3). So
+  separating doesn't undo a correction or a removal that was made in between.
+- A tie only holds if someone combined those two items, and is only undone if someone separated an
+  item while their laptop had that tie in it (rule 10). It never holds again on a laptop that knows
+  it was undone. Once every laptop has settled, just the ties that were made and not undone hold.
+- A removal takes away only the one added item that it's given, and no other edit takes away any
+  (rule 11). It's refused if the laptop knows that item to be one of several parts.
 
 Also proved:
 - Once its items have been found, an edit is refused just when it breaks a rule, as a count that
@@ -195,7 +195,7 @@ an item's parts ends and puts them in order, the order within a range, which nam
 reason a refusal gives, the network's faults, the audit, the options, the script language and all
 that's printed.
 
-Which item a name means, including rules 7, 13, 14 and 16, is tested against what `show` prints,
+Which item a name means, including rules 7, 12, 13 and 14, is tested against what `show` prints,
 after random edits, and so is that a line refused for its name changes nothing. Runs of up to 100
 moves try every name and id after every move. Runs of 300 to 500 try the names after every tenth,
 and the ids at the end. test/long.sh times scripts that keep reusing a name, share it or a like one
