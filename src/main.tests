@@ -3,17 +3,25 @@ import server/scenarios { CommandResult, run_command }
 
 const site_visit: [u8] = embed "../examples/site-visit.txt"
 
-fn with_tool(scene: fn()) {
-  scenarios.run(main, autostart: false, files: [("visit.txt", site_visit.utf8_lossy())], scene)
+// Runs one command on a new machine, which has the example as visit.txt.
+fn run_tool(arguments: Str, input: Str = "") -> CommandResult {
+  var outcome = CommandResult {}
+  scenarios.run(main, autostart: false, files: [("visit.txt", site_visit)], () => {
+    outcome = run_command(arguments, input)
+  })
+
+  outcome
 }
 
-// Plays a script for two laptops. Its lines are separated by "; ", and start at line 2.
-fn play_lines(lines: Str) -> CommandResult {
-  run_command("play -", input: "laptops ann bob\n" + lines.replace("; ", "\n"))
+// Plays a script. Its `laptops` line comes first, so `lines` start at line 2. They're separated by
+// line breaks, or by "; ".
+fn play_lines(lines: Str, laptops: Str = "ann bob", options: Str = "") -> CommandResult {
+  run_tool("play - {options}", input: "laptops {laptops}\n" + lines.replace("; ", "\n"))
 }
 
-fn refused(message: Str) -> CommandResult {
-  CommandResult { exit_code: 1, stderr: "takeoff: {message}\n" }
+// How a script ends if it stops at a mistake, having printed `stdout`.
+fn refused(message: Str, stdout: Str = "") -> CommandResult {
+  CommandResult { exit_code: 1, stdout, stderr: "takeoff: {message}\n" }
 }
 
 const after_the_visit = """
@@ -29,40 +37,32 @@ const after_the_visit = """
 
 test "the site visit ends the same way on any network" with scenarios {
   options = each("", "--seed 2", "--loss 100", "--repeat 100 --delay 4294967295", "--keep 0")
-  with_tool(() => {
-    outcome = run_command("play visit.txt {options}".trim())
-    expect outcome.exit_code == 0 and outcome.stdout.ends_with(after_the_visit)
-  })
+  outcome = run_tool("play visit.txt {options}")
+  expect outcome.exit_code == 0 and outcome.stdout.ends_with(after_the_visit)
 }
 
 test "a seed repeats a run, and the trace shows the repair" with scenarios {
-  with_tool(() => {
-    trace = run_command("play visit.txt --trace").stdout
-    expect trace.contains("bob -> ann: found a gap") and trace.contains("ann -> bob: full copy")
-    expect run_command("play visit.txt --trace").stdout == trace
-    expect run_command("play visit.txt --trace --seed 2").stdout != trace
-  })
+  trace = run_tool("play visit.txt --trace").stdout
+  expect trace.contains("bob -> ann: found a gap") and trace.contains("ann -> bob: full copy")
+  expect run_tool("play visit.txt --trace").stdout == trace
+  expect run_tool("play visit.txt --trace --seed 2").stdout != trace
 }
 
 test "a correction goes to the item that's counted, and an id tells namesakes apart"
     with scenarios {
-  with_tool(() => {
-    again = "ann: add count x 1; ann: remove x; ann: add count x 2; ann: correct x 3; settle; show"
-    expect play_lines(again).stdout.ends_with("count 3\n")
+  again = "ann: add count x 1; ann: remove x; ann: add count x 2; ann: correct x 3; settle; show"
+  expect play_lines(again).stdout.ends_with("count 3\n")
 
-    twins = "ann: add count x 1; bob: add count x 2; settle"
-    expect play_lines("{twins}; ann: remove @bob.1; show").stdout.contains("count 1\n")
-    expect play_lines("{twins}; ann: remove x")
-      == refused("line 5: several items are called x, so use one of their ids: @ann.1, @bob.1")
-  })
+  twins = "ann: add count x 1; bob: add count x 2; settle"
+  expect play_lines("{twins}; ann: remove @bob.1; show").stdout.contains("count 1\n")
+  expect play_lines("{twins}; ann: remove x")
+    == refused("line 5: several items are called x, so use one of their ids: @ann.1, @bob.1")
 }
 
 test "removing an item again dismisses what was set aside" with scenarios {
-  with_tool(() => {
-    clash = "ann: add count x 1; settle; ann: remove x; bob: correct x 2; settle"
-    expect play_lines("{clash}; bob: remove x; settle; show")
-      == CommandResult { stdout: "ann, bob:\n  totals: length 0, area 0, count 0\n" }
-  })
+  clash = "ann: add count x 1; settle; ann: remove x; bob: correct x 2; settle"
+  expect play_lines("{clash}; bob: remove x; settle; show")
+    == CommandResult { stdout: "ann, bob:\n  totals: length 0, area 0, count 0\n" }
 }
 
 // Ann removes a wall while Bob corrects it, so his 12 is set aside.
@@ -72,86 +72,75 @@ const wall_set_aside =
 const several_walls = "several items are called wall, so use one of their ids"
 
 test "remove doesn't choose between a wall that's set aside and one that's counted" with scenarios {
-  with_tool(() => {
-    both = "{wall_set_aside}; ann: add length wall 14; settle"
-    expect play_lines("{both}; show; bob: remove wall; show") == CommandResult {
-      ..refused("line 10: {several_walls}: @ann.1, @ann.2"),
+  both = "{wall_set_aside}; ann: add length wall 14; settle"
+  stdout = """
+    ann, bob:
+      @ann.1  length  wall  removed  set aside: bob 12
+      @ann.2  length  wall       14
+      totals: length 14, area 0, count 0
+
+    """
+
+  expect play_lines("{both}; show; bob: remove wall; show")
+    == refused("line 10: {several_walls}: @ann.1, @ann.2", stdout)
+
+  dismissed = "{both}; bob: correct wall 15; bob: remove @ann.1; settle; show"
+  expect play_lines("{dismissed}; ann: remove wall; settle; show") == CommandResult {
+    stdout: """
+      ann, bob:
+        @ann.2  length  wall  15
+        totals: length 15, area 0, count 0
+      ann, bob:
+        totals: length 0, area 0, count 0
+
+      """,
+  }
+}
+
+test "a wall that's no longer listed isn't a choice" with scenarios {
+  gone = "ann: add length wall 9; ann: remove wall"
+  expect play_lines("{gone}; {wall_set_aside}; show; bob: remove wall; settle; show")
+    == CommandResult {
       stdout: """
         ann, bob:
-          @ann.1  length  wall  removed  set aside: bob 12
-          @ann.2  length  wall       14
-          totals: length 14, area 0, count 0
-
-        """,
-    }
-
-    dismissed = "{both}; bob: correct wall 15; bob: remove @ann.1; settle; show"
-    expect play_lines("{dismissed}; ann: remove wall; settle; show") == CommandResult {
-      stdout: """
-        ann, bob:
-          @ann.2  length  wall  15
-          totals: length 15, area 0, count 0
+          @ann.2  length  wall  removed  set aside: bob 12
+          totals: length 0, area 0, count 0
         ann, bob:
           totals: length 0, area 0, count 0
 
         """,
     }
-  })
-}
 
-test "a wall that's no longer listed isn't a choice" with scenarios {
-  with_tool(() => {
-    gone = "ann: add length wall 9; ann: remove wall"
-    expect play_lines("{gone}; {wall_set_aside}; show; bob: remove wall; settle; show")
-      == CommandResult {
-        stdout: """
-          ann, bob:
-            @ann.2  length  wall  removed  set aside: bob 12
-            totals: length 0, area 0, count 0
-          ann, bob:
-            totals: length 0, area 0, count 0
-
-          """,
-      }
-
-    expect play_lines("{gone}; {gone}; ann: " + each("remove wall", "correct wall 1"))
-      == refused("line 6: that item was removed")
-  })
+  expect play_lines("{gone}; {gone}; ann: " + each("remove wall", "correct wall 1"))
+    == refused("line 6: that item was removed")
 }
 
 test "a late correction makes a removed wall a choice again" with scenarios {
-  with_tool(() => {
-    away = "ann: add length wall 10; settle; bob: offline; bob: correct wall 12"
-    meanwhile =
-      "ann: remove wall; ann: add length wall 13; ann: remove wall; ann: add length wall 14"
-    expect play_lines("{away}; {meanwhile}; bob: online; settle; show; ann: remove wall")
-      == CommandResult {
-        ..refused("line 13: {several_walls}: @ann.1, @ann.3"),
-        stdout: """
-          ann, bob:
-            @ann.1  length  wall  removed  set aside: bob 12
-            @ann.3  length  wall       14
-            totals: length 14, area 0, count 0
+  away = "ann: add length wall 10; settle; bob: offline; bob: correct wall 12"
+  meanwhile = "ann: remove wall; ann: add length wall 13; ann: remove wall; ann: add length wall 14"
+  stdout = """
+    ann, bob:
+      @ann.1  length  wall  removed  set aside: bob 12
+      @ann.3  length  wall       14
+      totals: length 14, area 0, count 0
 
-          """,
-      }
-  })
+    """
+
+  expect play_lines("{away}; {meanwhile}; bob: online; settle; show; ann: remove wall")
+    == refused("line 13: {several_walls}: @ann.1, @ann.3", stdout)
 }
 
 test "a late correction can also come in a full copy, while the faults go on" with scenarios {
-  with_tool(() => {
-    // With no log, every change takes a full copy.
-    unsent = "laptops ann bob; ann: add length wall 10; settle; bob: correct wall 12"
-    meanwhile = "ann: remove wall; ann: add length wall 13; ann: remove wall"
-    lines = "{unsent}; {meanwhile}; run 200; ann: add length wall 14; ann: remove wall"
-    expect run_command("play - --keep 0", input: lines.replace("; ", "\n"))
-      == refused("line 10: {several_walls}: @ann.1, @ann.3")
-  })
+  // With no log, every change takes a full copy.
+  unsent = "ann: add length wall 10; settle; bob: correct wall 12"
+  meanwhile = "ann: remove wall; ann: add length wall 13; ann: remove wall"
+  lines = "{unsent}; {meanwhile}; run 200; ann: add length wall 14; ann: remove wall"
+  expect play_lines(lines, options: "--keep 0")
+    == refused("line 10: {several_walls}: @ann.1, @ann.3")
 }
 
 test "two walls are combined, and a correction settles their conflict" with scenarios {
   script = """
-    laptops ann bob
     ann: add length north-wall 12.5
     bob: add length wall-N 12.4
     settle
@@ -174,15 +163,11 @@ test "two walls are combined, and a correction settles their conflict" with scen
 
     """
 
-  with_tool(() => {
-    expect run_command("play -", input: script)
-      == CommandResult { ..refused("line 11: those are already one item"), stdout }
-  })
+  expect play_lines(script) == refused("line 11: those are already one item", stdout)
 }
 
 test "ties that were made at once, offline and before a crash make one item" with scenarios {
   script = """
-    laptops ann bob cy
     ann: add area slab 80
     bob: add area slab 82
     cy: add area slab 90
@@ -207,14 +192,11 @@ test "ties that were made at once, offline and before a crash make one item" wit
 
     """
 
-  with_tool(() => {
-    expect run_command("play - --keep 0", input: script) == CommandResult { stdout }
-  })
+  expect play_lines(script, laptops: "ann bob cy", options: "--keep 0") == CommandResult { stdout }
 }
 
 test "two walls that are tied to a removed one are one item" with scenarios {
   script = """
-    laptops ann bob cy
     ann: add length wall 15
     bob: add length wall 12
     cy: add length wall 11
@@ -236,15 +218,12 @@ test "two walls that are tied to a removed one are one item" with scenarios {
 
     """
 
-  with_tool(() => {
-    expect run_command("play -", input: script)
-      == CommandResult { ..refused("line 11: {separate_first}: @bob.1, @cy.1"), stdout }
-  })
+  expect play_lines(script, laptops: "ann bob cy")
+    == refused("line 11: {separate_first}: @bob.1, @cy.1", stdout)
 }
 
 test "what's set aside on a removed part is listed and dismissed by itself" with scenarios {
   script = """
-    laptops ann bob
     ann: add count doors 6
     bob: add count doors 7
     settle
@@ -270,16 +249,12 @@ test "what's set aside on a removed part is listed and dismissed by itself" with
 
     """
 
-  with_tool(() => {
-    expect run_command("play -", input: script)
-      == CommandResult { ..refused("line 13: that item isn't combined"), stdout }
-  })
+  expect play_lines(script) == refused("line 13: that item isn't combined", stdout)
 }
 
 test "separated parts count by themselves, and keep a correction that was made meanwhile"
     with scenarios {
   script = """
-    laptops ann bob
     ann: add area roof 95
     bob: add area canopy 20
     settle
@@ -308,14 +283,11 @@ test "separated parts count by themselves, and keep a correction that was made m
 
     """
 
-  with_tool(() => {
-    expect run_command("play -", input: script) == CommandResult { stdout }
-  })
+  expect play_lines(script) == CommandResult { stdout }
 }
 
 test "separating leaves the ties that the laptop hadn't heard of" with scenarios {
   script = """
-    laptops ann bob
     ann: add length wall 10
     bob: add length wall 10
     settle
@@ -344,15 +316,12 @@ test "separating leaves the ties that the laptop hadn't heard of" with scenarios
 
     """
 
-  with_tool(() => {
-    expect run_command("play -", input: script) == CommandResult { stdout }
-  })
+  expect play_lines(script) == CommandResult { stdout }
 }
 
 test "a name that a combined item shares with another is refused with the rows' ids"
     with scenarios {
   script = """
-    laptops ann bob
     ann: add length north-wall 12
     bob: add length wall 12
     settle
@@ -371,58 +340,46 @@ test "a name that a combined item shares with another is refused with the rows' 
 
     """
 
-  with_tool(() => {
-    expect run_command("play -", input: script)
-      == CommandResult { ..refused("line 9: {several_walls}: @ann.1, @bob.2"), stdout }
-  })
+  expect play_lines(script) == refused("line 9: {several_walls}: @ann.1, @bob.2", stdout)
 }
 
 test "items of different kinds can't be combined" with scenarios {
   script = """
-    laptops ann
     ann: add length wall 12
     ann: add area wall 36
     ann: combine @ann.1 @ann.2
     show
     """
 
-  with_tool(() => {
-    expect run_command("play -", input: script)
-      == refused("line 4: those items are of different kinds")
-  })
+  expect play_lines(script, laptops: "ann") == refused("line 4: those items are of different kinds")
 }
 
 test "combine and separate choose an item as correct does, from left to right" with scenarios {
-  with_tool(() => {
-    items = "{wall_set_aside}; ann: add length beam 1; ann: add length post 1; ann: add area post 1"
-    (word, message) = each(
-      ("wall", "that item was removed"),
-      ("@ann.1", "that item was removed"),
-      ("@bob.1", "this laptop doesn't have that item"),
-      ("post", "several items are called post, so use one of their ids: @ann.3, @ann.4"),
-    )
-    line = each("separate {word}", "combine beam {word}", "combine {word} nothing")
-    expect play_lines("{items}; ann: {line}") == refused("line 10: {message}")
-  })
+  items = "{wall_set_aside}; ann: add length beam 1; ann: add length post 1; ann: add area post 1"
+  (word, message) = each(
+    ("wall", "that item was removed"),
+    ("@ann.1", "that item was removed"),
+    ("@bob.1", "this laptop doesn't have that item"),
+    ("post", "several items are called post, so use one of their ids: @ann.3, @ann.4"),
+  )
+  line = each("separate {word}", "combine beam {word}", "combine {word} nothing")
+  expect play_lines("{items}; ann: {line}") == refused("line 10: {message}")
 }
 
 test "a new tie goes to my part with the name, even if the name has one choice" with scenarios {
-  with_tool(() => {
-    // Ann's wall comes before Bob's in the report.
-    walls = "ann: add length north 1; ann: add length wall 2; bob: add length wall 4; settle"
-    combined = "ann: combine north @bob.1; ann: combine north @ann.2; settle"
-    at_once = "bob: add length kerb 8; bob: combine kerb wall; ann: separate wall; settle"
-    expect play_lines("{walls}; {combined}; {at_once}; show").stdout.lines()[3]
-      == "  @bob.1  length  wall   8  conflict: bob 4, bob 8; combined with @bob.2 kerb; "
-        + "same name as another item"
-  })
+  // Ann's wall comes before Bob's in the report.
+  walls = "ann: add length north 1; ann: add length wall 2; bob: add length wall 4; settle"
+  combined = "ann: combine north @bob.1; ann: combine north @ann.2; settle"
+  at_once = "bob: add length kerb 8; bob: combine kerb wall; ann: separate wall; settle"
+  expect play_lines("{walls}; {combined}; {at_once}; show").stdout.lines()[3]
+    == "  @bob.1  length  wall   8  conflict: bob 4, bob 8; combined with @bob.2 kerb; "
+      + "same name as another item"
 }
 
 const several_doors = "several items are called doors, so use one of their ids"
 
 test "a shared name means my own item" with scenarios {
   script = """
-    laptops ann bob
     ann: add count doors 6
     bob: add count doors 9
     settle
@@ -440,14 +397,11 @@ test "a shared name means my own item" with scenarios {
 
     """
 
-  with_tool(() => {
-    expect run_command("play -", input: script) == CommandResult { stdout }
-  })
+  expect play_lines(script) == CommandResult { stdout }
 }
 
 test "correcting a colleague's item doesn't make it mine" with scenarios {
   script = """
-    laptops ann bob cy
     ann: add count doors 6
     bob: add count doors 9
     settle
@@ -465,15 +419,12 @@ test "correcting a colleague's item doesn't make it mine" with scenarios {
 
     """
 
-  with_tool(() => {
-    expect run_command("play -", input: script)
-      == CommandResult { ..refused("line 8: {several_doors}: @ann.1, @bob.1"), stdout }
-  })
+  expect play_lines(script, laptops: "ann bob cy")
+    == refused("line 8: {several_doors}: @ann.1, @bob.1", stdout)
 }
 
 test "a name that two of my items have is refused with all of the ids" with scenarios {
   script = """
-    laptops ann bob
     ann: add length wall 1
     ann: add area wall 2
     bob: add length wall 3
@@ -493,16 +444,12 @@ test "a name that two of my items have is refused with all of the ids" with scen
 
     """
 
-  with_tool(() => {
-    expect run_command("play -", input: script)
-      == CommandResult { ..refused("line 9: {several_walls}: @ann.1, @ann.2, @bob.1"), stdout }
-  })
+  expect play_lines(script) == refused("line 9: {several_walls}: @ann.1, @ann.2, @bob.1", stdout)
 }
 
 test "my item is still mine after a restart, and once it's removed the name means a colleague's"
     with scenarios {
   script = """
-    laptops ann bob
     ann: add area slab 80
     bob: add area slab 40
     bob: add area slab 41
@@ -531,14 +478,11 @@ test "my item is still mine after a restart, and once it's removed the name mean
 
     """
 
-  with_tool(() => {
-    expect run_command("play - --keep 0", input: script) == CommandResult { stdout }
-  })
+  expect play_lines(script, options: "--keep 0") == CommandResult { stdout }
 }
 
 test "a combined item is mine if I added a part with the name" with scenarios {
   script = """
-    laptops ann bob cy
     ann: add length wall 12
     bob: add length wall 11
     cy: add length wall 30
@@ -566,14 +510,11 @@ test "a combined item is mine if I added a part with the name" with scenarios {
 
     """
 
-  with_tool(() => {
-    expect run_command("play -", input: script) == CommandResult { stdout }
-  })
+  expect play_lines(script, laptops: "ann bob cy") == CommandResult { stdout }
 }
 
 test "a combined item isn't mine for a name that only a colleague's part has" with scenarios {
   script = """
-    laptops ann bob cy
     ann: add length north-wall 12
     bob: add length wall 12
     cy: add length wall 30
@@ -594,54 +535,43 @@ test "a combined item isn't mine for a name that only a colleague's part has" wi
 
     """
 
-  with_tool(() => {
-    expect run_command("play -", input: script)
-      == CommandResult { ..refused("line 11: {several_walls}: @ann.1, @cy.1"), stdout }
-  })
+  expect play_lines(script, laptops: "ann bob cy")
+    == refused("line 11: {several_walls}: @ann.1, @cy.1", stdout)
 }
 
 test "combine with the same name twice doesn't prefer mine" with scenarios {
   script = """
-    laptops ann bob
     ann: add count doors 6
     bob: add count doors 9
     settle
     ann: combine doors doors
     """
 
-  with_tool(() => {
-    expect run_command("play -", input: script)
-      == refused("line 5: {several_doors}: @ann.1, @bob.1")
-  })
+  expect play_lines(script) == refused("line 5: {several_doors}: @ann.1, @bob.1")
 }
 
 test "my item's name and its id are already one item, but two shared names can be combined"
     with scenarios {
-  with_tool(() => {
-    walls = "ann: add length wall 1; bob: add length wall 2"
-    both = "{walls}; ann: add length kerb 4; bob: add length kerb 8; settle"
-    expect play_lines("{both}; bob: combine " + each("wall @bob.1", "@bob.1 wall"))
-      == refused("line 7: those are already one item")
-    expect play_lines("{both}; bob: combine wall kerb; settle; show").stdout.lines()[3]
-      == "  @bob.1  length  wall  8  conflict: bob 2, bob 8; combined with @bob.2 kerb; "
-        + "same name as another item"
-  })
+  walls = "ann: add length wall 1; bob: add length wall 2"
+  both = "{walls}; ann: add length kerb 4; bob: add length kerb 8; settle"
+  expect play_lines("{both}; bob: combine " + each("wall @bob.1", "@bob.1 wall"))
+    == refused("line 7: those are already one item")
+  expect play_lines("{both}; bob: combine wall kerb; settle; show").stdout.lines()[3]
+    == "  @bob.1  length  wall  8  conflict: bob 2, bob 8; combined with @bob.2 kerb; "
+      + "same name as another item"
 }
 
 test "a new tie to my combined item goes to my part, and not a colleague's" with scenarios {
-  with_tool(() => {
-    walls = "ann: add length wall 1; ann: add length wall 2; bob: add length wall 4; settle"
-    combined = "bob: combine wall @ann.2; settle"
-    at_once = "bob: add length kerb 8; bob: combine kerb wall; ann: separate @ann.2; settle"
-    expect play_lines("{walls}; {combined}; {at_once}; show").stdout.lines()[3]
-      == "  @bob.1  length  wall  8  conflict: bob 4, bob 8; combined with @bob.2 kerb; "
-        + "same name as another item"
-  })
+  walls = "ann: add length wall 1; ann: add length wall 2; bob: add length wall 4; settle"
+  combined = "bob: combine wall @ann.2; settle"
+  at_once = "bob: add length kerb 8; bob: combine kerb wall; ann: separate @ann.2; settle"
+  expect play_lines("{walls}; {combined}; {at_once}; show").stdout.lines()[3]
+    == "  @bob.1  length  wall  8  conflict: bob 4, bob 8; combined with @bob.2 kerb; "
+      + "same name as another item"
 }
 
 test "combining two of my items doesn't tie a colleague's" with scenarios {
   script = """
-    laptops ann bob
     ann: add count doors 6
     bob: add count doors 9
     bob: add count d2 9
@@ -669,14 +599,11 @@ test "combining two of my items doesn't tie a colleague's" with scenarios {
 
     """
 
-  with_tool(() => {
-    expect run_command("play -", input: script) == CommandResult { stdout }
-  })
+  expect play_lines(script) == CommandResult { stdout }
 }
 
 test "if I added no part with the name, a new tie goes to the first that has it" with scenarios {
   script = """
-    laptops ann bob cy
     ann: add count doors 6
     bob: add count doors 9
     cy: add count d2 6
@@ -697,35 +624,26 @@ test "if I added no part with the name, a new tie goes to the first that has it"
 
     """
 
-  with_tool(() => {
-    expect run_command("play -", input: script) == CommandResult { stdout }
-  })
+  expect play_lines(script, laptops: "ann bob cy") == CommandResult { stdout }
 }
 
 test "two of my walls that are combined are one choice" with scenarios {
-  with_tool(() => {
-    walls = "ann: add length wall 1; bob: add length wall 2; bob: add length wall 4; settle"
-    expect play_lines(
-      "{walls}; bob: combine @bob.1 @bob.2; bob: correct wall 8; settle; show"
-    ).stdout.ends_with("totals: length 9, area 0, count 0\n")
-  })
+  walls = "ann: add length wall 1; bob: add length wall 2; bob: add length wall 4; settle"
+  expect play_lines("{walls}; bob: combine @bob.1 @bob.2; bob: correct wall 8; settle; show").stdout
+    .ends_with("totals: length 9, area 0, count 0\n")
 }
 
 test "a combined item isn't mine through a part that was removed" with scenarios {
-  with_tool(() => {
-    walls = "ann: add length wall 1; bob: add length wall 2; bob: add length wall 4; settle"
-    at_once = "bob: combine @bob.1 @ann.1; ann: remove @ann.1; settle"
-    expect play_lines("{walls}; {at_once}; ann: correct wall 8")
-      == refused("line 9: {several_walls}: @bob.1, @bob.2")
-  })
+  walls = "ann: add length wall 1; bob: add length wall 2; bob: add length wall 4; settle"
+  at_once = "bob: combine @bob.1 @ann.1; ann: remove @ann.1; settle"
+  expect play_lines("{walls}; {at_once}; ann: correct wall 8")
+    == refused("line 9: {several_walls}: @bob.1, @bob.2")
 }
 
 test "remove doesn't prefer my item, whichever is counted or set aside" with scenarios {
-  with_tool(() => {
-    both = "{wall_set_aside}; bob: add length wall 14; settle"
-    expect play_lines("{both}; " + each("ann", "bob") + ": remove wall")
-      == refused("line 9: {several_walls}: @ann.1, @bob.1")
-  })
+  both = "{wall_set_aside}; bob: add length wall 14; settle"
+  expect play_lines("{both}; " + each("ann", "bob") + ": remove wall")
+    == refused("line 9: {several_walls}: @ann.1, @bob.1")
 }
 
 const separate_first = "that item is combined, so separate it first"
@@ -738,12 +656,10 @@ test "removing my duplicate doesn't take the wall that it was combined with" wit
 
     """
 
-  with_tool(() => {
-    walls = "ann: add length wall 12; bob: add length wall-N 12; settle"
-    word = each("wall-N", "wall", "@bob.1", "@ann.1")
-    expect play_lines("{walls}; ann: combine wall wall-N; settle; show; bob: remove {word}")
-      == CommandResult { ..refused("line 8: {separate_first}: @ann.1, @bob.1"), stdout }
-  })
+  walls = "ann: add length wall 12; bob: add length wall-N 12; settle"
+  word = each("wall-N", "wall", "@bob.1", "@ann.1")
+  expect play_lines("{walls}; ann: combine wall wall-N; settle; show; bob: remove {word}")
+    == refused("line 8: {separate_first}: @ann.1, @bob.1", stdout)
 }
 
 test "a part can only be removed on a laptop that knows it was separated" with scenarios {
@@ -757,28 +673,21 @@ test "a part can only be removed on a laptop that knows it was separated" with s
 
     """
 
-  with_tool(() => {
-    walls = "ann: add length wall 12; bob: add length wall 30; settle"
-    separated = "{walls}; ann: combine wall @bob.1; settle; bob: separate wall"
-    expect play_lines("{separated}; bob: remove @ann.1; show; ann: remove @bob.1")
-      == CommandResult { ..refused("line 10: {separate_first}: @ann.1, @bob.1"), stdout }
-  })
+  walls = "ann: add length wall 12; bob: add length wall 30; settle"
+  separated = "{walls}; ann: combine wall @bob.1; settle; bob: separate wall"
+  expect play_lines("{separated}; bob: remove @ann.1; show; ann: remove @bob.1")
+    == refused("line 10: {separate_first}: @ann.1, @bob.1", stdout)
 }
 
 test "a name that looks like mine doesn't reach a colleague's item" with scenarios {
-  with_tool(() => {
-    (mine, theirs) = each(("Doors", "doors"), ("wall\u{a0}", "wall"), ("cafe\u{301}", "caf\u{e9}"))
-    line = each("remove {theirs}", "correct {theirs} 7", "combine {mine} {theirs}")
-    expect play_lines("ann: add count {mine} 6; bob: add count {theirs} 9; settle; ann: {line}")
-      == refused(
-        "line 5: several items are called {theirs}, so use one of their ids: @ann.1, @bob.1"
-      )
-  })
+  (mine, theirs) = each(("Doors", "doors"), ("wall\u{a0}", "wall"), ("cafe\u{301}", "caf\u{e9}"))
+  line = each("remove {theirs}", "correct {theirs} 7", "combine {mine} {theirs}")
+  expect play_lines("ann: add count {mine} 6; bob: add count {theirs} 9; settle; ann: {line}")
+    == refused("line 5: several items are called {theirs}, so use one of their ids: @ann.1, @bob.1")
 }
 
 test "a like name only stops the estimator whose item has it" with scenarios {
   script = """
-    laptops ann bob cy
     ann: add count Doors 6
     bob: add count doors 9
     settle
@@ -797,15 +706,12 @@ test "a like name only stops the estimator whose item has it" with scenarios {
 
     """
 
-  with_tool(() => {
-    expect run_command("play -", input: script)
-      == CommandResult { ..refused("line 9: {several_doors}: @ann.1, @bob.1"), stdout }
-  })
+  expect play_lines(script, laptops: "ann bob cy")
+    == refused("line 9: {several_doors}: @ann.1, @bob.1", stdout)
 }
 
 test "remove gives the ids of the items with like names, whatever their kinds" with scenarios {
   script = """
-    laptops ann bob cy
     ann: add area cafe\u{301} 5
     bob: add area caf\u{e9} 9
     cy: add length caf\u{e9}\u{a0} 4
@@ -813,11 +719,9 @@ test "remove gives the ids of the items with like names, whatever their kinds" w
     bob: remove caf\u{e9}
     """
 
-  with_tool(() => {
-    ids = "@ann.1, @bob.1, @cy.1"
-    expect run_command("play -", input: script)
-      == refused("line 6: several items are called caf\u{e9}, so use one of their ids: {ids}")
-  })
+  ids = "@ann.1, @bob.1, @cy.1"
+  expect play_lines(script, laptops: "ann bob cy")
+    == refused("line 6: several items are called caf\u{e9}, so use one of their ids: {ids}")
 }
 
 test "a like name that's set aside stops a removal, but not a correction" with scenarios {
@@ -829,17 +733,14 @@ test "a like name that's set aside stops a removal, but not a correction" with s
 
     """
 
-  with_tool(() => {
-    walls = "ann: add length Wall 10; bob: add length wall 30; settle"
-    at_once = "ann: remove @ann.1; bob: correct @ann.1 11; settle"
-    expect play_lines("{walls}; {at_once}; ann: correct wall 31; settle; show; bob: remove wall")
-      == CommandResult { ..refused("line 11: {several_walls}: @ann.1, @bob.1"), stdout }
-  })
+  walls = "ann: add length Wall 10; bob: add length wall 30; settle"
+  at_once = "ann: remove @ann.1; bob: correct @ann.1 11; settle"
+  expect play_lines("{walls}; {at_once}; ann: correct wall 31; settle; show; bob: remove wall")
+    == refused("line 11: {several_walls}: @ann.1, @bob.1", stdout)
 }
 
 test "a name still only means an item with just that spelling" with scenarios {
   script = """
-    laptops ann
     ann: add count W1 2
     ann: add count w1 3
     ann: correct w1 4
@@ -864,107 +765,89 @@ test "a name still only means an item with just that spelling" with scenarios {
 
     """
 
-  with_tool(() => {
-    expect run_command("play -", input: script)
-      == CommandResult { ..refused("line 12: this laptop doesn't have that item"), stdout }
-  })
+  expect play_lines(script, laptops: "ann")
+    == refused("line 12: this laptop doesn't have that item", stdout)
 }
 
 test "a like name reaches a colleague's part of my item, unless I have a separate one too"
     with scenarios {
-  with_tool(() => {
-    one = "ann: add count Doors 6; bob: add count doors 9; settle; ann: combine Doors @bob.1"
-    expect play_lines("{one}; ann: correct doors 7; settle; show").stdout.ends_with("count 7\n")
-    expect play_lines("{one}; ann: remove doors")
-      == refused("line 6: {separate_first}: @ann.1, @bob.1")
+  one = "ann: add count Doors 6; bob: add count doors 9; settle; ann: combine Doors @bob.1"
+  expect play_lines("{one}; ann: correct doors 7; settle; show").stdout.ends_with("count 7\n")
+  expect play_lines("{one}; ann: remove doors")
+    == refused("line 6: {separate_first}: @ann.1, @bob.1")
 
-    line = each("correct doors 7", "separate doors", "remove doors")
-    expect play_lines("{one}; ann: add area DOORS 1; ann: {line}")
-      == refused("line 7: {several_doors}: @ann.1, @ann.2")
-  })
+  line = each("correct doors 7", "separate doors", "remove doors")
+  expect play_lines("{one}; ann: add area DOORS 1; ann: {line}")
+    == refused("line 7: {several_doors}: @ann.1, @ann.2")
 }
 
 test "a step that can't be taken stops the script" with scenarios {
-  with_tool(() => {
-    expect play_lines("ann: add area x 1; bob: remove x; show")
-      == refused("line 3: this laptop doesn't have that item")
-    expect play_lines("ann: remove x") == refused("line 2: this laptop doesn't have that item")
-    expect play_lines("ann: add area x 1; ann: remove x; ann: correct x 2")
-      == refused("line 4: that item was removed")
-    expect play_lines("ann: add count x 1.5") == refused("line 2: a count has to be a whole number")
-    expect play_lines("ann: crash; ann: " + each("add area x 1", "crash"))
-      == refused("line 3: ann has crashed, and needs a restart")
-    expect play_lines("ann: restart") == refused("line 2: ann hasn't crashed")
-    expect play_lines("show; cy: crash") == refused("line 3: no laptop is called cy")
-  })
+  expect play_lines("ann: add area x 1; bob: remove x; show")
+    == refused("line 3: this laptop doesn't have that item")
+  expect play_lines("ann: remove x") == refused("line 2: this laptop doesn't have that item")
+  expect play_lines("ann: add area x 1; ann: remove x; ann: correct x 2")
+    == refused("line 4: that item was removed")
+  expect play_lines("ann: add count x 1.5") == refused("line 2: a count has to be a whole number")
+  expect play_lines("ann: crash; ann: " + each("add area x 1", "crash"))
+    == refused("line 3: ann has crashed, and needs a restart")
+  expect play_lines("ann: restart") == refused("line 2: ann hasn't crashed")
+  expect play_lines("show; cy: crash") == refused("line 3: no laptop is called cy")
 }
 
 test "a wrong option or an unreadable script exits with 2" with scenarios {
-  with_tool(() => {
-    expect run_command("play x")
-      == CommandResult { exit_code: 2, stderr: "takeoff: \"x\": no such file or folder\n" }
-    expect run_command("play visit.txt " + each("--loss 101", "--delay 0", "--keep -1")).exit_code
-      == 2
-  })
+  expect run_tool("play x")
+    == CommandResult { exit_code: 2, stderr: "takeoff: \"x\": no such file or folder\n" }
+  expect run_tool("play visit.txt " + each("--loss 101", "--delay 0", "--keep -1")).exit_code == 2
 }
 
 test "a stress run reports its traffic and its audit" with scenarios {
-  with_tool(() => {
-    expect run_command("stress --edits 50").stdout.ends_with("has just what was entered\n")
-    expect run_command("stress --edits 0") == CommandResult {
-      stdout: """
-        ticks: 0
-        sent: ranges 0, acknowledgments 0, repair requests 0, full copies 0
-        faults: lost 0, repeated 0, crashes 0
-        totals: length 0, area 0, count 0
-        every laptop has just what was entered
+  expect run_tool("stress --edits 50").stdout.ends_with("has just what was entered\n")
+  expect run_tool("stress --edits 0") == CommandResult {
+    stdout: """
+      ticks: 0
+      sent: ranges 0, acknowledgments 0, repair requests 0, full copies 0
+      faults: lost 0, repeated 0, crashes 0
+      totals: length 0, area 0, count 0
+      every laptop has just what was entered
 
-        """,
-    }
+      """,
+  }
 
-    expect run_command("stress --laptops 0").exit_code == 2
-  })
+  expect run_tool("stress --laptops 0").exit_code == 2
 }
 
 fn laptop_names(count: Size) -> List<Text> { List.filled_by(count, at => "p{at + 1}") }
 
 test "stress refuses a 101st laptop" with scenarios {
-  with_tool(() => {
-    expect run_command("stress --laptops 101 --edits 0") == CommandResult {
-      exit_code: 2,
-      stderr: "takeoff: --laptops must be at most 100 (see --help)\n",
-    }
-  })
+  expect run_tool("stress --laptops 101 --edits 0") == CommandResult {
+    exit_code: 2,
+    stderr: "takeoff: --laptops must be at most 100 (see --help)\n",
+  }
 }
 
 test "a script can name 100 laptops, and no more" with scenarios {
-  with_tool(() => {
-    names = laptop_names(100)
-    line = "laptops {names.join(" ")}"
-    expect run_command("play -", input: "{line}\np100: add count doors 4\nsettle\nshow\n")
-      == CommandResult {
-        stdout: """
-          {names.join(", ")}:
-            @p100.1  count  doors  4
-            totals: length 0, area 0, count 4
+  names = laptop_names(100)
+  laptops = names.join(" ")
+  expect play_lines("p100: add count doors 4; settle; show\n", laptops) == CommandResult {
+    stdout: """
+      {names.join(", ")}:
+        @p100.1  count  doors  4
+        totals: length 0, area 0, count 4
 
-          """,
-      }
+      """,
+  }
 
-    expect run_command("play -", input: "{line} p101\nshow\n")
-      == refused("line 1: a takeoff has at most 100 laptops")
-  })
+  expect play_lines("show\n", laptops: "{laptops} p101")
+    == refused("line 1: a takeoff has at most 100 laptops")
 }
 
 test "the help gives the limit, as does a refusal of far too many laptops" with scenarios {
-  with_tool(() => {
-    for count in [60_000, 99_999_999_999] {
-      expect run_command("stress --laptops {count}") == run_command("stress --laptops 101")
-    }
+  for count in [60_000, 99_999_999_999] {
+    expect run_tool("stress --laptops {count}") == run_tool("stress --laptops 101")
+  }
 
-    expect run_command("--help").stdout.contains("up to {max_laptops} estimators' laptops")
-    expect run_command("stress --help").stdout.contains("laptops there are (1 to 100)")
-  })
+  expect run_tool("--help").stdout.contains("up to {max_laptops} estimators' laptops")
+  expect run_tool("stress --help").stdout.contains("laptops there are (1 to 100)")
 }
 
 // Correct laptops never fail the audit, so this one is given an item behind the audit's back.
@@ -993,44 +876,36 @@ test "each option reaches the simulation" with scenarios {
   var network = Network(3, 2, Faults { loss: 30, repeat: 5, max_delay: 4 }, 7)
   _ = stress.run(edit network, Workload { edits: 200, crashes: 2, outages: 6 }, 7, _ => {})
   traffic = report.traffic(network)
-  with_tool(() => {
-    options = "--seed 7 --loss 30 --repeat 5 --delay 4 --keep 2"
-    outcome = run_command("stress {options} --laptops 3 --edits 200 --crashes 2 --outages 6")
-    expect outcome.exit_code == 0 and outcome.stdout.starts_with("{traffic}\n")
-  })
+  options = "--seed 7 --loss 30 --repeat 5 --delay 4 --keep 2"
+  outcome = run_tool("stress {options} --laptops 3 --edits 200 --crashes 2 --outages 6")
+  expect outcome.exit_code == 0 and outcome.stdout.starts_with("{traffic}\n")
 }
 
 test "run lets just that many ticks pass" with scenarios {
-  with_tool(() => {
-    // Ann's timer first runs out in tick 5, so her range arrives in tick 6.
-    script = "laptops ann bob\nann: add count x 1\nrun "
-    expect run_command("play - --trace --loss 0 --delay 1", input: script + "5").stdout == ""
-    expect run_command("play - --trace --loss 0 --delay 1", input: script + "6").stdout
-      == "tick 6: ann -> bob: range 1..1, 1 item (delivered)\n"
-  })
+  // Ann's timer first runs out in tick 5, so her range arrives in tick 6.
+  options = "--trace --loss 0 --delay 1"
+  expect play_lines("ann: add count x 1; run 5", options: options).stdout == ""
+  expect play_lines("ann: add count x 1; run 6", options: options).stdout
+    == "tick 6: ann -> bob: range 1..1, 1 item (delivered)\n"
 }
 
 test "a laptop that restarts while it's offline stays offline" with scenarios {
-  with_tool(() => {
-    away = "ann: offline; ann: add count x 1; ann: crash; ann: restart; settle; show"
-    expect play_lines(away).stdout == """
-      ann (offline):
-        @ann.1  count  x  1
-        totals: length 0, area 0, count 1
-      bob:
-        totals: length 0, area 0, count 0
+  away = "ann: offline; ann: add count x 1; ann: crash; ann: restart; settle; show"
+  expect play_lines(away).stdout == """
+    ann (offline):
+      @ann.1  count  x  1
+      totals: length 0, area 0, count 1
+    bob:
+      totals: length 0, area 0, count 0
 
-      """
-  })
+    """
 }
 
 test "a repeat isn't delivered again if the first copy never got there" with scenarios {
-  with_tool(() => {
-    script = "laptops ann bob\nann: add count x 1\nrun 5\nbob: offline\nrun 1\nbob: online\nrun 1"
-    outcome = run_command("play - --trace --loss 0 --repeat 100 --delay 1", input: script)
-    expect outcome.stdout.lines() == [
-      "tick 6: ann -> bob: range 1..1, 1 item (not reachable)",
-      "tick 7: ann -> bob: range 1..1, 1 item (delivered)",
-    ]
-  })
+  script = "ann: add count x 1; run 5; bob: offline; run 1; bob: online; run 1"
+  outcome = play_lines(script, options: "--trace --loss 0 --repeat 100 --delay 1")
+  expect outcome.stdout.lines() == [
+    "tick 6: ann -> bob: range 1..1, 1 item (not reachable)",
+    "tick 7: ann -> bob: range 1..1, 1 item (delivered)",
+  ]
 }
