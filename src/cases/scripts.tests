@@ -1,0 +1,24 @@
+// How a script's steps are taken, and what stops one.
+import server/scenarios
+import ./helpers { play_lines, refused }
+
+test "a step that can't be taken stops the script" with scenarios {
+  expect play_lines("ann: add area x 1; bob: remove x; show")
+    == refused("line 3: this laptop doesn't have that item")
+  expect play_lines("ann: remove x") == refused("line 2: this laptop doesn't have that item")
+  expect play_lines("ann: add area x 1; ann: remove x; ann: correct x 2")
+    == refused("line 4: that item was removed")
+  expect play_lines("ann: add count x 1.5") == refused("line 2: a count has to be a whole number")
+  expect play_lines("ann: crash; ann: " + each("add area x 1", "crash"))
+    == refused("line 3: ann has crashed, and needs a restart")
+  expect play_lines("ann: restart") == refused("line 2: ann hasn't crashed")
+  expect play_lines("show; cy: crash") == refused("line 3: no laptop is called cy")
+}
+
+test "run lets just that many ticks pass" with scenarios {
+  // Ann's timer first runs out in tick 5, so her range arrives in tick 6.
+  options = "--trace --loss 0 --delay 1"
+  expect play_lines("ann: add count x 1; run 5", options: options).stdout == ""
+  expect play_lines("ann: add count x 1; run 6", options: options).stdout
+    == "tick 6: ann -> bob: range 1..1, 1 item (delivered)\n"
+}
