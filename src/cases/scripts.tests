@@ -3,16 +3,17 @@ import server/scenarios
 import ./helpers { play_lines, refused }
 
 test "a step that can't be taken stops the script" with scenarios {
-  expect play_lines("ann: add area x 1; bob: remove x; show")
-    == refused("line 3: this laptop doesn't have that item")
-  expect play_lines("ann: remove x") == refused("line 2: this laptop doesn't have that item")
-  expect play_lines("ann: add area x 1; ann: remove x; ann: correct x 2")
-    == refused("line 4: that item was removed")
-  expect play_lines("ann: add count x 1.5") == refused("line 2: a count has to be a whole number")
-  expect play_lines("ann: crash; ann: " + each("add area x 1", "crash"))
-    == refused("line 3: ann has crashed, and needs a restart")
-  expect play_lines("ann: restart") == refused("line 2: ann hasn't crashed")
-  expect play_lines("show; cy: crash") == refused("line 3: no laptop is called cy")
+  (lines, message) = each(
+    ("ann: add area x 1; bob: remove x; show", "line 3: this laptop doesn't have that item"),
+    ("ann: remove x", "line 2: this laptop doesn't have that item"),
+    ("ann: add area x 1; ann: remove x; ann: correct x 2", "line 4: that item was removed"),
+    ("ann: add count x 1.5", "line 2: a count has to be a whole number"),
+    ("ann: crash; ann: add area x 1", "line 3: ann has crashed, and needs a restart"),
+    ("ann: crash; ann: crash", "line 3: ann has crashed, and needs a restart"),
+    ("ann: restart", "line 2: ann hasn't crashed"),
+    ("show; cy: crash", "line 3: no laptop is called cy"),
+  )
+  expect play_lines(lines) == refused(message)
 }
 
 test "run lets just that many ticks pass" with scenarios {
