@@ -5,14 +5,18 @@ import ./cases/helpers { play_lines, refused }
 
 const site_visit: [u8] = embed "../examples/site-visit.txt"
 
-// Runs one command on a new machine, which has the example as visit.txt.
-pub fn run_tool(arguments: Str, input: Str = "") -> CommandResult {
+// Runs one command on a new machine that has these files.
+pub fn run_tool(arguments: Str, input: Str = "", files: [(Str, [u8])] = []) -> CommandResult {
   var outcome = CommandResult {}
-  scenarios.run(main, autostart: false, files: [("visit.txt", site_visit)], () => {
+  scenarios.run(main, autostart: false, files: files, () => {
     outcome = run_command(arguments, input)
   })
 
   outcome
+}
+
+fn play_site_visit(options: Str) -> CommandResult {
+  run_tool("play visit.txt {options}", files: [("visit.txt", site_visit)])
 }
 
 const after_the_visit = """
@@ -28,21 +32,35 @@ const after_the_visit = """
 
 test "the site visit ends the same way on any network" with scenarios {
   options = each("", "--seed 2", "--loss 100", "--repeat 100 --delay 4294967295", "--keep 0")
-  outcome = run_tool("play visit.txt {options}")
+  outcome = play_site_visit(options)
   expect outcome.exit_code == 0 and outcome.stdout.ends_with(after_the_visit)
 }
 
 test "a seed repeats a run, and the trace shows the repair" with scenarios {
-  trace = run_tool("play visit.txt --trace").stdout
+  trace = play_site_visit("--trace").stdout
   expect trace.contains("bob -> ann: found a gap") and trace.contains("ann -> bob: full copy")
-  expect run_tool("play visit.txt --trace").stdout == trace
-  expect run_tool("play visit.txt --trace --seed 2").stdout != trace
+  expect play_site_visit("--trace").stdout == trace
+  expect play_site_visit("--trace --seed 2").stdout != trace
+}
+
+test "a file can have a byte order mark, CR LF, tabs and comments" with scenarios {
+  script = "\u{feff}# Ground floor\r\nlaptops ann bob\r\n\r\n  ann:\tadd length rebar#4 12.500\r\n"
+    + "bob: add area slab 0.005\r\n  # bob: remove slab\r\nsettle\r\nshow"
+  stdout = """
+    ann, bob:
+      @ann.1  length  rebar#4   12.5
+      @bob.1  area    slab     0.005
+      totals: length 12.5, area 0.005, count 0
+
+    """
+
+  expect run_tool("play bid.txt", files: [("bid.txt", script)]) == CommandResult { stdout }
 }
 
 test "a wrong option or an unreadable script exits with 2" with scenarios {
   expect run_tool("play x")
     == CommandResult { exit_code: 2, stderr: "takeoff: \"x\": no such file or folder\n" }
-  expect run_tool("play visit.txt " + each("--loss 101", "--delay 0", "--keep -1")).exit_code == 2
+  expect play_site_visit(each("--loss 101", "--delay 0", "--keep -1")).exit_code == 2
 }
 
 test "each option reaches the simulation" with scenarios {
@@ -86,6 +104,19 @@ test "the help gives the limit, as does a refusal of far too many laptops" with 
 
   expect run_tool("--help").stdout.contains("up to {max_laptops} estimators' laptops")
   expect run_tool("stress --help").stdout.contains("laptops there are (1 to 100)")
+}
+
+test "a seed gives a known stress run" with scenarios {
+  stdout = """
+    ticks: 493
+    sent: ranges 457, acknowledgments 270, repair requests 40, full copies 32
+    faults: lost 290, repeated 44, crashes 11
+    totals: length 893.371, area 2044.47, count 1064
+    every laptop has just what was entered
+
+    """
+
+  expect run_tool("stress --seed 7 --laptops 3 --edits 400") == CommandResult { stdout }
 }
 
 test "a stress run reports its traffic and its audit" with scenarios {

@@ -162,3 +162,26 @@ test "separating leaves the ties that the laptop hadn't heard of" with scenarios
 
   expect play_lines(script) == CommandResult { stdout }
 }
+
+test "a correction made during a colleague's combine can lose to an older number" with scenarios {
+  script = """
+    ann: add length wall 10
+    ann: correct wall 11
+    ann: correct wall 12
+    bob: add length wall 12
+    settle
+    ann: combine wall @bob.1
+    bob: correct wall 20
+    settle
+    show
+    """
+
+  stdout = """
+    ann, bob:
+      @ann.1  length  wall  12  conflict: ann 12, bob 20; combined with @bob.1 wall
+      totals: length 12, area 0, count 0
+
+    """
+
+  expect play_lines(script) == CommandResult { stdout }
+}

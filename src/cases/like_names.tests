@@ -103,3 +103,26 @@ test "a like name reaches a colleague's part of my item, unless I have a separat
   expect play_lines("{one}; ann: add area DOORS 1; ann: {line}")
     == refused("line 7: {several_doors}: @ann.1, @ann.2")
 }
+
+test "combine with my item's name twice isn't refused for a like name" with scenarios {
+  script = """
+    ann: add count doors 6
+    bob: add count doors 6
+    bob: add count Doors 2
+    settle
+    bob: combine doors @ann.1
+    settle
+    show
+    bob: combine doors doors
+    """
+
+  stdout = """
+    ann, bob:
+      @ann.1  count  doors  6  combined with @bob.1 doors; same name as another item
+      @bob.2  count  Doors  2  same name as another item
+      totals: length 0, area 0, count 8
+
+    """
+
+  expect play_lines(script) == refused("line 9: those are already one item", stdout)
+}

@@ -23,3 +23,15 @@ test "run lets just that many ticks pass" with scenarios {
   expect play_lines("ann: add count x 1; run 6", options: options).stdout
     == "tick 6: ann -> bob: range 1..1, 1 item (delivered)\n"
 }
+
+test "a script with a line that can't be read doesn't start" with scenarios {
+  script = """
+    ann: add length wall 12.5
+    show
+    ann: correct wall 12.3456
+    show
+    """
+
+  expected = "expected a quantity from 0 to 9223372036854775.807, with at most 3 decimals"
+  expect play_lines(script, laptops: "ann") == refused("line 4: {expected}, not 12.3456")
+}
