@@ -3,18 +3,8 @@
 # about a second, and would take minutes if a line's cost grew with the lines before it.
 set -e
 
-# Plays 100,000 rounds of the lines in $3, after those in $2, and expects the total length $1.
-# Lines are separated by ";", and & stands for the round's number.
-play_rounds() {
-  {
-    echo "laptops ann bob;$2"
-    seq 100000 | sed "s/.*/$3/"
-    echo "bob: online;settle;show"
-  } | tr ';' '\n' > script
-  timeout 30 "$PROGRAM" play script > out || { echo "exit code $? for: $3"; exit 1; }
-  test "$(head -n 1 out)" = "ann, bob:"
-  test "$(tail -n 1 out)" = "  totals: length $1, area 0, count 0"
-}
+laptops="ann bob"
+. "$(dirname "$0")/rounds.sh"
 
 play_rounds 0 "" "ann: add length wall 1;ann: remove wall"
 play_rounds 100000 "" "ann: add length wall 2;ann: correct @ann.& 1"
@@ -24,7 +14,8 @@ play_rounds 100000 "ann: add length wall 1" "ann: correct wall &"
 play_rounds 0 "" "ann: add length wall 1;settle;bob: correct wall 2;ann: remove @ann.&"
 play_rounds 0 "" "ann: add length wall 1;ann: remove wall;ann: add length wall 2;settle;bob: remove wall;settle"
 play_rounds 100000 "bob: offline;bob: add length wall 1" \
-  "ann: add length wall 1;ann: remove @ann.&;bob: correct wall 1;bob: correct wall 2;bob: correct wall &"
+  "ann: add length wall 1;ann: remove @ann.&;bob: correct wall 1;bob: correct wall 2;bob: correct wall &" \
+  "bob: online"
 
 # Each item is removed, is listed again when a late correction arrives, and is then dismissed.
 play_rounds 0 "" \
