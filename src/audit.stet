@@ -32,22 +32,20 @@ pub fn Audit.new() -> Audit { Audit { items: Map(), ties: Map() } }
 // Makes an edit, and notes it. The laptop only says which of the entered measurements, removals and
 // ties it was showing. The audit works out what the edit reaches, and numbers each new measurement.
 pub fn Audit.enter(edit self, edit network: Network, id: NodeId, change: Edit) -> Item {
+  // What the edit replaces has to be read before it's made.
   takeoff = network.cluster.nodes[id].saved.takeoff
-  parts: List<Item> = match change {
-    :correct(item, _) => @parts(takeoff, item)
-    :remove(item) => [item]
-    else => []
-  }
-
-  showing = parts.map(part => (part, shown(takeoff, part)))
+  parts = if change is :correct(item, _) { @parts(takeoff, item) } else { [] }
+  corrected = parts.map(part => (part, shown(takeoff, part)))
+  removed = if change is :remove(item) { shown(takeoff, item) } else { [] }
   undone = if change is :separate(item) { @ties_shown(takeoff, item) } else { [] }
+
   item = network.enter(id, change)
   match change {
     :add(_, _, quantity) => @expected(item).measure(id, quantity, [])
-    :correct(_, quantity) => for (part, seen) in showing {
-      @expected(part).measure(id, quantity, seen)
+    :correct(_, quantity) => for (part, showing) in corrected {
+      @expected(part).measure(id, quantity, showing)
     }
-    :remove(_) => for (part, seen) in showing { @expected(part).remove(seen) }
+    :remove(_) => @expected(item).remove(removed)
     :combine(first, second) => {
       number = network.cluster.nodes[id].saved.latest_change
       tie = Tie { author: id, number, first, second }
@@ -89,7 +87,7 @@ fn shown(takeoff: Takeoff, item: Item) -> List<Measurement> {
 
 // The items that a correction reaches, on a laptop that has this copy.
 fn Audit.parts(self, takeoff: Takeoff, item: Item) -> List<Item> {
-  @group(item, takeoff.ties.statuses).filter(member => takeoff.counted(member) is not none)
+  @group(item, takeoff.ties.statuses).filter(member => takeoff.is_present(member))
 }
 
 fn Audit.ties_shown(self, takeoff: Takeoff, item: Item) -> List<Tie> {

@@ -14,6 +14,8 @@ pub type Subject = item(Item) | tie(Tie)
 // This is much quicker to hash and to copy than a subject, which has names in it.
 type SubjectId = (NodeId, Int)
 
+// An author's item and tie can have the same number, since items are counted by themselves and a
+// tie takes its change's number. Both start at 1, so negating a tie's keeps their ids apart.
 fn Subject.id(self) -> SubjectId {
   match self {
     :item(item) => (item.author, item.number)

@@ -51,7 +51,9 @@ pub type Cluster {
   claim every method {
     @nodes.size == old @nodes.size and every id, before in old @nodes {
       @nodes[id].saved.takeoff.includes(before.saved.takeoff) and every item: Item {
-        if before.saved.takeoff.has_removed(item) { @nodes[id].saved.takeoff.counted(item) is none }
+        if before.saved.takeoff.has_removed(item) {
+          @nodes[id].saved.takeoff.own_quantity(item) is none
+        }
       }
     }
   }
@@ -130,7 +132,7 @@ pub proof fn counted_measurement_stands(cluster: Cluster, id: NodeId, item: Item
   require id < cluster.nodes.size
 
   spec takeoff = cluster.nodes[id].saved.takeoff
-  claim if takeoff.counted(item) is some(quantity) {
+  claim if takeoff.own_quantity(item) is some(quantity) {
     any author, _ in takeoff.entries[item].readings {
       takeoff.entries[item].stands(author, quantity)
     }
@@ -142,7 +144,7 @@ pub proof fn agreement_is_exact(cluster: Cluster, takeoff: Takeoff) {
   require cluster.nodes.any(node => identical(node.saved.takeoff, takeoff))
   require every node in cluster.nodes { node.saved.takeoff.agrees_with(takeoff) }
   claim every item: Item {
-    (takeoff.counted(item) is not none)
+    (takeoff.own_quantity(item) is not none)
       == (was_added(cluster.history.items, item) and not was_removed(cluster.history.items, item))
   }
 
@@ -209,7 +211,7 @@ pub fn Cluster.enter(edit self, id: NodeId, change: Edit) -> Item {
 
   // An addition is a new item with an id that no laptop has, and it counts as it was entered.
   claim if succeeds and change is :add(_, _, quantity) {
-    @nodes[id].saved.takeoff.counted(result) == quantity and every node in old @nodes {
+    @nodes[id].saved.takeoff.own_quantity(result) == quantity and every node in old @nodes {
       every item, _ in node.saved.takeoff.entries { not item.has_id_of(result) }
     }
   }

@@ -122,11 +122,11 @@ fn Model.check(self, node: Node) {
     expect entry.standing() == standing.sorted()
 
     if @is_removed(item, known) {
-      expect entry.counted() is none
+      expect entry.own_quantity() is none
       continue
     }
 
-    expect entry.counted() is some(quantity) and @winner(unseen) == quantity
+    expect entry.own_quantity() is some(quantity) and @winner(unseen) == quantity
     parts = @parts(item, known)
     expect takeoff.parts(item) == parts
     if item == parts[0] {

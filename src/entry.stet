@@ -74,9 +74,10 @@ pub spec fn Entry.includes(self, other: Entry) -> Bool {
     and every author, reading in other.readings { @has_reached(author, reading) }
 }
 
-// The reading that counts toward the totals, or none if the item was removed. Of simultaneous
-// corrections, it's the one with the most revisions behind it, and then the larger quantity.
-pub fn Entry.counted(self) -> Quantity? {
+// The item's quantity by itself, or none if it was removed. Of simultaneous corrections, it's the
+// one with the most revisions behind it, and then the larger. If the item is combined, the totals
+// may have another part's quantity in its place.
+pub fn Entry.own_quantity(self) -> Quantity? {
   claim (result is none) == @is_removed
   claim if result is some(quantity) {
     any _, chosen in @readings {
@@ -147,7 +148,7 @@ pub spec fn Entry.is_removal_of(self, earlier: Entry) -> Bool {
 pub fn Entry.correct(edit self, author: NodeId, quantity: Quantity) {
   require not @is_removed
   claim @includes(old self)
-  claim @is_correction_of(old self, author, quantity) and @counted() == quantity
+  claim @is_correction_of(old self, author, quantity) and @own_quantity() == quantity
 
   revision = @latest().revision + 1
   replace_all(edit @readings)

@@ -19,14 +19,14 @@ fn removed(take entry: Entry) -> Entry {
 test "a correction replaces the measurement that it has seen, even a larger one" {
   first = Entry(ann, 10)
   entry = merged(first, corrected(first, bob, 7.5))
-  expect entry.counted() == 7.5
+  expect entry.own_quantity() == 7.5
   expect entry.standing() == [(bob, 7.5)]
 }
 
 test "of two simultaneous corrections the larger counts, and both stand" {
   first = Entry(ann, 10)
   entry = merged(corrected(first, ann, 12), corrected(first, bob, 11))
-  expect entry.counted() == 12
+  expect entry.own_quantity() == 12
   expect entry.standing() == [(ann, 12), (bob, 11)]
   expect corrected(entry, bob, 11).standing() == [(bob, 11)]
 }
@@ -34,14 +34,14 @@ test "of two simultaneous corrections the larger counts, and both stand" {
 test "the estimator who revised an item more often wins" {
   first = Entry(ann, 10)
   entry = merged(corrected(first, ann, 12), corrected(corrected(first, bob, 9), bob, 8))
-  expect entry.counted() == 8
+  expect entry.own_quantity() == 8
   expect entry.standing() == [(ann, 12), (bob, 8)]
 }
 
 test "a removal wins over a correction that it hadn't seen, which is kept" {
   first = Entry(ann, 10)
   entry = merged(removed(first), corrected(first, bob, 11))
-  expect entry.counted() is none
+  expect entry.own_quantity() is none
   expect entry.standing() == [(bob, 11)]
   expect removed(entry).standing() == []
 }

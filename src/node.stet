@@ -186,7 +186,7 @@ pub fn Node.add(edit self, name: Str, kind: Kind, quantity: Quantity) -> Item {
 
   claim if succeeds { result.name == name and result.kind == kind }
   claim if succeeds and not (old @saved.takeoff.entries).has(result) {
-    @saved.takeoff.counted(result) == quantity
+    @saved.takeoff.own_quantity(result) == quantity
       and @saved.takeoff.entries[result].is_addition(@id, quantity)
   }
 
@@ -208,7 +208,7 @@ pub fn Node.correct(edit self, item: Item, quantity: Quantity) {
 
   claim if succeeds {
     every part: Item {
-      if (old @saved.takeoff).is_part(part, item) { @saved.takeoff.counted(part) == quantity }
+      if (old @saved.takeoff).is_part(part, item) { @saved.takeoff.own_quantity(part) == quantity }
     }
   }
 
@@ -226,7 +226,7 @@ pub fn Node.correct(edit self, item: Item, quantity: Quantity) {
       invariant every done in parts[..at] {
         @saved.takeoff.entries.get(done) is some(entry)
           and entry.is_correction_of((old @saved.takeoff.entries)[done], @id, quantity)
-          and @saved.takeoff.counted(done) == quantity
+          and @saved.takeoff.own_quantity(done) == quantity
       }
 
       @correct_part(part, quantity)
@@ -238,7 +238,7 @@ pub fn Node.correct(edit self, item: Item, quantity: Quantity) {
 
 fn Node.correct_part(edit self, part: Item, quantity: Quantity) {
   claim @is_edit_of(old self) and @saved.takeoff.differs_only_at(old @saved.takeoff, part)
-  claim @saved.takeoff.counted(part) == quantity
+  claim @saved.takeoff.own_quantity(part) == quantity
   claim @saved.takeoff.entries[part].is_correction_of(
     (old @saved.takeoff.entries)[part],
     @id,
@@ -326,7 +326,7 @@ pub fn Node.range_for(self, peer: NodeId) -> Range? {
   claim if result is some(range) {
     range.through == @saved.latest_change
       and @saved.is_covered_by(range.changes, range.after, range.through)
-      and range.changes.is_part_of(@saved.takeoff)
+      and range.changes.is_excerpt_of(@saved.takeoff)
   }
 
   // It's compact: it repeats nothing that was acknowledged, and skips only what has left the log.
@@ -345,7 +345,7 @@ pub fn Node.range_for(self, peer: NodeId) -> Range? {
   var changes = Takeoff()
   for done, at in firsts {
     invariant every first in firsts[..done] { carries(changes, @memory.log.subjects[first]) }
-    invariant changes.is_part_of(@saved.takeoff)
+    invariant changes.is_excerpt_of(@saved.takeoff)
     invariant @saved.has_changed_all(changes, after)
 
     _ = match @memory.log.subjects[at] {
@@ -381,12 +381,13 @@ pub fn Node.receive(edit self, sender: NodeId, message: Message) -> Message? {
   // Nothing is forgotten, and no removed item comes back.
   claim @saved.follows(old @saved)
   claim every item: Item {
-    if (old @saved.takeoff).has_removed(item) { @saved.takeoff.counted(item) is none }
+    if (old @saved.takeoff).has_removed(item) { @saved.takeoff.own_quantity(item) is none }
   }
 
   // An item that counts goes on counting, unless the message says that it was removed.
   claim every item: Item {
-    if (old @saved.takeoff).counted(item) is not none and @saved.takeoff.counted(item) is none {
+    if (old @saved.takeoff).own_quantity(item) is not none
+        and @saved.takeoff.own_quantity(item) is none {
       message.contents() is some(sent) and sent.has_removed(item)
     }
   }

@@ -29,8 +29,8 @@ test "each edit gets the next number" {
   node.correct(wall, 12.5)
   node.remove(doors)
   expect node.saved.latest_change == 4
-  expect node.saved.takeoff.counted(wall) == 12.5
-  expect node.saved.takeoff.counted(doors) is none
+  expect node.saved.takeoff.own_quantity(wall) == 12.5
+  expect node.saved.takeoff.own_quantity(doors) is none
 }
 
 test "an item that's added again after its removal is a new item" {
@@ -38,7 +38,8 @@ test "an item that's added again after its removal is a new item" {
   first = node.add("wall", :length, 10)
   node.remove(first)
   second = node.add("wall", :length, 11)
-  expect node.saved.takeoff.counted(first) is none and node.saved.takeoff.counted(second) == 11
+  expect node.saved.takeoff.own_quantity(first) is none
+    and node.saved.takeoff.own_quantity(second) == 11
 }
 
 test "a refused edit changes nothing" {
@@ -67,7 +68,7 @@ test "a range covers what isn't acknowledged, and has each item once" {
   a.correct(wall, 12)
   range = range_to(a, bob)
   expect (range.after, range.through) == (1, 4)
-  expect range.changes.entries.keys() == [wall] and range.changes.counted(wall) == 12
+  expect range.changes.entries.keys() == [wall] and range.changes.own_quantity(wall) == 12
   expect range_to(a, cy).after == 0
 }
 
@@ -131,7 +132,8 @@ test "a repair keeps my unsent measurements, and my deletions" {
 
   full_copy = a.receive(bob, :repair_request) else panic("a request gets a reply")
   expect b.receive(ann, full_copy) == :acknowledgment(3)
-  expect [wall, slab, doors, beam].map(item => b.saved.takeoff.counted(item)) == [9, none, 4, 6]
+  expect [wall, slab, doors, beam].map(item => b.saved.takeoff.own_quantity(item))
+    == [9, none, 4, 6]
 
   sync(edit b, edit a)
   expect a.saved.takeoff == b.saved.takeoff
@@ -142,7 +144,7 @@ test "a change is passed on by a peer, and stops once everyone has it" {
   wall = a.add("wall", :length, 10)
   sync(edit a, edit b)
   sync(edit b, edit c)
-  expect c.saved.takeoff.counted(wall) == 10
+  expect c.saved.takeoff.own_quantity(wall) == 10
 
   sync(edit c, edit a)
   expect a.saved.latest_change == 1 and a.range_for(bob) is none
@@ -177,7 +179,7 @@ test "after a restart, only a peer that missed something needs a full copy" {
   expect b.receive(ann, :range(range_to(a, bob))) == :acknowledgment(1)
   expect c.receive(ann, :range(range_to(a, cy))) == :repair_request
   sync(edit a, edit c)
-  expect c.saved.takeoff.counted(wall) == 10
+  expect c.saved.takeoff.own_quantity(wall) == 10
 }
 
 test "a restart doesn't reuse a number" {
@@ -286,7 +288,7 @@ test "a combined item can't be removed, but its last part can" {
   a.remove(wall)
   a.remove(twin)
   sync(edit b, edit a)
-  expect [wall, twin, third].map(item => a.saved.takeoff.counted(item)) == [none, none, 12]
+  expect [wall, twin, third].map(item => a.saved.takeoff.own_quantity(item)) == [none, none, 12]
   expect a.separate(third) fails :not_combined
 
   a.remove(third)
@@ -307,5 +309,5 @@ test "what's set aside on a removed part is dismissed by itself" {
   a.remove(wall)
   expect a.saved.takeoff.entries[twin].standing() == [(ann, 13)]
   b.remove(twin)
-  expect b.saved.takeoff.entries[twin].standing() == [] and b.saved.takeoff.counted(wall) == 13
+  expect b.saved.takeoff.entries[twin].standing() == [] and b.saved.takeoff.own_quantity(wall) == 13
 }

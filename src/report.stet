@@ -83,7 +83,7 @@ fn listing(names: [Text], takeoff: Takeoff) -> Text {
   var lines = List<List<Text>>()
   for row in take listed {
     first = row.items[0]
-    counted = takeoff.counted(takeoff.counting_part(row.items))
+    counted = takeoff.own_quantity(takeoff.counting_part(row.items))
     amount = counted.map(it => quantity(it)) else "removed"
     var cells: List<Text> = [item_id(names, first), first.kind.name, first.name, amount]
     var remarks = List<Text>()

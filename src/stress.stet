@@ -45,7 +45,7 @@ pub fn run(edit network: Network, workload: Workload, seed: Int, watch: fn(Event
 
 fn choose_edit(edit rng: random.Rng, network: Network, id: NodeId, added: [Item]) -> Edit {
   takeoff = network.cluster.nodes[id].saved.takeoff
-  editable = added.last_items(items_in_play).filter(item => takeoff.counted(item) is not none)
+  editable = added.last_items(items_in_play).filter(item => takeoff.is_present(item))
   if happens(edit rng, 70) and rng.choice(editable) is some(item) {
     return choose_edit_of(edit rng, takeoff, item, editable)
   }

@@ -40,13 +40,13 @@ pub spec fn Takeoff.agrees_with(self, other: Takeoff) -> Bool {
   (every kind: Kind { @exact_total(kind) == other.exact_total(kind) })
     and (every tie: Tie { @ties.statuses.get(tie) == other.ties.statuses.get(tie) })
     and every item: Item {
-      @counted(item) == other.counted(item)
+      @own_quantity(item) == other.own_quantity(item)
         and every author: NodeId { @reading(item, author) == other.reading(item, author) }
     }
 }
 
 // Whether each item and tie here is just as the larger copy has it.
-pub spec fn Takeoff.is_part_of(self, whole: Takeoff) -> Bool {
+pub spec fn Takeoff.is_excerpt_of(self, whole: Takeoff) -> Bool {
   (every item, entry in @entries { identical(whole.entries.get(item), some(entry)) })
     and every tie, status in @ties.statuses { whole.ties.statuses.get(tie) == status }
 }
@@ -122,7 +122,7 @@ pub spec fn Takeoff.can_correct(self, item: Item, quantity: Quantity) -> Bool {
 pub spec fn Takeoff.can_remove(self, item: Item) -> Bool {
   @entries.get(item) is some(entry)
     and (not entry.is_removed or any _, reading in entry.readings { not reading.is_replaced })
-    and not @can_separate(item)
+    and not @is_one_of_several_parts(item)
 }
 
 pub spec fn Takeoff.can_combine(self, first: Item, second: Item) -> Bool {
@@ -132,7 +132,9 @@ pub spec fn Takeoff.can_combine(self, first: Item, second: Item) -> Bool {
     and not @ties.connects(first, second)
 }
 
-pub spec fn Takeoff.can_separate(self, item: Item) -> Bool {
+pub spec fn Takeoff.can_separate(self, item: Item) -> Bool { @is_one_of_several_parts(item) }
+
+pub spec fn Takeoff.is_one_of_several_parts(self, item: Item) -> Bool {
   @is_present(item) and any other, _ in @entries { other != item and @is_part(other, item) }
 }
 
@@ -172,8 +174,10 @@ pub spec fn Takeoff.reading(self, item: Item, author: NodeId) -> Reading? {
   entry.readings.get(author)
 }
 
-// The quantity that counts for the item by itself, or none if it's unknown or removed.
-pub fn Takeoff.counted(self, item: Item) -> Quantity? { (try @entries.get(item)).counted() }
+// The item's quantity by itself, or none if it's unknown or removed.
+pub fn Takeoff.own_quantity(self, item: Item) -> Quantity? {
+  (try @entries.get(item)).own_quantity()
+}
 
 // Whether this copy has the item, and hasn't heard that it was removed.
 pub fn Takeoff.is_present(self, item: Item) -> Bool {
@@ -193,9 +197,8 @@ pub fn Takeoff.parts(self, item: Item) -> List<Item> {
   @ties.group(item).keys().filter(member => @is_present(member)).sorted_by(part => part.place())
 }
 
-// Whether the item is one of several parts.
 pub fn Takeoff.is_combined(self, item: Item) -> Bool {
-  claim result == @can_separate(item)
+  claim result == @is_one_of_several_parts(item)
 
   if not @ties.is_tied(item) or not @is_present(item) { return false }
   parts = @parts(item)
@@ -287,7 +290,7 @@ fn Takeoff.outranked_parts(self) -> Set<Item> {
 pub spec fn Takeoff.exact_total(self, kind: Kind) -> Int {
   @entries.entry_list().sum(it => {
     if it.key.kind == kind and not @is_outranked(it.key) {
-      it.value.counted()?.units else 0
+      it.value.own_quantity()?.units else 0
     } else {
       0
     }
@@ -302,7 +305,7 @@ pub fn Takeoff.total(self, kind: Kind) -> i128 {
   outranked = @outranked_parts()
   var total: i128 = 0
   for item, entry in @entries {
-    if item.kind == kind and not outranked.has(item) and entry.counted() is some(quantity) {
+    if item.kind == kind and not outranked.has(item) and entry.own_quantity() is some(quantity) {
       total += quantity.units
     }
   }
@@ -325,7 +328,7 @@ pub proof fn one_part_counts(takeoff: Takeoff, item: Item, best: Item) {
   }
 
   claim any _, chosen in takeoff.entries[best].readings {
-    takeoff.counted(best) == chosen.quantity and every part, entry in takeoff.entries {
+    takeoff.own_quantity(best) == chosen.quantity and every part, entry in takeoff.entries {
       if takeoff.is_part(part, item) {
         every _, other in entry.readings {
           other.revision < chosen.revision
@@ -354,7 +357,7 @@ pub fn Takeoff.merge(edit self, item: Item, entry: Entry) -> Bool {
   }
 
   claim if not (old @entries).has(item) or entry.includes((old @entries)[item]) {
-    @counted(item) == entry.counted()
+    @own_quantity(item) == entry.own_quantity()
       and every author: NodeId { @reading(item, author) == entry.readings.get(author) }
   }
 

@@ -16,7 +16,7 @@ test "an old copy doesn't bring back a removed item" {
   removed.remove()
   expect takeoff.merge(wall, removed)
   expect not takeoff.merge(wall, Entry(0, 12.5))
-  expect takeoff.counted(wall) is none and takeoff.total(:length) == 0
+  expect takeoff.own_quantity(wall) is none and takeoff.total(:length) == 0
 }
 
 test "a total can be larger than any quantity" {

@@ -73,7 +73,7 @@ proof fn mutual_inclusion_is_agreement(a: Takeoff, b: Takeoff) {
   require a.includes(b), b.includes(a)
   claim a.agrees_with(b)
 
-  prove every item: Item { a.counted(item) == b.counted(item) }
+  prove every item: Item { a.own_quantity(item) == b.own_quantity(item) }
   prove every tie: Tie { a.ties.statuses.get(tie) == b.ties.statuses.get(tie) }
 
   groups_agree(a.ties, b.ties)
@@ -91,7 +91,7 @@ proof fn mutual_inclusion_is_agreement(a: Takeoff, b: Takeoff) {
 proof fn totals_agree(a: Takeoff, b: Takeoff, kind: Kind) {
   require every item: Item {
     a.entries.has(item) == b.entries.has(item)
-      and a.counted(item) == b.counted(item)
+      and a.own_quantity(item) == b.own_quantity(item)
       and a.is_outranked(item) == b.is_outranked(item)
   }
 
@@ -119,7 +119,7 @@ proof fn distinct_items_come_once(items: [Item], item: Item) {
 
 spec fn share(takeoff: Takeoff, item: Item, kind: Kind) -> Int {
   if item.kind == kind and not takeoff.is_outranked(item) {
-    takeoff.counted(item)?.units else 0
+    takeoff.own_quantity(item)?.units else 0
   } else {
     0
   }
