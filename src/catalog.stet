@@ -1,5 +1,6 @@
 // Finds the items that a name or an id means on one laptop, without going through them all.
 import ./entry { NodeId }
+import ./likeness { name_likeness }
 import ./report
 import ./takeoff { Item, Takeoff }
 
@@ -45,7 +46,7 @@ pub fn Catalog.read_new_names(edit self, takeoff: Takeoff) {
   for at in @names_read..takeoff.entries.size {
     item = takeoff.entries.key_at(at)
     edit namesakes = @by_name.get_or_insert_by(item.name, () => {
-      likeness = report.name_likeness(item.name)
+      likeness = name_likeness(item.name)
       Namesakes { likeness_at: @by_likeness.position_or_insert(likeness, Lookalikes {}) }
     })
 
@@ -66,7 +67,7 @@ pub fn Catalog.read_new_names(edit self, takeoff: Takeoff) {
 // list, so the next lookup has to look at it again.
 pub fn Catalog.notice(edit self, sent: Takeoff) {
   for item, entry in sent.entries {
-    if not report.is_listed(entry) { continue }  // It has no measurement to set aside.
+    if not entry.is_listed() { continue }  // It has no measurement to set aside.
     if @unlisted.swap_remove(item) is some(at) { @lookalikes(item.name).listed.push(at) }
   }
 }
@@ -102,7 +103,7 @@ pub fn Catalog.mine_like(edit self, takeoff: Takeoff, name: Str) -> List<Item> {
 pub fn Catalog.listed_like(edit self, takeoff: Takeoff, name: Str) -> List<Item> {
   edit listed = @by_likeness.value_at(@by_name[name].likeness_at).listed
   listed.retain(at => {
-    is_listed = report.is_listed(takeoff.entries.value_at(at))
+    is_listed = takeoff.entries.value_at(at).is_listed()
     if not is_listed { @unlisted[takeoff.entries.key_at(at)] = at }
     is_listed
   })

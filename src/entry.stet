@@ -121,6 +121,9 @@ pub fn Entry.standing(self) -> List<(NodeId, Quantity)> {
     .sorted_by(((author, _)) => author)
 }
 
+// Whether `show` lists the item. A removed one is only listed while something is set aside on it.
+pub fn Entry.is_listed(self) -> Bool { not @is_removed or not @standing().is_empty() }
+
 // Whether this is the earlier entry with every measurement replaced, and the author's new one.
 pub spec fn Entry.is_correction_of(
   self,

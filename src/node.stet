@@ -259,7 +259,7 @@ pub fn Node.remove(edit self, item: Item) {
   claim if succeeds { @saved.takeoff.is_removal_of(old @saved.takeoff, item) }
 
   var entry = copy (@saved.takeoff.entries.get(item) else fail Refusal.unknown_item)
-  if entry.is_removed and entry.standing().is_empty() { fail Refusal.removed_item }
+  if not entry.is_listed() { fail Refusal.removed_item }
   if @saved.takeoff.is_combined(item) { fail Refusal.combined_item }
   entry.remove()
   @record(item, entry)

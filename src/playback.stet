@@ -64,7 +64,7 @@ fn Player.act(edit self, id: NodeId, action: Action) {
     :add(name, kind, quantity) => _ = @network.enter(id, :add(name, kind, quantity))
     :correct(word, quantity) =>
       _ = @network.enter(id, :correct(@find(id, word, :mine_first), quantity))
-    // A removal is for good, so it never chooses between namesakes (rule 7 in NOTES.md).
+    // A removal is for good, so it never chooses between lookalikes (rule 7 in NOTES.md).
     :remove(word) => @remove(id, @find(id, word, :listed))
     :combine(first_word, second_word) => {
       // One name twice can't be meant as my item twice.
@@ -113,7 +113,7 @@ fn Player.find(edit self, id: NodeId, word: Str, among: Among) -> Item {
   var alike = catalog.listed_like(takeoff, word)
   if among != :listed { alike.retain(item => takeoff.is_present(item)) }
   if not alike.any(item => item.name == word) { fail Refusal.removed_item }
-  ids = id_list(@names, row_heads(takeoff, alike))
+  ids = id_list(@names, takeoff.rows_of(alike).map(row => copy row[0]))
   fail Problem { message: "several items are called {word}, so use one of their ids: {ids}" }
 }
 
@@ -168,18 +168,5 @@ fn are_within(takeoff: Takeoff, others: [Item], item: Item) -> Bool {
 
   if others.all(other => other == item) { return true }  // This saves going through its parts.
   proof connects_to_itself(takeoff.ties, item)
-  Set.of(takeoff.whole(item)).has_all(Set.of(others))
-}
-
-// The items whose ids head the rows that the candidates are in, in the report's order.
-fn row_heads(takeoff: Takeoff, candidates: [Item]) -> List<Item> {
-  var heads = List<Item>(), seen = Set<Item>()
-  for item in candidates {
-    if seen.has(item) { continue }
-    row = takeoff.whole(item)
-    seen.extend(row)
-    heads.push(row[0])
-  }
-
-  heads.sorted_by(item => item.place())
+  Set.of(takeoff.row_of(item)).has_all(Set.of(others))
 }

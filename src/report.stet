@@ -1,8 +1,9 @@
 // Words for what the laptops hold and send. In each function, `names` has the name of every laptop.
 import unicode
-import ./entry { Entry, Quantity }
+import ./entry { Quantity }
+import ./likeness { name_likeness }
 import ./network { Event, Network }
-import ./takeoff { Item, Kind, Takeoff }
+import ./takeoff { Item, Kind, Row, Takeoff }
 
 // An id that's the same on every laptop, such as @ann.2 for the second item that ann added.
 pub fn item_id(names: [Text], item: Item) -> Text { "@{names[item.author]}.{item.number}" }
@@ -45,69 +46,45 @@ pub fn totals(takeoff: Takeoff) -> Text {
   "totals: " + Kind.all.map(kind => "{kind.name} {thousandths(takeoff.total(kind))}").join(", ")
 }
 
-// A removed item is only listed while something is set aside on it.
-pub fn is_listed(entry: Entry) -> Bool { not entry.is_removed or not entry.standing().is_empty() }
+// What two rows share if they're marked as having the same name.
+type Likeness = (Text, Kind)
 
-// The parts of a counted item, in the report's order, or one removed item. Only a counted item has
-// likenesses, and it has each just once.
-data Row { items: List<Item>, likenesses: List<(Text, Kind)> }
-
-fn rows(takeoff: Takeoff) -> List<Row> {
-  var found = List<Row>(), later_parts = Set<Item>()
-  for item in takeoff.entries.keys().sorted_by(item => item.place()) {
-    entry = takeoff.entries[item]
-    if not is_listed(entry) or later_parts.has(item) { continue }
-    if entry.is_removed {
-      found.push(Row { items: [item], likenesses: [] })
-      continue
-    }
-
-    parts = takeoff.parts(item)
-    later_parts.extend(parts[1..])
-    var likenesses = parts.map(part => likeness(part))
-    likenesses.sort_by(((name, _)) => name[..])
-    likenesses.dedup()
-    found.push(Row { items: parts, likenesses })
-  }
-
+// Only a counted item has likenesses, and it has each just once.
+fn likenesses(takeoff: Takeoff, row: Row) -> List<Likeness> {
+  if not takeoff.is_present(row[0]) { return [] }
+  var found = row.map(part => (name_likeness(part.name), part.kind))
+  found.sort_by(((name, _)) => name[..])
+  found.dedup()
   found
 }
 
 fn listing(names: [Text], takeoff: Takeoff) -> Text {
-  listed = rows(takeoff)
-  var namesakes = Map<(Text, Kind), Int>()
-  for row in listed {
-    for key in row.likenesses { namesakes.increment(key) }
+  var rows = List<(Row, List<Likeness>)>(), row_counts = Map<Likeness, Int>()
+  for row in take takeoff.rows() {
+    keys = likenesses(takeoff, row)
+    for key in keys { row_counts.increment(key) }
+    rows.push((row, keys))
   }
 
   var lines = List<List<Text>>()
-  for row in take listed {
-    first = row.items[0]
-    counted = takeoff.own_quantity(takeoff.counting_part(row.items))
+  for (row, keys) in take rows {
+    first = row[0]
+    counted = takeoff.own_quantity(takeoff.counting_part(row))
     amount = counted.map(it => quantity(it)) else "removed"
     var cells: List<Text> = [item_id(names, first), first.kind.name, first.name, amount]
     var remarks = List<Text>()
-    if disagreement(names, takeoff, row.items, counted) is some(remark) { remarks.push(remark) }
-    if row.items.size > 1 {
-      others = row.items[1..].map(part => "{item_id(names, part)} {part.name}")
+    if disagreement(names, takeoff, row, counted) is some(remark) { remarks.push(remark) }
+    if row.size > 1 {
+      others = row[1..].map(part => "{item_id(names, part)} {part.name}")
       remarks.push("combined with {others.join(", ")}")
     }
 
-    if row.likenesses.any(key => namesakes[key] > 1) { remarks.push("same name as another item") }
+    if keys.any(key => row_counts[key] > 1) { remarks.push("same name as another item") }
     if not remarks.is_empty() { cells.push(remarks.join("; ")) }
     lines.push(cells)
   }
 
   unicode.format_table(lines, [:left, :left, :left, :right])
-}
-
-// What two items share if an estimator could take them for the same thing, however each was typed.
-fn likeness(item: Item) -> (Text, Kind) { (name_likeness(item.name), item.kind) }
-
-// What two names share if they're alike.
-pub fn name_likeness(name: Str) -> Text {
-  if name.is_ascii() { return unicode.name_key(name) }  // No ASCII character is ignorable.
-  unicode.name_key(unicode.split_where(name, c => unicode.is_default_ignorable(c)).join(""))
 }
 
 // Lists the measurements that an estimator should look at, since not all of them count.

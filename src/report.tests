@@ -74,7 +74,7 @@ test "a combined item has one row, whose conflict is in order and has no repeats
   ]
 }
 
-test "any part's name makes a namesake of a counted item outside it" {
+test "any part's name makes a lookalike of a counted item outside it" {
   var network = Network(1, 100, no_faults, 1)
   [north, wall, _, gone] = ["north", "wall", "WALL", "north"].map(
     name => network.enter(0, :add(name, :length, 5))
@@ -116,8 +116,8 @@ test "the trace of a repair" {
     """
 }
 
-// How many rows are pointed out as namesakes, once two laptops have each added one item.
-fn namesake_count(first: Str, second: Str) -> Int {
+// How many rows are pointed out as lookalikes, once two laptops have each added one item.
+fn lookalike_count(first: Str, second: Str) -> Int {
   var network = Network(2, 100, no_faults, 1)
   _ = network.enter(0, :add(first, :area, 80))
   _ = network.enter(1, :add(second, :area, 80))
@@ -126,8 +126,8 @@ fn namesake_count(first: Str, second: Str) -> Int {
 }
 
 test "a name that two estimators typed differently is pointed out too" {
-  expect namesake_count("fa\u{e7}ade", "fac\u{327}ade") == 2
-  expect namesake_count("north-wall", each("North-Wall", "north-wall\u{a0}")) == 2
+  expect lookalike_count("fa\u{e7}ade", "fac\u{327}ade") == 2
+  expect lookalike_count("north-wall", each("North-Wall", "north-wall\u{a0}")) == 2
 }
 
 // The same name can be written in all of these ways.
@@ -157,13 +157,13 @@ fn Spelling.of_name(self, name: Name) -> Text {
   text
 }
 
-test "two items are namesakes exactly when they have one name, however it's written" (
+test "two items are lookalikes exactly when they have one name, however it's written" (
   name: Name,
   first: Spelling,
   second: Spelling,
 ) {
   for other in Name.all {
-    expect namesake_count(first.of_name(name), second.of_name(other))
+    expect lookalike_count(first.of_name(name), second.of_name(other))
       == if other == name { 2 } else { 0 }
   }
 }

@@ -18,6 +18,10 @@ pub spec fn Item.has_id_of(self, other: Item) -> Bool {
 // Where the item comes in the report's order.
 pub fn Item.place(self) -> (NodeId, Int) { (@author, @number) }
 
+// What `show` lists as one item: all the parts of a counted one, or a removed one by itself. The
+// row goes by the id and the name of the first.
+pub type Row = List<Item>
+
 // A removed item keeps its entry for good, so that no old copy can bring it back.
 pub type Takeoff { pub readonly entries: Map<Item, Entry>, pub readonly ties: Ties }
 
@@ -208,15 +212,33 @@ pub fn Takeoff.is_combined(self, item: Item) -> Bool {
   true
 }
 
-// What's listed as one with the item: all of its parts, or a removed item by itself.
-pub fn Takeoff.whole(self, item: Item) -> List<Item> {
+pub fn Takeoff.row_of(self, item: Item) -> Row {
   claim every other: Item {
     result.has(other) == if @is_present(item) { @is_part(other, item) } else { other == item }
   }
 
   claim result.all_distinct(other => other)
 
-  if @is_present(item) { @parts(item) } else { [item] }
+  if @ties.is_tied(item) and @is_present(item) { @parts(item) } else { [item] }
+}
+
+// The rows that these distinct items are in, in the report's order.
+pub fn Takeoff.rows_of(self, items: [Item]) -> List<Row> {
+  var rows = List<Row>(), parts_seen = Set<Item>()
+  for item in items {
+    if parts_seen.has(item) { continue }
+    row = @row_of(item)
+    if row.size > 1 { parts_seen.extend(row) }
+    rows.push(row)
+  }
+
+  rows.sort_by(row => row[0].place())
+  rows
+}
+
+// All that `show` lists.
+pub fn Takeoff.rows(self) -> List<Row> {
+  @rows_of(@entries.filter_map((item, entry) => if entry.is_listed() { copy item } else { none }))
 }
 
 // The part whose measurement counts for them all.
