@@ -1,3 +1,5 @@
+// Makes random edits, and checks which item each name and id then means on each laptop. `predict`
+// is a model of the rules for that, and three more checks look for harm without going by them.
 import ./cluster { Edit }
 import ./network { Faults }
 import ./takeoff { Takeoff }
@@ -42,44 +44,49 @@ fn Word.spelling(self) -> Str {
 // Every word but one looks like "wall".
 fn are_alike(a: Str, b: Str) -> Bool { (a == "beam") == (b == "beam") }
 
-// One item of what `show` prints, with the id and the name of each of its parts.
-data Row { parts: List<(Text, Text)>, is_counted: Bool }
+// One item, as it's read back from what `show` prints.
+data ShownRow { parts: List<ShownPart>, is_counted: Bool }
+data ShownPart { id: Text, name: Text }
+
+fn ShownRow.id(self) -> Text { @parts[0].id }
 
 // The id of the first part that the laptop added with the name, or else of the first with the name.
-fn Row.id_for(self, id: NodeId, name: Str) -> Text? {
-  ids = @parts.filter(part => part.1 == name).map(part => part.0)
+fn ShownRow.id_for(self, id: NodeId, name: Str) -> Text? {
+  ids = @parts.filter(part => part.name == name).map(part => part.id)
   ids.first_where(it => it.starts_with("@{names[id]}.")) else ids.first()
 }
 
 // Whether the laptop added a part with the name.
-fn Row.is_mine(self, id: NodeId, name: Str) -> Bool {
-  @parts.any(part => part.1 == name and part.0.starts_with("@{names[id]}."))
+fn ShownRow.is_mine(self, id: NodeId, name: Str) -> Bool {
+  @parts.any(part => part.name == name and part.id.starts_with("@{names[id]}."))
 }
 
-fn Row.is_like(self, name: Str) -> Bool { @parts.any(part => are_alike(part.1, name)) }
+fn ShownRow.is_like(self, name: Str) -> Bool { @parts.any(part => are_alike(part.name, name)) }
 
 // Whether the laptop added a part with the name, or with a like one.
-fn Row.is_mine_like(self, id: NodeId, name: Str) -> Bool {
-  @parts.any(part => are_alike(part.1, name) and @is_mine(id, part.1))
+fn ShownRow.is_mine_like(self, id: NodeId, name: Str) -> Bool {
+  @parts.any(part => are_alike(part.name, name) and @is_mine(id, part.name))
 }
 
-fn Row.has_part(self, id: Str) -> Bool { @parts.any(part => part.0 == id) }
+fn ShownRow.has_part(self, id: Str) -> Bool { @parts.any(part => part.id == id) }
 
-fn Player.rows_shown(self, id: NodeId) -> List<Row> {
-  var rows = List<Row>(), is_mine = false
+// The rows that `show` prints for one laptop.
+fn Player.rows_shown(self, id: NodeId) -> List<ShownRow> {
+  var rows = List<ShownRow>(), is_in_its_listing = false
   for line in report.takeoffs(names, @network).lines() {
     words = line.words().list()
     if not line.starts_with(" ") {
-      is_mine = line.contains(names[id])
-    } else if is_mine and words[0] != "totals:" {
-      var parts: List<(Text, Text)> = [(words[0], words[2])]
+      is_in_its_listing = line.contains(names[id])
+    } else if is_in_its_listing and words[0] != "totals:" {
+      var parts: List<ShownPart> = [ShownPart { id: words[0], name: words[2] }]
       for at in 4..words.size {
         if words[at].starts_with("@") {
-          parts.push((words[at], words[at + 1].trim_suffix(",").trim_suffix(";")))
+          name = words[at + 1].trim_suffix(",").trim_suffix(";")
+          parts.push(ShownPart { id: words[at], name })
         }
       }
 
-      rows.push(Row { parts, is_counted: words[3] != "removed" })
+      rows.push(ShownRow { parts, is_counted: words[3] != "removed" })
     }
   }
 
@@ -116,10 +123,55 @@ fn Player.expect_refusal(self, id: NodeId, action: Action, message: Str) {
   expect saved_state(trial.network) == saved_state(@network)
 }
 
-type Verb = remove | correct | combine_as_first | combine_as_second | combine_twice | separate
+// What a line does with the word that's being tried. A `combine` may have another item too.
+type Verb =
+  | remove
+  | correct
+  | separate
+  | combine_twice
+  | combine_as_first(Item)
+  | combine_as_second(Item)
+
+// The line, as an estimator would write it.
+fn Verb.action(self, word: Str) -> Action {
+  match self {
+    :remove => :remove(word)
+    :correct => :correct(word, 3)
+    :separate => :separate(word)
+    :combine_twice => :combine(word, word)
+    :combine_as_first(other) => :combine(word, report.item_id(names, other))
+    :combine_as_second(other) => :combine(report.item_id(names, other), word)
+  }
+}
+
+// The edit that the line stands for, if its word means this item.
+fn Verb.change(self, item: Item) -> Edit {
+  match self {
+    :remove => :remove(item)
+    :correct => :correct(item, 3)
+    :separate => :separate(item)
+    :combine_twice => :combine(item, item)
+    :combine_as_first(other) => :combine(item, other)
+    :combine_as_second(other) => :combine(other, item)
+  }
+}
+
+// A word is combined with the last counted row, if there is one, and with itself.
+fn verbs_to_try(word: Str, rows: [ShownRow], known: [Item]) -> List<Verb> {
+  var verbs: List<Verb> = [:remove, :correct, :separate]
+  is_name = not word.starts_with("@")  // Two of the verbs only matter for a name.
+  if is_name { verbs.push(:combine_twice) }
+  if rows.last_where(row => row.is_counted) is some(last) {
+    other = with_id(known, last.id())
+    verbs.push(:combine_as_second(other))
+    if is_name { verbs.push(:combine_as_first(other)) }
+  }
+
+  verbs
+}
 
 // The rows that the estimator could mean by a name, of those that have it or a like one.
-fn rows_meant(id: NodeId, name: Str, verb: Verb, alike: [Row]) -> List<Row> {
+fn rows_meant(id: NodeId, name: Str, verb: Verb, alike: [ShownRow]) -> List<ShownRow> {
   named = alike.filter(row => row.id_for(id, name) is not none)
   mine = named.filter(row => row.is_mine(id, name))
   if named.is_empty() { return [] }
@@ -131,64 +183,48 @@ fn rows_meant(id: NodeId, name: Str, verb: Verb, alike: [Row]) -> List<Row> {
   if verb == :combine_twice { named } else { mine }
 }
 
-// Tries each edit by the word, on a copy of the player. It's combined with the last counted row,
-// and with itself.
-fn Player.check_word(self, id: NodeId, word: Str, rows: [Row]) {
+// A word either means an item, or has its line refused with a message.
+type Prediction = means(Item) | refused(Text)
+
+// The model of README.md's rules. It goes by the rows that the laptop shows, and the items that it
+// has heard of.
+fn predict(id: NodeId, word: Str, verb: Verb, rows: [ShownRow], known: [Item]) -> Prediction {
+  alike = rows.filter(row => row.is_like(word) and (verb == :remove or row.is_counted))
+  choices = if word.starts_with("@") {
+    known.map(item => report.item_id(names, item)).filter(it => it == word)
+  } else {
+    rows_meant(id, word, verb, alike).map(row => row.id_for(id, word) else row.id())
+  }
+
+  match choices {
+    [] if known.any(item => item.name == word) => :refused("that item was removed")
+    [] => :refused("this laptop doesn't have that item")
+    [only] if verb == :remove and combined_row(rows, only) is some(row) => {
+      ids = row.parts.map(part => part.id).join(", ")
+      :refused("that item is combined, so separate it first: {ids}")
+    }
+    [only] => :means(with_id(known, only))
+    else => {
+      ids = alike.map(row => row.id()).join(", ")
+      :refused("several items are called {word}, so use one of their ids: {ids}")
+    }
+  }
+}
+
+// Tries each edit by the word, on a copy of the player.
+fn Player.check_word(self, id: NodeId, word: Str, rows: [ShownRow]) {
   known = @network.cluster.nodes[id].saved.takeoff.entries.keys()
-  partner = rows.last_where(row => row.is_counted).map(row => row.parts[0].0)
-  for verb in Verb.all {
-    is_id = word.starts_with("@")
-    action: Action = match verb {
-      :remove => :remove(word)
-      :correct => :correct(word, 3)
-      :combine_as_first | :combine_twice if is_id => continue  // These only matter for a name.
-      :combine_as_first => :combine(word, partner else continue)
-      :combine_as_second => :combine(partner else continue, word)
-      :combine_twice => :combine(word, word)
-      :separate => :separate(word)
-    }
-
-    alike = rows.filter(row => row.is_like(word) and (verb == :remove or row.is_counted))
-    choices = if is_id {
-      known.map(item => report.item_id(names, item)).filter(it => it == word)
-    } else {
-      rows_meant(id, word, verb, alike).map(row => row.id_for(id, word) else row.parts[0].0)
-    }
-
-    match choices {
-      [] if known.any(item => item.name == word) =>
-        @expect_refusal(id, action, "that item was removed")
-      [] => @expect_refusal(id, action, "this laptop doesn't have that item")
-      [only] if verb == :remove and combined_row(rows, only) is some(row) => {
-        ids = row.parts.map(part => part.0).join(", ")
-        @expect_refusal(id, action, "that item is combined, so separate it first: {ids}")
-      }
-      [only] => {
-        item = with_id(known, only)
-        @expect_edit(id, action, match verb {
-          :remove => :remove(item)
-          :correct => :correct(item, 3)
-          :combine_as_first => :combine(item, with_id(known, partner else panic("it was skipped")))
-          :combine_as_second => :combine(with_id(known, partner else panic("it was skipped")), item)
-          :combine_twice => :combine(item, item)
-          :separate => :separate(item)
-        })
-      }
-      else => {
-        ids = alike.map(row => row.parts[0].0).join(", ")
-        @expect_refusal(
-          id,
-          action,
-          "several items are called {word}, so use one of their ids: {ids}",
-        )
-      }
+  for verb in verbs_to_try(word, rows, known) {
+    match predict(id, word, verb, rows, known) {
+      :means(item) => @expect_edit(id, verb.action(word), verb.change(item))
+      :refused(message) => @expect_refusal(id, verb.action(word), message)
     }
   }
 }
 
 // Whatever the rule for choosing is, neither the name of my counted item nor a like one leads to a
 // colleague's separate item.
-fn Player.check_stays_with_mine(self, id: NodeId, name: Str, rows: [Row]) {
+fn Player.check_stays_with_mine(self, id: NodeId, name: Str, rows: [ShownRow]) {
   mine = rows.filter(row => row.is_counted and row.is_mine_like(id, name))
   if mine.is_empty() { return }
   var trial = copy self
@@ -204,16 +240,16 @@ fn Player.check_stays_with_mine(self, id: NodeId, name: Str, rows: [Row]) {
 }
 
 // Nor does a removal choose between items that an estimator could take for each other.
-fn Player.check_removal_never_guesses(self, id: NodeId, name: Str, rows: [Row]) {
+fn Player.check_removal_never_guesses(self, id: NodeId, name: Str, rows: [ShownRow]) {
   if rows.count(row => row.is_like(name)) < 2 { return }
   var trial = copy self
   expect trial.attempt(:act(id, :remove(name))) is not none
 }
 
 // Nor does a tie that I make by name go to a colleague's part, when one of mine has the name.
-fn Player.check_ties_my_part(self, id: NodeId, name: Str, rows: [Row]) {
+fn Player.check_ties_my_part(self, id: NodeId, name: Str, rows: [ShownRow]) {
   mine = rows.first_where(row => row.is_counted and row.is_mine(id, name)) else return
-  kind = with_id(@network.cluster.nodes[id].saved.takeoff.entries.keys(), mine.parts[0].0).kind
+  kind = with_id(@network.cluster.nodes[id].saved.takeoff.entries.keys(), mine.id()).kind
   for action in [Action.combine(name, "new"), :combine("new", name)] {
     var trial = copy self
     expect trial.attempt(:act(id, :add("new", kind, 1))) is none
@@ -224,7 +260,7 @@ fn Player.check_ties_my_part(self, id: NodeId, name: Str, rows: [Row]) {
   }
 }
 
-fn combined_row(rows: [Row], id: Str) -> Row? {
+fn combined_row(rows: [ShownRow], id: Str) -> ShownRow? {
   rows.first_where(row => row.parts.size > 1 and row.has_part(id))
 }
 
@@ -302,7 +338,10 @@ test "after any edits, a name means just what the laptop lists, and a refusal ch
   }
 }
 
-test "that's still so through several hundred moves" (moves: ManyMoves, seed: Int) {
+test "after hundreds of moves, a name means just what's listed, and a refusal changes nothing" (
+  moves: ManyMoves,
+  seed: Int,
+) {
   set_time_limit(480s)
   var player = player_with_faults(seed), ids = List<Text>()
   for at, move in moves {
