@@ -43,7 +43,7 @@ mistake on its `laptops` line.
 | `show` | Prints each laptop's takeoff |
 | `# a comment` | Is skipped |
 
-## Whose item a name means
+## Which item a name means
 
 `correct`, `combine` and `separate` choose among the laptop's counted items with exactly that name.
 **If there are several, and exactly one is yours, the name means yours.** So if Ann and Bob each add

@@ -19,9 +19,17 @@ data Namesakes {
 // longer lists it. One that this laptop added is also in `mine`, until one finds it was removed.
 data Lookalikes { mine: List<Position> = [], listed: List<Position> = [] }
 
+// What the lookups by name take. Only `find_name` gives one, having brought the catalog up to date,
+// so it's good until the takeoff changes.
+pub type KnownName {
+  pub readonly spelling: Str,
+  at: Size,  // where its `Namesakes` are in `by_name`
+}
+
 // Each call has to pass the same laptop's takeoff.
 pub type Catalog {
-  pub readonly laptop: NodeId,
+  laptop: NodeId,
+  pub readonly laptop_names: [Text],
   ids_read: Size = 0,
   by_id: Map<Text, Position> = Map(),
   names_read: Size = 0,
@@ -30,19 +38,27 @@ pub type Catalog {
   unlisted: Map<Item, Position> = Map(),  // the items that have been dropped from `listed`
 }
 
-pub fn Catalog.new(laptop: NodeId) -> Catalog { Catalog { laptop } }
+pub fn Catalog.new(laptop: NodeId, laptop_names: [Text]) -> Catalog {
+  Catalog { laptop, laptop_names }
+}
 
-pub fn Catalog.with_id(edit self, names: [Text], takeoff: Takeoff, id: Str) -> Item? {
+pub fn Catalog.find_id(edit self, takeoff: Takeoff, id: Str) -> Item? {
   for at in @ids_read..takeoff.entries.size {
-    @by_id.put(report.item_id(names, takeoff.entries.key_at(at)), at)
+    @by_id.put(report.item_id(@laptop_names, takeoff.entries.key_at(at)), at)
   }
 
   @ids_read = takeoff.entries.size
   takeoff.entries.key_at(try @by_id.get(id))
 }
 
-// Call this before looking up a name. Only the items after the first `names_read` are new.
-pub fn Catalog.read_new_names(edit self, takeoff: Takeoff) {
+// Finds the name if any item has it, even one that was removed.
+pub fn Catalog.find_name(edit self, takeoff: Takeoff, spelling: Str) -> KnownName? {
+  @read_new_names(takeoff)
+  KnownName { spelling, at: try @by_name.position(spelling) }
+}
+
+// Only the items after the first `names_read` are new.
+fn Catalog.read_new_names(edit self, takeoff: Takeoff) {
   for at in @names_read..takeoff.entries.size {
     item = takeoff.entries.key_at(at)
     edit namesakes = @by_name.get_or_insert_by(item.name, () => {
@@ -66,70 +82,52 @@ pub fn Catalog.read_new_names(edit self, takeoff: Takeoff) {
 // Call this with whatever the laptop is sent. A late correction can put a removed item back on the
 // list, so the next lookup has to look at it again.
 pub fn Catalog.notice(edit self, sent: Takeoff) {
+  if @unlisted.is_empty() { return }
   for item, entry in sent.entries {
     if not entry.is_listed() { continue }  // It has no measurement to set aside.
-    if @unlisted.swap_remove(item) is some(at) { @lookalikes(item.name).listed.push(at) }
+    if @unlisted.swap_remove(item) is some(at) {
+      @by_likeness.value_at(@by_name[item.name].likeness_at).listed.push(at)
+    }
   }
 }
 
-// Whether any item has the name, even one that was removed. The lookups below need such a name.
-pub fn Catalog.has_name(self, name: Str) -> Bool { @by_name.has(name) }
-
-// The counted item with this name, if there's just one. It doesn't go through all of them.
-pub fn Catalog.only_counted(edit self, takeoff: Takeoff, name: Str) -> Item? {
-  edit namesakes = @by_name[name]
-  drop_removed(takeoff, edit namesakes.mine, enough: 2)
-  drop_removed(takeoff, edit namesakes.theirs, enough: 2)
-  if namesakes.mine.size + namesakes.theirs.size != 1 { return none }
-  takeoff.entries.key_at(namesakes.mine.first() else namesakes.theirs[0])
+// The counted items with just this name that this laptop added.
+pub fn Catalog.my_namesakes(edit self, takeoff: Takeoff, name: KnownName) -> List<Item> {
+  still_counted(takeoff, edit @namesakes(name).mine)
 }
 
-// The counted items with this name that this laptop added.
-pub fn Catalog.mine(edit self, takeoff: Takeoff, name: Str) -> List<Item> {
-  still_counted(takeoff, edit @by_name[name].mine)
-}
-
-// The items with this name that are counted.
-pub fn Catalog.counted(edit self, takeoff: Takeoff, name: Str) -> List<Item> {
-  @mine(takeoff, name) + still_counted(takeoff, edit @by_name[name].theirs)
+// The counted items with just this name that other laptops added.
+pub fn Catalog.their_namesakes(edit self, takeoff: Takeoff, name: KnownName) -> List<Item> {
+  still_counted(takeoff, edit @namesakes(name).theirs)
 }
 
 // The counted items with this name or a like one that this laptop added.
-pub fn Catalog.mine_like(edit self, takeoff: Takeoff, name: Str) -> List<Item> {
+pub fn Catalog.my_lookalikes(edit self, takeoff: Takeoff, name: KnownName) -> List<Item> {
   still_counted(takeoff, edit @lookalikes(name).mine)
 }
 
 // The items with this name or a like one that the report lists, whether counted or set aside.
-pub fn Catalog.listed_like(edit self, takeoff: Takeoff, name: Str) -> List<Item> {
-  edit listed = @by_likeness.value_at(@by_name[name].likeness_at).listed
-  listed.retain(at => {
+pub fn Catalog.listed_lookalikes(edit self, takeoff: Takeoff, name: KnownName) -> List<Item> {
+  var dropped = List<Position>()
+  @lookalikes(name).listed.retain(at => {
     is_listed = takeoff.entries.value_at(at).is_listed()
-    if not is_listed { @unlisted[takeoff.entries.key_at(at)] = at }
+    if not is_listed { dropped.push(at) }
     is_listed
   })
 
-  items_at(takeoff, listed)
+  for at in dropped { @unlisted[takeoff.entries.key_at(at)] = at }
+  items_at(takeoff, @lookalikes(name).listed)
 }
 
-fn Catalog.lookalikes(self, name: Str) -> edit Lookalikes {
-  @by_likeness.value_at(@by_name[name].likeness_at)
+fn Catalog.namesakes(self, name: KnownName) -> edit Namesakes { @by_name.value_at(name.at) }
+
+fn Catalog.lookalikes(self, name: KnownName) -> edit Lookalikes {
+  @by_likeness.value_at(@namesakes(name).likeness_at)
 }
 
 fn still_counted(takeoff: Takeoff, edit positions: List<Position>) -> List<Item> {
-  drop_removed(takeoff, edit positions)
+  positions.retain(at => not takeoff.entries.value_at(at).is_removed)
   items_at(takeoff, positions)
-}
-
-// Drops the items that were removed. With `enough`, it stops at that many that weren't.
-fn drop_removed(takeoff: Takeoff, edit positions: List<Position>, enough: Size? = none) {
-  var kept = 0
-  while kept < positions.size and kept != enough {
-    if takeoff.entries.value_at(positions[kept]).is_removed {
-      positions.swap_remove(kept)
-    } else {
-      kept += 1
-    }
-  }
 }
 
 fn items_at(takeoff: Takeoff, positions: [Position]) -> List<Item> {

@@ -222,14 +222,24 @@ fn Player.check_word(self, id: NodeId, word: Str, rows: [ShownRow]) {
   }
 }
 
+// The item that the program takes a name to mean.
+fn Player.item_chosen(edit self, id: NodeId, name: Str, verb: Verb) -> Item {
+  takeoff = takeoff_on(@network, id)
+  match verb {
+    :remove => choice.item_to_remove(edit @catalogs[id], takeoff, name)
+    :combine_twice => choice.items_to_combine(edit @catalogs[id], takeoff, name, name).0
+    else => choice.item_to_change(edit @catalogs[id], takeoff, name)
+  }
+}
+
 // Whatever the rule for choosing is, neither the name of my counted item nor a like one leads to a
 // colleague's separate item.
 fn Player.check_stays_with_mine(self, id: NodeId, name: Str, rows: [ShownRow]) {
   mine = rows.filter(row => row.is_counted and row.is_mine_like(id, name))
   if mine.is_empty() { return }
   var trial = copy self
-  for among in Among.all {
-    item = trial.find(id, name, among) catch e {
+  for verb in [Verb.remove, :correct, :combine_twice] {
+    item = trial.item_chosen(id, name, verb) catch e {
       // Only a spelling that none of mine has can be unknown, or removed.
       expect e is Problem(_) or not mine.any(row => row.is_mine(id, name))
       continue
@@ -308,7 +318,7 @@ fn Move.lines(self, edit ids: List<Text>) -> List<Command> {
 
 fn player_with_faults(seed: Int) -> Player {
   network = Network(names.size, 2, Faults { loss: 20, repeat: 20, max_delay: 6 }, seed)
-  Player { network, names }
+  Player(network, names)
 }
 
 // Tries every name, and each of these ids, on every laptop.

@@ -8,6 +8,10 @@ import ./takeoff { Item, Kind, Row, Takeoff }
 // An id that's the same on every laptop, such as @ann.2 for the second item that ann added.
 pub fn item_id(names: [Text], item: Item) -> Text { "@{names[item.author]}.{item.number}" }
 
+pub fn item_ids(names: [Text], items: [Item]) -> Text {
+  items.map(item => item_id(names, item)).join(", ")
+}
+
 // Each laptop's takeoff. Laptops that have the same one share a listing.
 pub fn takeoffs(names: [Text], network: Network) -> Text {
   nodes = network.cluster.nodes
