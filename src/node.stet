@@ -1,8 +1,10 @@
-// The rules that each laptop follows. A node uses no ports: its caller passes it edits and
-// messages, and sends on the messages that it returns.
+// The replication rules that each laptop follows. A node uses no ports: its caller passes it edits
+// and messages, and sends on the messages that it returns. The edits are in node_edits.stet.
 //
 // A node numbers every change to its copy, whether its own estimator made it or a peer passed it
 // on. So a measurement reaches everyone even if its author goes offline after telling one peer.
+part node_edits, specs/node
+
 import ./change_log { ChangeLog, Subject }
 import ./entry { Entry, NodeId, Quantity, Reading }
 import ./takeoff { Item, Kind, Takeoff, suits }
@@ -21,25 +23,6 @@ pub type Message =
   | repair_request       // your range starts after changes that I don't have
   | full_copy(FullCopy)
 
-// The items that the message carries.
-pub spec fn Message.contents(self) -> Takeoff? {
-  match self {
-    :range(range) => range.changes
-    :full_copy(full) => full.takeoff
-    :acknowledgment(_) | :repair_request => none
-  }
-}
-
-// The most messages that can follow this one: a range, a request, a full copy, an acknowledgment.
-pub spec fn Message.replies_left(self) -> Int {
-  match self {
-    :range(_) => 3
-    :repair_request => 2
-    :full_copy(_) => 1
-    :acknowledgment(_) => 0
-  }
-}
-
 // What a node keeps on disk. Its caller saves this whole, before it sends what a call returned.
 pub type Saved {
   pub readonly takeoff: Takeoff,
@@ -49,41 +32,6 @@ pub type Saved {
   pub readonly received: List<Int>,
   // For each item and tie, the number of the last change that touched it.
   changed_at: ProofOnly<SpecMap<Subject, Int>> = proof_only(SpecMap<Subject, Int>()),
-}
-
-pub spec fn Saved.last_change_to(self, subject: Subject) -> Int { @changed_at.get(subject) else 0 }
-
-// Whether `other` has all that was last touched by a change from `after + 1` to `through`.
-pub spec fn Saved.is_covered_by(self, other: Takeoff, after: Int, through: Int) -> Bool {
-  (every item, entry in @takeoff.entries {
-    if after < @last_change_to(:item(item)) <= through { other.knows(item, entry) }
-  })
-    and every tie, status in @takeoff.ties.statuses {
-      if after < @last_change_to(:tie(tie)) <= through { other.ties.has_reached(tie, status) }
-    }
-}
-
-// Whether each item and tie in `changes` has been touched since the change with that number.
-pub spec fn Saved.has_changed_all(self, changes: Takeoff, after: Int) -> Bool {
-  (every item, _ in changes.entries { @last_change_to(:item(item)) > after })
-    and every tie, _ in changes.ties.statuses { @last_change_to(:tie(tie)) > after }
-}
-
-// Whether this is a later state of the same node, in which whatever differs has a new number.
-pub spec fn Saved.follows(self, earlier: Saved) -> Bool {
-  @latest_change >= earlier.latest_change
-    and @items_added >= earlier.items_added
-    and @takeoff.includes(earlier.takeoff)
-    and (every item, entry in @takeoff.entries {
-      @last_change_to(:item(item)) > earlier.latest_change
-        or (@last_change_to(:item(item)) == earlier.last_change_to(:item(item))
-          and identical(earlier.takeoff.entries.get(item), some(entry)))
-    })
-    and every tie, status in @takeoff.ties.statuses {
-      @last_change_to(:tie(tie)) > earlier.latest_change
-        or (@last_change_to(:tie(tie)) == earlier.last_change_to(:tie(tie))
-          and earlier.takeoff.ties.statuses.get(tie) == status)
-    }
 }
 
 // What a node keeps only in memory.
@@ -111,50 +59,6 @@ pub type Node {
     @saved.last_change_to(subject) > @saved.latest_change - @memory.log.subjects.size + at
   }
 
-// Whether it has a number, and is in the log at that number unless the change was discarded.
-spec fn is_numbered(saved: Saved, memory: Memory, subject: Subject) -> Bool {
-  number = saved.last_change_to(subject)
-  at = number - 1 - (saved.latest_change - memory.log.subjects.size)
-  1 <= number <= saved.latest_change and (at < 0 or memory.log.subjects[at] == subject)
-}
-
-pub spec fn Node.acknowledged(self) -> [Int] { @memory.acknowledged }
-pub spec fn Node.log_size(self) -> Int { @memory.log.subjects.size }
-
-// Whether this is the same node after some edits, or none, and no messages.
-pub spec fn Node.is_edit_of(self, earlier: Node) -> Bool {
-  @id == earlier.id
-    and @saved.follows(earlier.saved)
-    and @saved.received == earlier.saved.received
-    and @acknowledged() == earlier.acknowledged()
-}
-
-// Whether none of the node's own ties has a number that it has yet to give out.
-pub spec fn Node.is_past_its_ties(self) -> Bool {
-  every tie, _ in @saved.takeoff.ties.statuses {
-    tie.author != @id or tie.number <= @saved.latest_change
-  }
-}
-
-// Whether this is the earlier node with a tie of its own between the two items.
-pub spec fn Node.has_combined(self, earlier: Node, first: Item, second: Item) -> Bool {
-  any tie, _ in @saved.takeoff.ties.statuses {
-    (tie.author, tie.number, tie.first, tie.second) == (@id, @saved.latest_change, first, second)
-      and @saved.takeoff.is_combining_of(earlier.saved.takeoff, tie)
-  }
-}
-
-// The reasons that an estimator's edit is refused.
-pub table Refusal  | message: Str {
-  unknown_item     | "this laptop doesn't have that item"
-  removed_item     | "that item was removed"
-  fractional_count | "a count has to be a whole number"
-  different_kinds  | "those items are of different kinds"
-  already_combined | "those are already one item"
-  not_combined     | "that item isn't combined"
-  combined_item    | "that item is combined, so separate it first"
-}
-
 // The nodes of a takeoff have the ids from 0 to `node_count - 1`. A node keeps at most `log_limit`
 // changes for its peers, and one that falls further behind gets a full copy.
 pub fn Node.new(id: NodeId, node_count: Size, log_limit: Size) -> Node {
@@ -171,147 +75,6 @@ pub fn Node.restart(edit self) {
   claim identical(@saved, old @saved)
 
   @memory = Memory(@saved.received.size)
-}
-
-pub fn Node.add(edit self, name: Str, kind: Kind, quantity: Quantity) -> Item {
-  claim @is_edit_of(old self)
-  claim succeeds == suits(kind, quantity)
-  claim if fails { identical(self, old self) }
-  claim if succeeds { @saved.takeoff.differs_only_at(old @saved.takeoff, result) }
-
-  // The item gets the next number. `Cluster.enter` shows that no laptop has used it.
-  claim if succeeds {
-    result.author == @id and result.number == @saved.items_added == old @saved.items_added + 1
-  }
-
-  claim if succeeds { result.name == name and result.kind == kind }
-  claim if succeeds and not (old @saved.takeoff.entries).has(result) {
-    @saved.takeoff.own_quantity(result) == quantity
-      and @saved.takeoff.entries[result].is_addition(@id, quantity)
-  }
-
-  check_quantity(kind, quantity)
-  @saved.items_added += 1
-  item = Item { author: @id, number: @saved.items_added, name, kind }
-  @record(item, Entry(@id, quantity))
-  item
-}
-
-// Corrects each part of the item, as if by itself.
-pub fn Node.correct(edit self, item: Item, quantity: Quantity) {
-  claim @is_edit_of(old self)
-  claim succeeds == (old @saved.takeoff).can_correct(item, quantity)
-  claim if fails { identical(self, old self) }
-  claim if succeeds {
-    @saved.takeoff.is_correction_of(old @saved.takeoff, item, @id, quantity)
-  }
-
-  claim if succeeds {
-    every part: Item {
-      if (old @saved.takeoff).is_part(part, item) { @saved.takeoff.own_quantity(part) == quantity }
-    }
-  }
-
-  check_present(@saved.takeoff, item)
-  check_quantity(item.kind, quantity)
-  if @saved.takeoff.ties.is_tied(item) {
-    parts = @saved.takeoff.parts(item)
-    for at, part in parts {
-      invariant @is_edit_of(old self) and identical(@saved.takeoff.ties, old @saved.takeoff.ties)
-      invariant every other: Item {
-        parts[..at].has(other)
-          or identical(@saved.takeoff.entries.get(other), (old @saved.takeoff.entries).get(other))
-      }
-
-      invariant every done in parts[..at] {
-        @saved.takeoff.entries.get(done) is some(entry)
-          and entry.is_correction_of((old @saved.takeoff.entries)[done], @id, quantity)
-          and @saved.takeoff.own_quantity(done) == quantity
-      }
-
-      @correct_part(part, quantity)
-    }
-  } else {
-    @correct_part(item, quantity)  // Most items have no ties, and this saves making a list.
-  }
-}
-
-fn Node.correct_part(edit self, part: Item, quantity: Quantity) {
-  claim @is_edit_of(old self) and @saved.takeoff.differs_only_at(old @saved.takeoff, part)
-  claim @saved.takeoff.own_quantity(part) == quantity
-  claim @saved.takeoff.entries[part].is_correction_of(
-    (old @saved.takeoff.entries)[part],
-    @id,
-    quantity,
-  )
-
-  var entry = copy @saved.takeoff.entries[part]
-  entry.correct(@id, quantity)
-  @record(part, entry)
-}
-
-// Removes an item that isn't combined. Removing one again dismisses any measurements that its first
-// removal had set aside, whatever it's tied to.
-pub fn Node.remove(edit self, item: Item) {
-  claim @is_edit_of(old self)
-  claim succeeds == (old @saved.takeoff).can_remove(item)
-  claim if fails { identical(self, old self) }
-  claim if succeeds { @saved.takeoff.is_removal_of(old @saved.takeoff, item) }
-
-  var entry = copy (@saved.takeoff.entries.get(item) else fail Refusal.unknown_item)
-  if not entry.is_listed() { fail Refusal.removed_item }
-  if @saved.takeoff.is_combined(item) { fail Refusal.combined_item }
-  entry.remove()
-  @record(item, entry)
-}
-
-// Ties two items. The tie takes the number of the change that makes it, which is never used again.
-pub fn Node.combine(edit self, first: Item, second: Item) {
-  proved require @is_past_its_ties()
-  claim @is_edit_of(old self)
-  claim succeeds == (old @saved.takeoff).can_combine(first, second)
-  claim if fails { identical(self, old self) }
-  claim if succeeds { @has_combined(old self, first, second) }
-
-  check_present(@saved.takeoff, first)
-  check_present(@saved.takeoff, second)
-  if first.kind != second.kind { fail Refusal.different_kinds }
-  if @saved.takeoff.ties.group(first).has(second) { fail Refusal.already_combined }
-  @record_tie(Tie { author: @id, number: @saved.latest_change + 1, first, second }, :holds)
-}
-
-// Undoes every tie in the combined item that this node knows of, including those of removed items.
-pub fn Node.separate(edit self, item: Item) {
-  claim @is_edit_of(old self)
-  claim succeeds == (old @saved.takeoff).can_separate(item)
-  claim if fails { identical(self, old self) }
-  claim if succeeds { @saved.takeoff.is_separating_of(old @saved.takeoff, item) }
-
-  check_present(@saved.takeoff, item)
-  if not @saved.takeoff.is_combined(item) { fail Refusal.not_combined }
-  ties = @saved.takeoff.ties.in_group(item)
-  for tie in ties {
-    invariant @is_edit_of(old self)
-      and identical(@saved.takeoff.entries, old @saved.takeoff.entries)
-    invariant every other: Tie {
-      if ties.has(other) and not _rest.has(other) {
-        @saved.takeoff.ties.statuses.get(other) == :undone
-      } else {
-        @saved.takeoff.ties.statuses.get(other) == (old @saved.takeoff.ties.statuses).get(other)
-      }
-    }
-
-    @record_tie(tie, :undone)
-  }
-}
-
-pub fn check_present(takeoff: Takeoff, item: Item) {
-  entry = takeoff.entries.get(item) else fail Refusal.unknown_item
-  if entry.is_removed { fail Refusal.removed_item }
-}
-
-fn check_quantity(kind: Kind, quantity: Quantity) {
-  if kind == :count and quantity.units % 1000 != 0 { fail Refusal.fractional_count }
 }
 
 // Whether the peer has yet to acknowledge some of this node's changes.
@@ -355,13 +118,6 @@ pub fn Node.range_for(self, peer: NodeId) -> Range? {
   }
 
   Range { after, through: @saved.latest_change, changes }
-}
-
-spec fn carries(changes: Takeoff, subject: Subject) -> Bool {
-  match subject {
-    :item(item) => changes.entries.has(item)
-    :tie(tie) => changes.ties.statuses.has(tie)
-  }
 }
 
 // Handles a message, and returns the reply to its sender.
@@ -442,41 +198,6 @@ pub fn Node.receive(edit self, sender: NodeId, message: Message) -> Message? {
       @discard_old_changes()
       none
     }
-  }
-}
-
-// Whether the counters have moved only as far as the message justifies.
-pub spec fn Node.has_heard(self, earlier: Node, sender: NodeId, message: Message) -> Bool {
-  @id == earlier.id
-    and @saved.received.size == earlier.saved.received.size
-    and (every peer, received in @saved.received {
-      before = earlier.saved.received[peer]
-      received == before
-        or (peer == sender and received > before and match message {
-          :range(range) => range.after <= before
-            and received == range.through
-            and @saved.takeoff.includes(range.changes)
-          :full_copy(full) => received == full.through and @saved.takeoff.includes(full.takeoff)
-          :acknowledgment(_) | :repair_request => false
-        })
-    })
-    and every peer, acknowledged in @acknowledged() {
-      before = earlier.acknowledged()[peer]
-      acknowledged == before
-        or (peer == sender
-          and message is :acknowledgment(through)
-          and before < acknowledged == through)
-    }
-}
-
-// Whether the reply describes this node as it is now.
-pub spec fn Node.may_reply(self, peer: NodeId, reply: Message) -> Bool {
-  match reply {
-    :range(_) => false
-    :acknowledgment(through) => @saved.received.get(peer) == through
-    :repair_request => true
-    :full_copy(full) =>
-      full.through == @saved.latest_change and identical(full.takeoff, @saved.takeoff)
   }
 }
 
