@@ -5,9 +5,9 @@ part proofs/cluster, proofs/history, proofs/news, proofs/tie_history
 
 import ./entry { NodeId, Quantity, Reading }
 import ./history {
-  Entered, EnteredTie, History, explains_ties, was_tied, was_undone, explains, explains_message,
-  ids_are_unique, was_added, was_removed, was_measured, was_replaced, has_nothing_made_up,
-  has_nothing_wiped_out, has_successors, news_for,
+  EnteredItem, EnteredTie, History, explains_ties, was_tied, was_undone, explains_items,
+  explains_message, ids_are_unique, was_added, was_removed, was_measured, was_replaced,
+  has_nothing_made_up, has_nothing_wiped_out, has_successors, news_for,
 }
 import ./node { FullCopy, Message, Node, Range, Saved }
 import ./takeoff { Item, Kind, Takeoff, suits }
@@ -39,12 +39,12 @@ pub type Cluster {
   }
   // No laptop or message has anything that nobody entered, or has given up a measurement unless
   // someone who had seen it replaced it.
-  claim every node in @nodes { explains(@history.items, node.saved.takeoff) }
+  claim every node in @nodes { explains_items(@history.items, node.saved.takeoff) }
   claim every node in @nodes { explains_ties(@history.ties, node.saved.takeoff) }
   claim every _, packet in @in_flight { explains_message(@history, packet.message) }
   claim every method except [enter] { identical(@history, old @history) }
   // Each laptop has the edits that were made on it, or word of what became of them.
-  claim authors_keep_edits(@history.items, @nodes) and authors_keep_ties(@history.ties, @nodes)
+  claim authors_keep_items(@history.items, @nodes) and authors_keep_ties(@history.ties, @nodes)
   // No two additions get the same id, whatever restarts come between them.
   claim ids_are_unique(@history.items) and ids_are_used_up(@history.items, @nodes)
   // No edit, message or restart makes a node forget anything, or counts a removed item again.
@@ -67,7 +67,7 @@ pub spec fn Cluster.has_only_learned_since(self, earlier: Cluster) -> Bool {
     }
 }
 
-spec fn authors_keep_edits(history: [Entered], nodes: [Node]) -> Bool {
+spec fn authors_keep_items(history: [EnteredItem], nodes: [Node]) -> Bool {
   every entered in history {
     nodes.get(entered.author) is some(node) and entered.is_known_to(node.saved.takeoff)
   }
@@ -83,7 +83,7 @@ spec fn authors_keep_ties(history: [EnteredTie], nodes: [Node]) -> Bool {
 }
 
 // Whether each laptop's counter is past the numbers that it has given out.
-spec fn ids_are_used_up(history: [Entered], nodes: [Node]) -> Bool {
+spec fn ids_are_used_up(history: [EnteredItem], nodes: [Node]) -> Bool {
   every entered in history {
     if entered.change is :add(_, _, _) {
       nodes.get(entered.item.author) is some(node) and entered.item.number <= node.saved.items_added
@@ -225,7 +225,7 @@ pub fn Cluster.enter(edit self, id: NodeId, change: Edit) -> Item {
   }
 
   proof records_account_for_edit(change, item, (old @nodes)[id], @nodes[id])
-  proof edit_is_explained((old @history).items, records.items, id, old @nodes, @nodes)
+  proof item_edit_is_explained((old @history).items, records.items, id, old @nodes, @nodes)
   proof tie_edit_is_explained((old @history).ties, change, item, id, old @nodes, @nodes)
   proof messages_stay_explained(old @history, records, @in_flight)
   proof all_stay_gapless(old @nodes, @nodes, id, id, :repair_request)
@@ -281,7 +281,7 @@ pub spec fn with_edit(
   }
 }
 
-pub spec fn item_records(change: Edit, item: Item, before: Node, after: Node) -> List<Entered> {
+pub spec fn item_records(change: Edit, item: Item, before: Node, after: Node) -> List<EnteredItem> {
   shown = before.saved.takeoff
   match change {
     :add(_, _, _) | :remove(_) => [record_of(change, item, before, after)]
@@ -292,14 +292,14 @@ pub spec fn item_records(change: Edit, item: Item, before: Node, after: Node) ->
   }
 }
 
-pub spec fn record_of(change: Edit, item: Item, before: Node, after: Node) -> Entered {
+pub spec fn record_of(change: Edit, item: Item, before: Node, after: Node) -> EnteredItem {
   measurement = if change is :remove(_) {
     none
   } else {
     after.saved.takeoff.reading(item, after.id)
   }
 
-  Entered { author: after.id, change, item, shown: before.saved.takeoff, measurement }
+  EnteredItem { author: after.id, change, item, shown: before.saved.takeoff, measurement }
 }
 
 // A record for each tie that the edit changed.
@@ -386,7 +386,7 @@ pub fn Cluster.deliver(edit self, id: PacketId) -> PacketId? {
   packet = @in_flight[id]
   reply = @nodes[packet.receiver].receive(packet.sender, packet.message)
   proof all_stay_gapless(old @nodes, @nodes, packet.receiver, packet.sender, packet.message)
-  proof edits_stay_known(@history.items, old @nodes, @nodes)
+  proof items_stay_known(@history.items, old @nodes, @nodes)
   proof message_is_explained(
     @history,
     (old @nodes)[packet.receiver].saved.takeoff,

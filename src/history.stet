@@ -6,10 +6,10 @@ import ./node { Message }
 import ./takeoff { Item, Takeoff }
 import ./ties { Status, Tie }
 
-pub spec data History { items: List<Entered> = [], ties: List<EnteredTie> = [] }
+pub spec data History { items: List<EnteredItem> = [], ties: List<EnteredTie> = [] }
 
 // What an edit did to one item. A correction of a combined item has one of these for each part.
-pub data Entered {
+pub data EnteredItem {
   author: NodeId,
   change: Edit,
   item: Item,
@@ -21,7 +21,7 @@ pub data Entered {
 pub data EnteredTie { author: NodeId, change: Edit, tie: Tie, shown: Takeoff, status: Status }
 
 // Whether the copy has this edit's measurement or removal, and has given up all that it replaced.
-pub spec fn Entered.is_known_to(self, takeoff: Takeoff) -> Bool {
+pub spec fn EnteredItem.is_known_to(self, takeoff: Takeoff) -> Bool {
   entry = takeoff.entries.get(@item) else return false
   (if @measurement is some(reading) {
     not reading.is_replaced and entry.has_reached(@author, reading)
@@ -32,24 +32,34 @@ pub spec fn Entered.is_known_to(self, takeoff: Takeoff) -> Bool {
     })
 }
 
-pub spec fn was_added(history: [Entered], item: Item) -> Bool {
+pub spec fn was_added(history: [EnteredItem], item: Item) -> Bool {
   any entered in history { entered.item == item and entered.change is :add(_, _, _) }
 }
 
-pub spec fn was_removed(history: [Entered], item: Item) -> Bool {
+pub spec fn was_removed(history: [EnteredItem], item: Item) -> Bool {
   any entered in history {
     entered.item == item and entered.change is :remove(_) and entered.measurement is none
   }
 }
 
-pub spec fn was_measured(history: [Entered], item: Item, author: NodeId, reading: Reading) -> Bool {
+pub spec fn was_measured(
+  history: [EnteredItem],
+  item: Item,
+  author: NodeId,
+  reading: Reading,
+) -> Bool {
   any entered in history {
     entered.item == item and entered.author == author and entered.measurement == reading
   }
 }
 
 // Whether someone corrected or removed the item while their laptop was showing this measurement.
-pub spec fn was_replaced(history: [Entered], item: Item, author: NodeId, reading: Reading) -> Bool {
+pub spec fn was_replaced(
+  history: [EnteredItem],
+  item: Item,
+  author: NodeId,
+  reading: Reading,
+) -> Bool {
   any entered in history {
     entered.item == item
       and entered.change is :correct(_, _) | :remove(_)
@@ -85,7 +95,7 @@ pub spec fn explains_ties(history: [EnteredTie], takeoff: Takeoff) -> Bool {
 }
 
 // Whether each addition has an id of its own.
-pub spec fn ids_are_unique(history: [Entered]) -> Bool {
+pub spec fn ids_are_unique(history: [EnteredItem]) -> Bool {
   every i, first in history, j, second in history {
     if first.change is :add(_, _, _) and second.change is :add(_, _, _) {
       i == j or not first.item.has_id_of(second.item)
@@ -94,7 +104,7 @@ pub spec fn ids_are_unique(history: [Entered]) -> Bool {
 }
 
 // Whether all that the copy says was really entered.
-pub spec fn explains(history: [Entered], takeoff: Takeoff) -> Bool {
+pub spec fn explains_items(history: [EnteredItem], takeoff: Takeoff) -> Bool {
   has_nothing_made_up(history, takeoff)
     and has_nothing_wiped_out(history, takeoff)
     and has_successors(takeoff)
@@ -110,7 +120,7 @@ pub spec fn has_successors(takeoff: Takeoff) -> Bool {
   }
 }
 
-pub spec fn has_nothing_made_up(history: [Entered], takeoff: Takeoff) -> Bool {
+pub spec fn has_nothing_made_up(history: [EnteredItem], takeoff: Takeoff) -> Bool {
   every item, entry in takeoff.entries {
     was_added(history, item)
       and (not entry.is_removed or was_removed(history, item))
@@ -121,7 +131,7 @@ pub spec fn has_nothing_made_up(history: [Entered], takeoff: Takeoff) -> Bool {
 }
 
 // Whether each measurement that the copy has given up was replaced by someone who had seen it.
-pub spec fn has_nothing_wiped_out(history: [Entered], takeoff: Takeoff) -> Bool {
+pub spec fn has_nothing_wiped_out(history: [EnteredItem], takeoff: Takeoff) -> Bool {
   every entered in history {
     if entered.measurement is some(reading)
         and takeoff.is_past(entered.item, entered.author, reading) {
@@ -132,13 +142,13 @@ pub spec fn has_nothing_wiped_out(history: [Entered], takeoff: Takeoff) -> Bool 
 
 pub spec fn explains_message(history: History, message: Message) -> Bool {
   if message.contents() is some(sent) {
-    explains(history.items, sent) and explains_ties(history.ties, sent)
+    explains_items(history.items, sent) and explains_ties(history.ties, sent)
   }
 }
 
 // How much of one edit the copy has yet to hear of: a removal, or a measurement and then its being
 // replaced.
-pub spec fn Entered.news_for(self, takeoff: Takeoff) -> Int {
+pub spec fn EnteredItem.news_for(self, takeoff: Takeoff) -> Int {
   reading = @measurement else return Int(not takeoff.has_removed(@item))
   entry = takeoff.entries.get(@item) else return 2
   Int(not entry.has_reached(@author, reading))

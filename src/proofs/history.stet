@@ -3,12 +3,12 @@ part of cluster
 
 // A new measurement is later than any of its author's that a copy could have, since the author's
 // own laptop has reached them all. So no copy takes it for one that's already been replaced.
-proof fn copy_stays_explained(history: [Entered], records: [Entered], takeoff: Takeoff) {
-  require explains(history, takeoff), every entered in records { is_newest(history, entered) }
-  claim explains(history + records, takeoff)
+proof fn copy_stays_explained(history: [EnteredItem], records: [EnteredItem], takeoff: Takeoff) {
+  require explains_items(history, takeoff), every entered in records { is_newest(history, entered) }
+  claim explains_items(history + records, takeoff)
 }
 
-spec fn is_newest(history: [Entered], entered: Entered) -> Bool {
+spec fn is_newest(history: [EnteredItem], entered: EnteredItem) -> Bool {
   every earlier in history {
     if earlier.item == entered.item
         and earlier.author == entered.author
@@ -20,7 +20,7 @@ spec fn is_newest(history: [Entered], entered: Entered) -> Bool {
 }
 
 // Whether the record says what became of its item's entry.
-spec fn describes(entered: Entered, after: Takeoff) -> Bool {
+spec fn describes(entered: EnteredItem, after: Takeoff) -> Bool {
   entry = after.entries.get(entered.item) else return false
   earlier = entered.shown.entries.get(entered.item)
   match entered.change {
@@ -37,7 +37,12 @@ spec fn describes(entered: Entered, after: Takeoff) -> Bool {
 }
 
 // Whether the records give all that the author changed in the entries, and nothing else.
-spec fn accounts_for(records: [Entered], author: NodeId, before: Takeoff, after: Takeoff) -> Bool {
+spec fn accounts_for(
+  records: [EnteredItem],
+  author: NodeId,
+  before: Takeoff,
+  after: Takeoff,
+) -> Bool {
   (every entered in records {
     entered.author == author and identical(entered.shown, before) and describes(entered, after)
   })
@@ -60,40 +65,40 @@ proof fn records_account_for_edit(change: Edit, item: Item, before: Node, after:
 }
 
 proof fn records_are_newest(
-  history: [Entered],
-  records: [Entered],
+  history: [EnteredItem],
+  records: [EnteredItem],
   id: NodeId,
   nodes: [Node],
   after: Takeoff,
 ) {
   require id < nodes.size, accounts_for(records, id, nodes[id].saved.takeoff, after)
-  require authors_keep_edits(history, nodes)
+  require authors_keep_items(history, nodes)
   claim every entered in records { is_newest(history, entered) }
 }
 
 proof fn edited_copy_is_explained(
-  history: [Entered],
-  records: [Entered],
+  history: [EnteredItem],
+  records: [EnteredItem],
   author: NodeId,
   before: Takeoff,
   after: Takeoff,
 ) {
   require accounts_for(records, author, before, after)
-  require explains(history + records, before)
+  require explains_items(history + records, before)
   require every entered in history {
     if entered.author == author { entered.is_known_to(before) }
   }
 
-  claim explains(history + records, after)
+  claim explains_items(history + records, after)
 
   prove has_nothing_made_up(history + records, after)
   prove has_nothing_wiped_out(history + records, after)
   prove has_successors(after)
 }
 
-proof fn edit_is_explained(
-  history: [Entered],
-  records: [Entered],
+proof fn item_edit_is_explained(
+  history: [EnteredItem],
+  records: [EnteredItem],
   id: NodeId,
   before: [Node],
   after: [Node],
@@ -102,19 +107,19 @@ proof fn edit_is_explained(
   require every at in 0..before.size { at == id or identical(after[at], before[at]) }
   require accounts_for(records, id, before[id].saved.takeoff, after[id].saved.takeoff)
   require after[id].saved.takeoff.includes(before[id].saved.takeoff)
-  require authors_keep_edits(history, before)
-  require every node in before { explains(history, node.saved.takeoff) }
+  require authors_keep_items(history, before)
+  require every node in before { explains_items(history, node.saved.takeoff) }
   claim every entered in records { is_newest(history, entered) }
-  claim authors_keep_edits(history + records, after)
-  claim every node in after { explains(history + records, node.saved.takeoff) }
+  claim authors_keep_items(history + records, after)
+  claim every node in after { explains_items(history + records, node.saved.takeoff) }
 
   records_are_newest(history, records, id, before, after[id].saved.takeoff)
-  prove every node in before { explains(history + records, node.saved.takeoff) } by {
+  prove every node in before { explains_items(history + records, node.saved.takeoff) } by {
     copy_stays_explained(history, records, node.saved.takeoff)
   }
 
   edited_copy_is_explained(history, records, id, before[id].saved.takeoff, after[id].saved.takeoff)
-  edits_stay_known(history, before, after)
+  items_stay_known(history, before, after)
   prove every entered in records { entered.is_known_to(after[id].saved.takeoff) }
 }
 
@@ -140,7 +145,7 @@ proof fn messages_stay_explained(
 
 // Each part of a merged copy comes from one of two copies that are explained already.
 proof fn message_is_explained(history: History, before: Takeoff, message: Message, after: Takeoff) {
-  require explains(history.items, before), explains_ties(history.ties, before)
+  require explains_items(history.items, before), explains_ties(history.ties, before)
   require explains_message(history, message), after.includes(before)
   require match message.contents() {
     some(sent) =>
@@ -148,15 +153,15 @@ proof fn message_is_explained(history: History, before: Takeoff, message: Messag
     none => identical(after, before)
   }
 
-  claim explains(history.items, after) and explains_ties(history.ties, after)
+  claim explains_items(history.items, after) and explains_ties(history.ties, after)
 
   prove has_nothing_made_up(history.items, after)
   prove has_nothing_wiped_out(history.items, after)
   prove has_successors(after)
 }
 
-proof fn edits_stay_known(history: [Entered], before: [Node], after: [Node]) {
-  require authors_keep_edits(history, before), after.size == before.size
+proof fn items_stay_known(history: [EnteredItem], before: [Node], after: [Node]) {
+  require authors_keep_items(history, before), after.size == before.size
   require every id, node in before { after[id].saved.takeoff.includes(node.saved.takeoff) }
-  claim authors_keep_edits(history, after)
+  claim authors_keep_items(history, after)
 }

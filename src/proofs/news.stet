@@ -2,7 +2,7 @@
 part of cluster
 
 // Whatever the copy has gained was entered by someone, so it's one of the things that were left.
-proof fn gain_was_news(history: [Entered], before: Takeoff, after: Takeoff) {
+proof fn gain_was_news(history: [EnteredItem], before: Takeoff, after: Takeoff) {
   require after.includes(before), has_nothing_made_up(history, after)
   require any item, entry in after.entries { not before.knows(item, entry) }
   claim any entered in history { entered.news_for(after) < entered.news_for(before) }
