@@ -7,7 +7,8 @@ import ./entry { NodeId, Quantity, Reading }
 import ./history {
   EnteredItem, EnteredTie, History, explains_ties, was_tied, was_undone, explains_items,
   explains_message, ids_are_unique, was_added, was_removed, was_measured, was_replaced,
-  has_nothing_made_up, has_nothing_wiped_out, has_successors, news_for,
+  has_nothing_made_up, has_nothing_wiped_out, has_successors, news_for, with_edit, item_records,
+  tie_records,
 }
 import ./node { FullCopy, Message, Node, Range, Saved }
 import ./takeoff { Item, Kind, Takeoff, suits }
@@ -265,49 +266,6 @@ pub spec fn is_made(
     }
     :separate(named) => named == item and after.is_separating_of(before, item)
   }
-}
-
-// The history with an edit's records, which `item` is the result of.
-pub spec fn with_edit(
-  history: History,
-  change: Edit,
-  item: Item,
-  before: Node,
-  after: Node,
-) -> History {
-  History {
-    items: history.items + item_records(change, item, before, after),
-    ties: history.ties + tie_records(change, before, after),
-  }
-}
-
-pub spec fn item_records(change: Edit, item: Item, before: Node, after: Node) -> List<EnteredItem> {
-  shown = before.saved.takeoff
-  match change {
-    :add(_, _, _) | :remove(_) => [record_of(change, item, before, after)]
-    :correct(_, _) => shown.entries.keys()
-      .filter(part => shown.is_part(part, item))
-      .map(part => record_of(change, part, before, after))
-    :combine(_, _) | :separate(_) => []
-  }
-}
-
-pub spec fn record_of(change: Edit, item: Item, before: Node, after: Node) -> EnteredItem {
-  measurement = if change is :remove(_) {
-    none
-  } else {
-    after.saved.takeoff.reading(item, after.id)
-  }
-
-  EnteredItem { author: after.id, change, item, shown: before.saved.takeoff, measurement }
-}
-
-// A record for each tie that the edit changed.
-pub spec fn tie_records(change: Edit, before: Node, after: Node) -> List<EnteredTie> {
-  shown = before.saved.takeoff
-  after.saved.takeoff.ties.statuses.entry_list()
-    .filter(it => shown.ties.statuses.get(it.key) != it.value)
-    .map(it => EnteredTie { author: after.id, change, tie: it.key, shown, status: it.value })
 }
 
 fn make_edit(edit node: Node, change: Edit) -> Item {

@@ -2,7 +2,7 @@
 // doesn't either. It's only for claims, which compare what the laptops hold with what was entered.
 import ./cluster { Edit }
 import ./entry { NodeId, Reading }
-import ./node { Message }
+import ./node { Message, Node }
 import ./takeoff { Item, Takeoff }
 import ./ties { Status, Tie }
 
@@ -19,6 +19,49 @@ pub data EnteredItem {
 
 // What a combining or a separating did to one tie.
 pub data EnteredTie { author: NodeId, change: Edit, tie: Tie, shown: Takeoff, status: Status }
+
+// The history with an edit's records, which `item` is the result of.
+pub spec fn with_edit(
+  history: History,
+  change: Edit,
+  item: Item,
+  before: Node,
+  after: Node,
+) -> History {
+  History {
+    items: history.items + item_records(change, item, before, after),
+    ties: history.ties + tie_records(change, before, after),
+  }
+}
+
+pub spec fn item_records(change: Edit, item: Item, before: Node, after: Node) -> List<EnteredItem> {
+  shown = before.saved.takeoff
+  match change {
+    :add(_, _, _) | :remove(_) => [record_of(change, item, before, after)]
+    :correct(_, _) => shown.entries.keys()
+      .filter(part => shown.is_part(part, item))
+      .map(part => record_of(change, part, before, after))
+    :combine(_, _) | :separate(_) => []
+  }
+}
+
+spec fn record_of(change: Edit, item: Item, before: Node, after: Node) -> EnteredItem {
+  measurement = if change is :remove(_) {
+    none
+  } else {
+    after.saved.takeoff.reading(item, after.id)
+  }
+
+  EnteredItem { author: after.id, change, item, shown: before.saved.takeoff, measurement }
+}
+
+// A record for each tie that the edit changed.
+pub spec fn tie_records(change: Edit, before: Node, after: Node) -> List<EnteredTie> {
+  shown = before.saved.takeoff
+  after.saved.takeoff.ties.statuses.entry_list()
+    .filter(it => shown.ties.statuses.get(it.key) != it.value)
+    .map(it => EnteredTie { author: after.id, change, tie: it.key, shown, status: it.value })
+}
 
 // Whether the copy has this edit's measurement or removal, and has given up all that it replaced.
 pub spec fn EnteredItem.is_known_to(self, takeoff: Takeoff) -> Bool {

@@ -3,8 +3,9 @@
 part proofs/network
 
 import random
-import ./cluster { Cluster, Edit, Packet, PacketId, is_made, is_valid, with_edit }
+import ./cluster { Cluster, Edit, Packet, PacketId, is_made, is_valid }
 import ./entry { NodeId }
+import ./history { with_edit }
 import ./takeoff { Item }
 import ./timetable { Arrival, Timetable }
 
