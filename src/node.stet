@@ -257,9 +257,7 @@ fn Node.record(edit self, item: Item, entry: Entry) {
   }
 
   if not @saved.takeoff.merge(item, entry) { return }
-  @saved.latest_change += 1
-  @saved.changed_at = proof_only(@saved.changed_at.with_entry(:item(item), @saved.latest_change))
-  @memory.log.push(:item(item))
+  number_change(edit @saved, edit @memory.log, :item(item))
   @discard_old_changes()
 }
 
@@ -274,10 +272,16 @@ fn Node.record_tie(edit self, tie: Tie, status: Status) {
   }
 
   if not @saved.takeoff.merge_tie(tie, status) { return }
-  @saved.latest_change += 1
-  @saved.changed_at = proof_only(@saved.changed_at.with_entry(:tie(tie), @saved.latest_change))
-  @memory.log.push(:tie(tie))
+  number_change(edit @saved, edit @memory.log, :tie(tie))
   @discard_old_changes()
+}
+
+// Gives the next number to a change that was just merged, and logs it. It can't take the whole
+// node, whose claims don't hold until the change has its number.
+inline fn number_change(edit saved: Saved, edit log: ChangeLog, take subject: Subject) {
+  saved.latest_change += 1
+  saved.changed_at = proof_only(saved.changed_at.with_entry(subject, saved.latest_change))
+  log.push(subject)
 }
 
 // The number of the change just before the log's first.
