@@ -1,32 +1,63 @@
 # Shared Takeoff Delta Exchange
 
-The rules that keep estimators' laptops in step on one takeoff, with a simulated network that loses,
-delays and repeats messages, and a command that drives it.
+A *takeoff* is the list of lengths, areas and counts that estimators measure from a building's
+drawings to price a bid. When several estimators share one, each has a copy on their own laptop.
+This program has the rules that keep those copies in step: the laptops exchange numbered changes,
+and fall back to a full copy when some are missing.
 
-## Running it
+**The laptops are simulated,** and so is their network, which loses, delays and repeats messages.
+You write a script of what each estimator does, and the program shows what each laptop then has.
 
-    stet build
-    tmp/main play examples/site-visit.txt
-    tmp/main play examples/site-visit.txt --trace --loss 50 --seed 7
-    tmp/main stress --laptops 5 --edits 2000
+It's proved that a laptop never applies changes across a gap, and that a repair never wipes out an
+unsent measurement or brings back a removed item. It's also proved that once the network settles,
+the laptops on it have the same quantities, with nothing counted twice. Reading a script, finding an
+item by name and printing are only tested. [What's proved](#whats-proved) has the details.
 
-`play` runs a script, and `--trace` prints every message. The example ends with:
+## Running a script
 
-    ann, bob, cy:
-      @ann.1  length  north-wall       13  conflict: ann 13, bob 12.75
-      @ann.2  area    slab             80
-      @ann.3  count   windows           9
-      @bob.1  area    roof           95.2
-      @cy.1   count   doors       removed  set aside: cy 7
-      totals: length 13, area 175.2, count 9
+In this script, examples/first-bid.txt, Ann and Bob correct the same wall while they're apart.
 
-`stress` makes random edits of all five kinds while laptops crash and go offline. It then lets the
-network settle, and checks every laptop against a record of what was entered. `--help` lists the
-faults' options. The exit code is 1 for a mistake in a script or a failed check, and 2 for a wrong
-option or a script that can't be read.
+    laptops ann bob
 
-A takeoff has at most 100 laptops. More in `--laptops` is a wrong option, and more in a script is a
-mistake on its `laptops` line.
+    ann: add length north-wall 12.5
+    ann: add count doors 6
+    settle
+
+    # Bob takes his laptop to the site, and both keep working.
+    bob: offline
+    bob: correct north-wall 12.75
+    bob: add area roof 95.2
+    ann: correct north-wall 13
+    ann: remove doors
+    show
+
+    bob: online
+    settle
+    show
+
+Build the program with `stet build`, and play the script:
+
+    tmp/main play examples/first-bid.txt
+
+This is all that it prints:
+
+    ann:
+      @ann.1  length  north-wall  13
+      totals: length 13, area 0, count 0
+    bob (offline):
+      @ann.1  length  north-wall  12.75
+      @ann.2  count   doors           6
+      @bob.1  area    roof         95.2
+      totals: length 12.75, area 95.2, count 6
+    ann, bob:
+      @ann.1  length  north-wall    13  conflict: ann 13, bob 12.75
+      @bob.1  area    roof        95.2
+      totals: length 13, area 95.2, count 0
+
+The first `show` lists the laptops separately, since they differ. By the second they agree, and
+share a listing. Bob's roof has arrived, and Ann's doors stay removed. Her 13 counts for the wall,
+and his 12.75 is listed as a conflict. Each row starts with the item's id, such as `@ann.1` for the
+first item that Ann added. examples/site-visit.txt is a longer script, with a crash and a repair.
 
 | A script's line | What it does |
 |-|-|
@@ -43,12 +74,67 @@ mistake on its `laptops` line.
 | `show` | Prints each laptop's takeoff |
 | `# a comment` | Is skipped |
 
+Add `--trace` to print every message, or `--loss 50 --seed 7` to try a worse network. `--help` lists
+the other options.
+
+The other command, as in `tmp/main stress --laptops 5 --edits 2000`, makes random edits of all five
+kinds while laptops crash and go offline. It then lets the network settle, and *audits* every laptop
+against a record of what was entered.
+
+The exit code is 1 for a mistake in a script or a failed audit, and 2 for a wrong option or a file
+that can't be read. More than 100 laptops is a mistake in a script, or a wrong option to `stress`.
+
+## How the laptops stay in step
+
+- A laptop numbers each change to its copy, including those that it learns from a peer, so news
+  travels on without its author. Every 5 ticks it sends each peer a *range* that covers what that
+  peer hasn't acknowledged, with each changed item or tie in it once.
+- If a range leaves a gap after the last change that the receiver has from that sender, the receiver
+  asks for repair. It gets a full copy, which it merges just as it would a range.
+- A change leaves the log when every peer has acknowledged it, or when the log is over `--keep`
+  changes. A removed item or an undone tie leaves a small record for good.
+- The takeoff and its counters are saved before anything is sent. A crash loses only the log and the
+  acknowledgments, so a peer that was behind gets a full copy.
+- Of simultaneous corrections, the one with the most revisions behind it counts, and then the larger
+  quantity. All of them are listed as a *conflict* until someone corrects the item again.
+- If an item is corrected and removed at once, it stays removed. The correction is listed as *set
+  aside* until someone removes the item again.
+
+**A laptop whose disk is lost, or restored from a backup, can't carry on as the same laptop.** It
+would give its new changes numbers that it has already used. The others would take them for repeats,
+and acknowledge them without taking them in. The laptops could then show different quantities with
+nothing left to send, and nobody would be warned. A new item could also get an old one's id.
+
+## If two of you measured the same thing
+
+Two additions are two items, even if they have one name. Both count until they're combined, and
+`show` marks those of one kind with "same name as another item".
+
+**Combine a duplicate. Don't remove it.** If Ann and Bob each remove the other's copy of a wall
+before their laptops are in step, both are gone for good. If each combines them, the wall counts
+once. Both measurements are kept, and `separate` takes it back if they weren't the same wall.
+
+- Items that are tied, directly or through others, even removed ones, are one *combined item*. Those
+  that aren't removed are its *parts*. With one part left, it's an ordinary item.
+- It has one row, with the id and name of its first part. Of all its parts' measurements, the one
+  with the most revisions counts, and then the largest. `correct` settles a conflict, since it acts
+  on every part that the laptop knows of.
+- **A correction made during a colleague's `combine` can lose to an older number** that has more
+  revisions. Say that Ann has corrected her wall twice, to 12, and Bob has added his own. If she
+  combines them while he corrects his to 20, her 12 counts, even though he had seen it. `show` lists
+  both numbers as a conflict.
+- **`remove` refuses a combined item,** by name or by id, and gives its parts' ids. Separate it
+  first, and then remove the part that you meant. A refusal for several choices comes before this.
+- A removed item's measurements never count, and what's set aside on it is listed and dismissed by
+  itself. If Ann combines two walls while Bob removes one, the other still counts.
+- `separate` undoes every tie in the item that the laptop knows of. One that it hadn't heard of
+  stays. A correction that was made while the parts were combined stays on each of them.
+
 ## Which item a name means
 
 `correct`, `combine` and `separate` choose among the laptop's counted items with exactly that name.
 **If there are several, and exactly one is yours, the name means yours.** So if Ann and Bob each add
-`doors`, `ann: correct doors 7` corrects hers, and `ann: correct @bob.1 7` corrects his. `show`
-marks both with "same name as another item".
+`doors`, `ann: correct doors 7` corrects hers, and `ann: correct @bob.1 7` corrects his.
 
 - An item is yours if it was added on your laptop. Correcting or combining a colleague's doesn't
   make it yours. A combined item is yours, for a name, if you added one of its parts with that name.
@@ -59,9 +145,13 @@ marks both with "same name as another item".
 - **A name that looks like yours doesn't reach a colleague's item.** If the item isn't yours, and a
   separate counted one is yours under a like name, the line is refused. So if Ann has `Doors`, she
   needs the id of Bob's `doors`, even to combine the two.
-- **`remove` never prefers yours,** since a removal is for good. It chooses among the items with
-  that name that `show` would list for the laptop, whether they're counted or set aside. If it lists
-  another with that name or a like one, the line is refused.
+- Any part's id or name means the whole combined item. A new tie goes to the part whose id was
+  given. For a name, it goes to the first part that you added with that name, or if you added none,
+  to the first part with it. So it stays with your part if a colleague separates the item meanwhile.
+
+**`remove` never prefers yours,** since a removal is for good. It chooses among the items with that
+name that `show` would list for the laptop, whether they're counted or set aside. If it lists
+another with that name or a like one, the line is refused.
 
 Each of these refusals gives the ids of all the items with that name or a like one, in the report's
 order: the listed ones for `remove`, and otherwise the counted ones.
@@ -71,60 +161,11 @@ typed, in characters that can't be seen, or in a no-break or other space at eith
 lookalikes aren't recognized,** such as a non-breaking hyphen for a plain one, or a Cyrillic letter
 for a Latin one. A name never means an item that's spelled differently, so `w1` doesn't find `W1`.
 
-## If two of you measured the same thing
-
-**Combine a duplicate. Don't remove it.** Say that Ann and Bob each measure the north wall, so the
-bid carries it twice. If each removes the other's copy before their laptops are in step, both are
-gone for good, and the bid carries nothing. If each combines them, the wall counts once. Both
-measurements are kept, and `separate` takes it back if they weren't the same wall after all.
-
-    @ann.1  length  north-wall  12.5  conflict: ann 12.5, bob 12.4; combined with @bob.1 wall-N
-
-- Items that are tied, directly or through others, even removed ones, are one *combined item*. Those
-  that aren't removed are its *parts*. With one part left, it's an ordinary item.
-- It has one row, with the id and name of its first part. Of all its parts' measurements, the one
-  with the most revisions counts, and then the largest. Correct the item to settle a conflict.
-- Any part's id or name means the whole item. A new tie goes to the part whose id was given. For a
-  name, it goes to the first part that you added with that name, or if you added none, to the first
-  part with it. So it stays with your part if a colleague separates the item meanwhile.
-- `correct` acts on every part that the laptop knows of.
-- **`remove` refuses a combined item,** by name or by id, and gives its parts' ids. Separate it
-  first, and then remove the part that you meant. A refusal for several choices comes before this.
-- A removed item's measurements never count, and what's set aside on it is listed and dismissed by
-  itself. If Ann combines two walls while Bob removes one, the other still counts.
-- `separate` undoes every tie in the item that the laptop knows of. One that it hadn't heard of
-  stays. A correction that was made while the parts were combined stays on each of them.
-
-## The rules
-
-- **Changes.** A node numbers each change to its copy, including those that it learns from a peer,
-  so news travels on without its author. Every 5 ticks it sends each peer a range that covers what
-  that peer hasn't acknowledged, with each changed item or tie in it once.
-- **Gaps.** If a range starts after the last change that the receiver has from that sender, the
-  receiver asks for repair. It gets a full copy, which it merges just as it would a range.
-- **Discarding.** A change leaves the log when every peer has acknowledged it, or when the log is
-  over `--keep` changes. A removed item or an undone tie leaves a small record for good.
-- **Crashes.** The takeoff and its counters are saved before anything is sent. The log and the
-  acknowledgments are lost, so a peer that was behind gets a full copy.
-- **Simultaneous corrections.** The one with the most revisions behind it counts, and then the
-  larger quantity. All of them are listed as a *conflict* until someone corrects the item again.
-- **A correction and a removal at once.** The item stays removed. The correction is listed as *set
-  aside* until someone removes the item again.
-
-**A laptop whose disk is lost, or restored from a backup, can't carry on as the same laptop.** It
-would give its new changes numbers that it has already used. The others would take them for repeats,
-and acknowledge them without taking them in. The laptops could then show different quantities with
-nothing left to send, and nobody would be warned. A new item could also get an old one's id.
-
-src/entry.stet, src/ties.stet, src/takeoff.stet, src/change_log.stet and src/node.stet are the
-rules, and use no input or output. src/cluster.stet, src/network.stet and src/timetable.stet are the
-simulation. src/history.stet and src/proofs/ are only for proofs. The rest is the command.
-
 ## What's proved
 
-These hold for any number of laptops, and any order of edits, losses, repeats and restarts. The
-numbers are those of the rules in NOTES.md. A measurement *stands* if the laptop keeps it as
-current. That doesn't mean that it counts: it may have lost a conflict, or be set aside.
+The compiler has proved these for any number of laptops, and any order of edits, losses, repeats and
+restarts. The numbers are those of the rules in NOTES.md. A measurement *stands* if the laptop keeps
+it as current. That doesn't mean that it counts: it may have lost a conflict, or be set aside.
 
 1. A range that leaves a gap changes nothing, and is answered by a request for repair. That request
    is answered by the whole takeoff. A laptop really has every change that it acknowledges.
@@ -142,7 +183,7 @@ current. That doesn't mean that it counts: it may have lost a conflict, or be se
    quantity for each item, ordinary or combined.
 6. A crash and a restart keep the takeoff, with its ties, and its counters.
 
-And of combined items:
+These are proved of combined items:
 
 - On every laptop, at any time, a total has exactly one part of each combined item that has any
   left (rule 5). That part has the measurement with the most revisions, and then the largest. An
@@ -155,7 +196,8 @@ And of combined items:
 - A removal takes away only the one added item that it's given, and no other edit takes away any
   (rule 11). It's refused if the laptop knows that item to be one of several parts.
 
-Also proved:
+These smaller things are proved too:
+
 - Once its items have been found, an edit is refused just when it breaks a rule, as a count that
   isn't whole or a correction of a removed item does. That refusal changes nothing.
 - An addition or a correction counts on its laptop with the name, kind and quantity that were
@@ -166,9 +208,9 @@ Also proved:
   It carries only the items and ties that have changed since.
 - Nothing that the network does makes a laptop lose any of its takeoff. A message changes nothing on
   a laptop that has crashed or is offline, and `settle` takes no laptop offline.
-- Two steps of choosing by name. If the items found, mine or everyone's, are all one item, the first
-  of them is chosen, and otherwise none is. And the check that the like-named items found are all in
-  the chosen item's row is exact. Finding those items and using the answers are only tested.
+- Two steps of choosing by name are right. If several items are found and they're all parts of one,
+  the first is chosen, and otherwise none is. The check that other items are all in the chosen
+  item's row is exact. Finding those items and using the answers are only tested.
 - No run starts with more laptops than the limit. That the limit is exactly 100 is only tested.
 - `stress` exits with 0 only if its audit passed.
 
@@ -189,18 +231,16 @@ Also proved:
 
 ## What's only tested
 
-That retries get through while the faults go on, that the log is discarded neither early nor late,
-that a restart loses the log, that a laptop stops and starts when it's told to, that the search for
-an item's parts ends and puts them in order, the order within a range, which names are alike, which
-reason a refusal gives, the network's faults, the audit, the options, the script language and all
-that's printed.
-
-Which item a name means, including rules 7, 12, 13 and 14, is tested against what `show` prints,
-after random edits, and so is that a line refused for its name changes nothing. Runs of up to 100
-moves try every name and id after every move. Runs of 300 to 500 try the names after every tenth,
-and the ids at the end. test/long.sh times scripts that keep reusing a name, share it or a like one
-with more and more items, or keep combining and separating. test/away.sh times large logs while a
-laptop is away.
+- Tests check that retries get through while the faults go on, that the log is discarded neither
+  early nor late, that a restart loses it, and that a laptop stops and starts when it's told to.
+- They check that the search for an item's parts ends, and that parts and ranges are in order.
+- They cover the script language, the options, the network's faults, the audit, which names are
+  alike, which reason a refusal gives, and all that's printed.
+- Which item a name means (rules 7, 12, 13 and 14) is compared with what `show` prints, in runs of
+  up to 500 random moves. Those also check that a line refused for its name changes nothing
+  (rule 8).
+- Speed (rule 9) is timed by test/long.sh, on scripts that keep reusing a name, and by test/away.sh,
+  on large logs while a laptop is away.
 
 The main test compares every laptop, after each random step, with a plain model that has no numbers
 or merging. The audit in `stress` works out its own revisions, parts and totals. It does rely on a
@@ -226,3 +266,18 @@ long, until `--keep` limits the range.
 
 An edit of a combined item goes through all that's tied to it. So combining 3,000 items one at a
 time takes about half a second, and ten times as many would take a hundred times as long.
+
+## Where the code is
+
+Start with src/node.stet, which has the replication rules. All of these are in src/.
+
+| Files | What they have |
+|-|-|
+| node_edits, change_log, takeoff, entry, ties | A laptop's edits, its log and its copy |
+| cluster, network, timetable | The simulation |
+| main, script, playback, report, stress, audit | The two commands |
+| choice, catalog, likeness | Which item a name means |
+| history, specs/, proofs/ | What only the claims and proofs use |
+| cases/ | Tests that play scripts, by subject |
+
+To check a change, run `stet prove --thorough`, and then `stet test --thorough --scripts`.

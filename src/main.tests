@@ -3,6 +3,8 @@
 import server/scenarios { CommandResult, run_command }
 import ./cases/helpers { play_lines, refused }
 
+const readme: [u8] = embed "../README.md"
+const first_bid: [u8] = embed "../examples/first-bid.txt"
 const site_visit: [u8] = embed "../examples/site-visit.txt"
 
 // Runs one command on a new machine that has these files.
@@ -13,6 +15,18 @@ pub fn run_tool(arguments: Str, input: Str = "", files: [(Str, [u8])] = []) -> C
   })
 
   outcome
+}
+
+// Whether README.md has just these lines as one indented block.
+fn readme_shows(text: Str) -> Bool {
+  block = text.lines().map(line => if line.is_empty() { "" } else { "    {line}" }).join("\n")
+  readme.contains("\n\n{block}\n\n")
+}
+
+test "the example in README.md runs as shown" with scenarios {
+  outcome = run_tool("play examples/first-bid.txt", files: [("examples/first-bid.txt", first_bid)])
+  expect outcome.exit_code == 0 and outcome.stderr == ""
+  expect readme_shows(first_bid.utf8_lossy()) and readme_shows(outcome.stdout)
 }
 
 fn play_site_visit(options: Str) -> CommandResult {
