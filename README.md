@@ -254,7 +254,7 @@ takeoff, so `stress` slows as it grows: 10,000 edits take under a second, and 80
 Each copy in flight takes memory too: 100,000 items need about 160 MB, or 780 MB with `--delay 300`.
 
 **Many laptops cost far more,** since each passes every change on to every other. With 100, settling
-2,000 items takes about 860 MB. `stress` then takes about 25 seconds and 180 MB for its 1,000 edits,
+2,000 items takes about 860 MB. `stress` then takes about 25 seconds and 270 MB for its 1,000 edits,
 and `stress --delay 100` takes 2 GB.
 
 **Sending a range costs more the more items and ties it carries, even removed ones, but not the more
